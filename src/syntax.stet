@@ -1,0 +1,123 @@
+// Reads one comment: PREFIX VERB [NAME, …] [until=YYYY-MM-DD] [-- REASON]
+import spelling
+import time { Date }
+import ./catalog { Catalog, expiry_marker, is_reason_marker, name_separators }
+
+// Only a verb that silences can expire, since an enable that expired would switch its rules off.
+pub table Verb      | word: Str           | takes_names: Bool | can_expire: Bool {
+  disable_line      | "disable-line"      | true              | true
+  disable_next_line | "disable-next-line" | true              | true
+  disable_file      | "disable-file"      | true              | true
+  disable           | "disable"           | true              | true
+  enable            | "enable"            | true              | false
+  save              | "save"              | false             | false
+  restore           | "restore"           | false             | false
+}
+
+// A directive that was understood. With no names, it's about every rule.
+pub data Instruction {
+  verb: Verb,
+  names: List<Text> = [],
+  expiry: Date? = none,
+  reason: Text? = none,
+}
+
+// A word that isn't a verb, a rule or a group.
+pub data Typo { word: Text, suggestion: Text? }
+
+pub type Mistake =
+  | missing_verb
+  | comma_without_name
+  | names_not_allowed
+  | expiry_not_allowed
+  | second_expiry
+  | expiry_in_reason
+  | bad_date(Text)
+
+pub type Reading = understood(Instruction) | misspelled(List<Typo>) | malformed(Mistake)
+
+// Returns none if the comment isn't meant as a directive.
+pub fn read_comment(comment: Str, prefix: Str, catalog: Catalog) -> Reading? {
+  words = (try after_prefix(comment, prefix)).words_n(2)
+  if prefix.is_empty() and not looks_like_verb(try words.first()) { return none }
+
+  word = words.first() else return :malformed(:missing_verb)
+  verb = Verb.all.first_where(verb => verb.word == word)
+    else return :misspelled([Typo { word, suggestion: suggested_verb(word) }])
+
+  instruction = read_arguments(verb, words.get(1) else "") catch mistake {
+    return :malformed(mistake)
+  }
+
+  typos = instruction.names
+    .filter(name => catalog.rules_named(name) is none)
+    .map(name => Typo { word: name, suggestion: catalog.suggestion(name) })
+
+  if typos.is_empty() { :understood(instruction) } else { :misspelled(typos) }
+}
+
+// A prefix such as "lint" has to be a whole word, or it would claim "linting is slow".
+fn after_prefix(comment: Str, prefix: Str) -> Str? {
+  from comment
+
+  rest = try comment.trim().strip_prefix(prefix)
+  ends_in_word = prefix.bytes.last() is some(last) and (last.is_letter() or last.is_digit())
+  if ends_in_word and rest.get(0) is some(next) and not next.is_space() { none } else { rest }
+}
+
+// With no prefix, only the first word sets a directive apart from prose. A near miss counts if it
+// has a hyphen, so that "disabled" and "same" are left alone.
+fn looks_like_verb(word: Str) -> Bool {
+  Verb.all.any(verb => verb.word == word)
+    or word.starts_with("disable-")
+    or (word.has('-') and suggested_verb(word) is not none)
+}
+
+fn suggested_verb(typed: Str) -> Text? {
+  words = Verb.all.map(verb => verb.word)
+  words[try spelling.likely_meant(typed, words)]
+}
+
+fn read_arguments(verb: Verb, text: Str) -> Instruction fails Mistake {
+  (arguments, reason) = cut_reason(text)
+  var instruction = Instruction { verb, reason }
+  for word in arguments.split_in(name_separators) {
+    if word.strip_prefix(expiry_marker) is some(date) {
+      if not verb.can_expire { fail :expiry_not_allowed }
+      if instruction.expiry is not none { fail :second_expiry }
+      instruction.expiry = Date.parse(date) else fail :bad_date(date)
+    } else if not word.is_empty() {
+      if not verb.takes_names { fail :names_not_allowed }
+      instruction.names.push(word)
+    }
+  }
+
+  // What's left of a list of names mustn't be taken to mean every rule.
+  if instruction.names.is_empty() and arguments.has(',') { fail :comma_without_name }
+
+  // A date that was read as part of the reason would never take effect.
+  if verb.can_expire
+      and reason is some(why)
+      and why.words().any(w => w.starts_with(expiry_marker)) {
+    fail :expiry_in_reason
+  }
+
+  instruction
+}
+
+// The marker has to be a word of its own, or "disable --no-tabs" would silence every rule.
+fn cut_reason(text: Str) -> (Str, Str?) {
+  var start = 0
+  for word in text.split_in(whitespace) {
+    if is_reason_marker(word) {
+      reason = text[start + word.size..].trim()
+      return (text[..start], if reason.is_empty() { none } else { reason })
+    }
+
+    start += word.size + 1
+  }
+
+  (text, none)
+}
+
+const whitespace = ascii_set_where(c => c.is_space())

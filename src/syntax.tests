@@ -1,0 +1,80 @@
+import ./catalog { Group }
+
+fn reading(comment: Str, prefix: Str = "lint:") -> Reading? {
+  style = Group { name: "style", rules: ["rule-a", "rule-b"] }
+  catalog = Catalog.new(["rule-a", "rule-b", "règle"], [style]) catch _ { panic("it's valid") }
+  read_comment(comment, prefix, catalog)
+}
+
+test "each verb is read" {
+  verb = each(Verb.all)
+  expect reading(" lint: {verb.word} ") == :understood(Instruction { verb })
+}
+
+test "names are separated by commas, spaces or both" {
+  names = each("rule-a,style", "rule-a style", "rule-a ,\r\n\tstyle,")
+  expect reading("lint:enable {names}")
+    == :understood(Instruction { verb: :enable, names: ["rule-a", "style"] })
+}
+
+test "a directive may have an expiry date and a reason" {
+  expect reading("lint: disable règle until=2028-02-29 -- déjà vu, see -- #12 ")
+    == :understood(Instruction {
+      verb: :disable,
+      names: ["règle"],
+      expiry: Date.of(2028, 2, 29),
+      reason: "déjà vu, see -- #12",
+    })
+
+  expect reading("lint: save --- why") == :understood(Instruction { verb: :save, reason: "why" })
+  expect reading("lint: disable --") == :understood(Instruction { verb: :disable })
+}
+
+test "a prefix may be a word, or be joined to the verb" {
+  (prefix, comment) = each(("lint", "lint save"), ("lint-", "lint-save"), ("", " save"))
+  expect reading(comment, prefix) == :understood(Instruction { verb: :save })
+}
+
+test "prose isn't a directive" {
+  expect reading(each("", "disable", "see lint: disable", "// lint: disable")) is none
+  expect reading("linting is slow", "lint") is none
+  expect reading(each("", "disabled for now", "same as above", "well-known"), "") is none
+}
+
+test "a mistake is named" {
+  expect reading("lint:") == :malformed(:missing_verb)
+  expect reading("lint: disable ,") == :malformed(:comma_without_name)
+  expect reading("lint: restore rule-a") == :malformed(:names_not_allowed)
+  expect reading("lint: enable until=2030-01-01") == :malformed(:expiry_not_allowed)
+  expect reading("lint: disable until=2030-01-01 until=2031-01-01") == :malformed(:second_expiry)
+  expect reading("lint: disable -- slow until=2030-01-01") == :malformed(:expiry_in_reason)
+}
+
+test "an expiry has to be a real date" {
+  date: Text = each("", "soon", "2027-02-29", "2027-1-8")
+  expect reading("lint: disable until={date}") == :malformed(:bad_date(date))
+}
+
+test "a misspelled verb gets a suggestion" {
+  typo = Typo { word: "disable-nxet-line", suggestion: "disable-next-line" }
+  expect reading("lint: disable-nxet-line rule-a") == :misspelled([typo])
+  expect reading("disable-nxet-line rule-a", "") == :misspelled([typo])
+  expect reading("lint: hush") == :misspelled([Typo { word: "hush", suggestion: none }])
+}
+
+test "every misspelled name is listed" {
+  expect reading("lint: disable stlye, rule-a, whatever") == :misspelled([
+    Typo { word: "stlye", suggestion: "style" },
+    Typo { word: "whatever", suggestion: none },
+  ])
+}
+
+test "a slip never widens a directive to every rule or to all time" {
+  rest = each("--rule-a", "- rule-a", "rule-a--why", "untill=2020-01-01", "until 2020-01-01")
+  expect reading("lint: disable {rest}") is some(:misspelled(_))
+}
+
+test "any text after the prefix is answered" (verb: Verb, pieces: List<Text>) {
+  expect reading("lint: {verb.word} {pieces.join(" ")}") is not none
+  expect reading("lint:{pieces.join("")}") is not none
+}
