@@ -1,0 +1,62 @@
+// Turns a file's comments into directives, and each directive into the step that it takes.
+import time { Date }
+import ./catalog { Catalog, RuleSet }
+import ./syntax { Instruction, Reading, read_comment }
+import ./timeline { Action, Line, Position, Step }
+
+// The text leaves out markers such as "//". Only a comment of several lines needs a last line.
+pub data Comment { text: Text, start: Position, last_line: Line? = none }
+  where (last_line else start.line) >= start.line
+
+// A comment that's meant as a directive. `comment` is its index among those that were passed in.
+pub data Directive { comment: Size, start: Position, last_line: Line, reading: Reading }
+
+pub fn Directive.reason(self) -> Text? {
+  if @reading is :understood(instruction) { instruction.reason } else { none }
+}
+
+// Returns the directives in the order of their positions.
+internal fn find_directives(comments: [Comment], prefix: Str, catalog: Catalog) -> List<Directive> {
+  var directives = List<Directive>()
+  for index, comment in comments {
+    reading = read_comment(comment.text, prefix, catalog) else continue
+    last_line = comment.last_line else comment.start.line
+    directives.push(Directive { comment: index, start: comment.start, last_line, reading })
+  }
+
+  directives.sort_by(directive => directive.start)
+  directives
+}
+
+// A directive still works on its expiry date.
+internal fn has_expired(instruction: Instruction, today: Date) -> Bool {
+  instruction.expiry is some(last_day) and last_day < today
+}
+
+// The content lines have to be sorted.
+internal fn step_for(directive: Directive, catalog: Catalog, content: [Line], today: Date) -> Step {
+  start = directive.start
+  if directive.reading is :understood(instruction) and not has_expired(instruction, today) {
+    action: Action = match instruction.verb {
+      :disable_line => :silence_line(start.line)
+      :disable_next_line => silence_line_after(directive.last_line, content)
+      :disable_file => :silence_file
+      :disable | :enable | :save | :restore => :nothing
+    }
+
+    return Step { start, action, targets: targets_of(instruction.names, catalog) }
+  }
+
+  Step { start, action: :nothing, targets: [] }
+}
+
+fn silence_line_after(last_line: Line, content: [Line]) -> Action {
+  next = content.get(content.partition_point(line => line <= last_line)) else return :nothing
+  :silence_line(next)
+}
+
+// Returns one set for each name, or the set of all rules if there are no names.
+fn targets_of(names: [Text], catalog: Catalog) -> List<RuleSet> {
+  if names.is_empty() { return [catalog.all_rules] }
+  names.map(name => catalog.rules_named(name) else panic("an understood directive's names exist"))
+}

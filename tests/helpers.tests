@@ -1,0 +1,42 @@
+// Tests write a file as a list of lines. "#" starts a comment, and each word before it is a finding
+// of the rule with that name. The rules are a, b and c, and the group ab holds the first two.
+import suppressions { Comment, Finding, Group, Line, Parser, Position, Report, Scopes }
+import time { Date }
+
+pub const today = Date.of(2027, 1, 8) else panic("that's a date")
+
+pub fn parser() -> Parser {
+  groups = [Group { name: "ab", rules: ["a", "b"] }, Group { name: "empty", rules: [] }]
+  Parser.new("lint:", ["a", "b", "c"], groups) catch _ { panic("those names are valid") }
+}
+
+pub fn at(line: Line, column: Int) -> Position { Position { line, column } }
+
+pub data Checked { scopes: Scopes, findings: List<Finding>, report: Report }
+
+pub fn checked(lines: [Str]) -> Checked {
+  var comments = List<Comment>(), findings = List<Finding>(), content = List<Line>()
+  for index, line in lines {
+    (code, comment) = line.cut('#')
+    if not code.is_blank() { content.push(index + 1) }
+    for rule in code.words() { findings.push(Finding { rule, position: at(index + 1, 1) }) }
+    if comment is some(text) {
+      comments.push(Comment { text: "lint:{text}", start: at(index + 1, code.size + 1) })
+    }
+  }
+
+  scopes = parser().parse(comments, content, today)
+  report = scopes.report(findings)
+  Checked { scopes, findings, report }
+}
+
+// Lists the silenced findings, as in "a2<1" for rule a on line 2, by the directive on line 1.
+pub fn silenced(lines: [Str]) -> Text {
+  file = checked(lines)
+  file.report.silenced
+    .map(entry => {
+      finding = file.findings[entry.finding]
+      "{finding.rule}{finding.position.line}<{file.scopes.directives[entry.directive].start.line}"
+    })
+    .join(" ")
+}
