@@ -41,7 +41,10 @@ internal fn step_for(directive: Directive, catalog: Catalog, content: [Line], to
       :disable_line => :silence_line(start.line)
       :disable_next_line => silence_line_after(directive.last_line, content)
       :disable_file => :silence_file
-      :disable | :enable | :save | :restore => :nothing
+      :disable => :disable
+      :enable => :enable
+      :save => :save
+      :restore => :restore
     }
 
     return Step { start, action, targets: targets_of(instruction.names, catalog) }

@@ -50,7 +50,9 @@ fn Scopes.owners_of(self, findings: [Finding]) -> List<Size?> {
   var owners = List<Size?>.filled(findings.size, none)
   for rule, indexes in indexes_by_rule(findings) {
     timeline = Timeline.of(@steps, rule)
-    for index in indexes { owners[index] = timeline.owner(findings[index].position) }
+    for index in indexes {
+      owners[index] = timeline.owner(@steps, findings[index].position)
+    }
   }
 
   owners

@@ -7,7 +7,7 @@ pub type Column = Int where it >= 1
 pub data Position { line: Line, column: Column }
 pub Position is Ordered
 
-pub type Action = nothing | silence_line(Line) | silence_file
+pub type Action = nothing | silence_line(Line) | silence_file | disable | enable | save | restore
 
 // What one directive does. A file's steps are in order, and are referred to by their indexes.
 pub data Step { start: Position, action: Action, targets: List<RuleSet> }
@@ -15,20 +15,38 @@ pub data Step { start: Position, action: Action, targets: List<RuleSet> }
 pub fn Step.covers(self, rule: Str) -> Bool { @targets.any(rules => rules.value.has(rule)) }
 
 // A position's owner is the step that's responsible for silencing the rule there.
-pub type Timeline { line_owners: Map<Int, Size>, file_owner: Size? }
+// block_owners[n] is the disable that's in force after the first n steps.
+pub type Timeline { line_owners: Map<Int, Size>, block_owners: List<Size?>, file_owner: Size? }
 
 pub fn Timeline.of(steps: [Step], rule: Str) -> Timeline {
   var line_owners = Map<Int, Size>(), file_owner: Size? = none
   for index, step in steps {
-    match step.action {
-      :silence_line(line) => if step.covers(rule) { line_owners[line] = index }
-      :silence_file => if step.covers(rule) { file_owner = index }
-      :nothing => {}
-    }
+    if step.action is :silence_line(line) and step.covers(rule) { line_owners[line] = index }
+    if step.action is :silence_file and step.covers(rule) { file_owner = index }
   }
 
-  Timeline { line_owners, file_owner }
+  Timeline { line_owners, block_owners: block_owners(steps, rule), file_owner }
 }
 
-// The narrowest kind of directive wins.
-pub fn Timeline.owner(self, at: Position) -> Size? { @line_owners.get(at.line) else @file_owner }
+fn block_owners(steps: [Step], rule: Str) -> List<Size?> {
+  var owners: List<Size?> = [none], owner: Size? = none, saved = List<Size?>()
+  for index, step in steps {
+    match step.action {
+      :disable => if step.covers(rule) { owner = index }
+      :enable => if step.covers(rule) { owner = none }
+      :save => saved.push(owner)
+      :restore => if saved.pop() is some(earlier) { owner = earlier }
+      :nothing | :silence_line(_) | :silence_file => {}
+    }
+
+    owners.push(owner)
+  }
+
+  owners
+}
+
+// The narrowest kind of directive wins. The steps have to be the ones that the timeline is of.
+pub fn Timeline.owner(self, steps: [Step], at: Position) -> Size? {
+  steps_taken = steps.partition_point(step => step.start <= at)
+  @line_owners.get(at.line) else @block_owners[steps_taken] else @file_owner
+}
