@@ -8,6 +8,7 @@ pub module
 
 import ./src/catalog
 import ./src/directives
+import ./src/regions
 import ./src/scopes
 import ./src/syntax
 import ./src/timeline
@@ -26,6 +27,7 @@ pub type Finding = scopes.Finding
 
 // What the comments say
 pub type Scopes = scopes.Scopes
+pub type Region = regions.Region
 pub type Directive = directives.Directive
 pub type Reading = syntax.Reading
 pub type Instruction = syntax.Instruction

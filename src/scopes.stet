@@ -2,6 +2,7 @@
 import time { Date }
 import ./catalog { Catalog, Group, RuleSet, SetupError }
 import ./directives { Comment, Directive, find_directives, step_for }
+import ./regions { Region, regions_of }
 import ./timeline { Line, Position, Step, Timeline }
 
 // Make one for a tool, and use it on each file.
@@ -22,6 +23,12 @@ pub fn Parser.parse(self, comments: [Comment], content_lines: [Line], today: Dat
 
 // One file's directives, in the order of their positions. Results refer to them by index.
 pub type Scopes { pub readonly directives: List<Directive>, steps: List<Step>, rules: RuleSet }
+
+// Returns the regions where a rule is off, in order and without overlaps, or none if the tool has
+// no such rule.
+pub fn Scopes.regions(self, rule: Str) -> List<Region>? {
+  if @rules.value.has(rule) { regions_of(@steps, rule) } else { none }
+}
 
 // Something that one of the tool's rules found.
 pub data Finding { rule: Text, position: Position }
