@@ -8,6 +8,7 @@ pub module
 
 import ./src/catalog
 import ./src/directives
+import ./src/problems
 import ./src/regions
 import ./src/scopes
 import ./src/syntax
@@ -38,3 +39,5 @@ pub type Mistake = syntax.Mistake
 // What became of the findings
 pub type Report = scopes.Report
 pub type Silenced = scopes.Silenced
+pub type Problem = problems.Problem
+pub type ProblemKind = problems.ProblemKind

@@ -2,8 +2,10 @@
 import time { Date }
 import ./catalog { Catalog, Group, RuleSet, SetupError }
 import ./directives { Comment, Directive, find_directives, step_for }
+import ./problems { Problem, defect_of }
 import ./regions { Region, regions_of }
 import ./timeline { Line, Position, Step, Timeline }
+import ./usage { used_steps }
 
 // Make one for a tool, and use it on each file.
 pub type Parser { prefix: Text, catalog: Catalog }
@@ -18,11 +20,16 @@ pub fn Parser.parse(self, comments: [Comment], content_lines: [Line], today: Dat
   directives = find_directives(comments, @prefix, @catalog)
   content = content_lines.sorted()
   steps = directives.map(directive => step_for(directive, @catalog, content, today))
-  Scopes { directives, steps, rules: @catalog.all_rules }
+  Scopes { directives, steps, rules: @catalog.all_rules, today }
 }
 
 // One file's directives, in the order of their positions. Results refer to them by index.
-pub type Scopes { pub readonly directives: List<Directive>, steps: List<Step>, rules: RuleSet }
+pub type Scopes {
+  pub readonly directives: List<Directive>,
+  steps: List<Step>,
+  rules: RuleSet,
+  today: Date,
+}
 
 // Returns the regions where a rule is off, in order and without overlaps, or none if the tool has
 // no such rule.
@@ -36,20 +43,36 @@ pub data Finding { rule: Text, position: Position }
 // The index of a finding, and of the directive that's responsible for silencing it.
 pub data Silenced { finding: Size, directive: Size }
 
-// Findings are given by their indexes, in the order that they were passed in.
-pub data Report { shown: List<Size>, silenced: List<Silenced> }
+// Findings are given by their indexes, in the order that they were passed in. Problems are in the
+// order of their directives.
+pub data Report { shown: List<Size>, silenced: List<Silenced>, problems: List<Problem> }
 
 // A finding whose rule the parser wasn't told of, such as a syntax error, is always shown.
 pub fn Scopes.report(self, findings: [Finding]) -> Report {
+  owners = @owners_of(findings)
   var shown = List<Size>(), silenced = List<Silenced>()
-  for finding, owner in @owners_of(findings) {
+  for finding, owner in owners {
     match owner {
       some(directive) => silenced.push(Silenced { finding, directive })
       none => shown.push(finding)
     }
   }
 
-  Report { shown, silenced }
+  Report { shown, silenced, problems: @problems(owners) }
+}
+
+fn Scopes.problems(self, owners: [Size?]) -> List<Problem> {
+  is_used = used_steps(@steps, @rules.value, owners)
+  var problems = List<Problem>()
+  for index, directive in @directives {
+    if defect_of(directive, @today) is some(kind) {
+      problems.push(Problem { directive: index, kind })
+    } else if not is_used[index] {
+      problems.push(Problem { directive: index, kind: :unused })
+    }
+  }
+
+  problems
 }
 
 // This takes the rules one at a time, so that only one timeline is ever in memory.

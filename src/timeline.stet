@@ -28,7 +28,7 @@ pub fn Timeline.of(steps: [Step], rule: Str) -> Timeline {
   Timeline { line_owners, block_owners: block_owners(steps, rule), file_owner }
 }
 
-fn block_owners(steps: [Step], rule: Str) -> List<Size?> {
+internal fn block_owners(steps: [Step], rule: Str) -> List<Size?> {
   var owners: List<Size?> = [none], owner: Size? = none, saved = List<Size?>()
   for index, step in steps {
     match step.action {

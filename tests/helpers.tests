@@ -40,3 +40,11 @@ pub fn silenced(lines: [Str]) -> Text {
     })
     .join(" ")
 }
+
+// Lists the problems, each after its directive's line.
+pub fn problems(lines: [Str]) -> List<Text> {
+  file = checked(lines)
+  file.report.problems.map(problem => {
+    "{file.scopes.directives[problem.directive].start.line}: {problem.kind}"
+  })
+}

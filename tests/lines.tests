@@ -64,5 +64,5 @@ test "a directive knows its comment and its reason" {
 
 test "an empty file has an empty report" {
   report = checked([]).report
-  expect report.shown.is_empty() and report.silenced.is_empty()
+  expect report.shown.is_empty() and report.silenced.is_empty() and report.problems.is_empty()
 }

@@ -1,0 +1,50 @@
+// What can be wrong with a directive, and how to tell its author.
+import time { Date }
+import ./directives { Directive, has_expired }
+import ./syntax { Mistake, Typo }
+
+pub type ProblemKind = malformed(Mistake) | misspelled(List<Typo>) | expired(Date) | unused
+
+// `directive` is an index into the Scopes' directives.
+pub data Problem { directive: Size, kind: ProblemKind }
+
+// Returns why a directive is ignored, or none if it's in force.
+internal fn defect_of(directive: Directive, today: Date) -> ProblemKind? {
+  match directive.reading {
+    :malformed(mistake) => :malformed(mistake)
+    :misspelled(typos) => :misspelled(typos)
+    :understood(instruction) => if has_expired(instruction, today) {
+      :expired(try instruction.expiry)
+    } else {
+      none
+    }
+  }
+}
+
+pub ProblemKind is Shown {
+  fn text(self) -> Text {
+    match self {
+      :malformed(mistake) => "ignored, because {explanation(mistake)}"
+      :misspelled(typos) => "ignored, because {typos.map(correction).join(" and ")}"
+      :expired(last_day) => "expired after {last_day}"
+      :unused => "did nothing, and can be removed"
+    }
+  }
+}
+
+fn explanation(mistake: Mistake) -> Text {
+  match mistake {
+    :missing_verb => "it doesn't say what to do"
+    :comma_without_name => "it has a comma but no names"
+    :names_not_allowed => "save and restore take no names"
+    :expiry_not_allowed => "only a directive that disables can expire"
+    :second_expiry => "it has two expiry dates"
+    :expiry_in_reason => "its expiry date has to come before the \"--\""
+    :bad_date(text) => "\"{text}\" isn't a date written as YYYY-MM-DD"
+  }
+}
+
+fn correction(typo: Typo) -> Text {
+  hint = typo.suggestion.map(meant => " (did you mean \"{meant}\"?)") else ""
+  "\"{typo.word}\" is unknown{hint}"
+}

@@ -1,0 +1,39 @@
+// Finds the steps that did something.
+import ./timeline { Step, block_owners }
+
+// A step is used if it owns a finding, ends a block for some rule, saves, or restores something
+// that was saved. A save and its restore always count, since removing just one of them would pair
+// the other with a different partner.
+internal fn used_steps(steps: [Step], rules: Set<Text>, owners: [Size?]) -> List<Bool> {
+  var is_used = List.filled(steps.size, false)
+  for owner in owners {
+    if owner is some(index) { is_used[index] = true }
+  }
+
+  mark_saves_and_restores(edit is_used, steps)
+  if steps.any(step => step.action is :enable) {
+    for rule in rules { mark_enables(edit is_used, steps, rule) }
+  }
+
+  is_used
+}
+
+fn mark_saves_and_restores(edit is_used: [Bool], steps: [Step]) {
+  var depth = 0
+  for index, step in steps {
+    if step.action is :save {
+      is_used[index] = true
+      depth += 1
+    } else if step.action is :restore and depth > 0 {
+      is_used[index] = true
+      depth -= 1
+    }
+  }
+}
+
+fn mark_enables(edit is_used: [Bool], steps: [Step], rule: Str) {
+  owners = block_owners(steps, rule)
+  for index, step in steps {
+    if step.action is :enable and owners[index] != owners[index + 1] { is_used[index] = true }
+  }
+}

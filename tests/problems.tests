@@ -1,0 +1,55 @@
+import ./helpers { checked, problems }
+
+fn unused_lines(lines: [Str]) -> List<Int> {
+  file = checked(lines)
+  file.report.problems
+    .filter(problem => problem.kind is :unused)
+    .map(problem => Int(file.scopes.directives[problem.directive].start.line))
+}
+
+test "directives that all do something have no problems" {
+  expect problems(["# save", "# disable a", "a", "# enable", "b # disable-line b", "# restore"])
+    == []
+}
+
+test "a directive that silences no finding is unused" {
+  expect problems(["b # {each("disable-line", "disable-next-line", "disable-file")} a"])
+    == ["1: did nothing, and can be removed"]
+}
+
+test "of two directives that cover the same findings, only one is unused" {
+  expect unused_lines(["# disable-next-line a", "a # disable-line a"]) == [1]
+  expect unused_lines(["# disable a", "# disable a", "a", "# enable a"]) == [1]
+}
+
+test "a disable that's used only after a restore is used" {
+  expect unused_lines(["# disable a", "# save", "# enable", "# restore", "a", "# enable"]) == []
+}
+
+test "an enable that ends no block is unused" {
+  expect unused_lines(["# disable-file a", "# enable a", "a"]) == [2]
+  expect unused_lines(["# disable a", "a", "# enable b", "# enable", "# enable"]) == [3, 5]
+}
+
+test "the enable of an unused block isn't unused, as removing it alone would silence more" {
+  expect unused_lines(["# disable a", "# enable a", "a"]) == [1]
+}
+
+test "a restore with nothing saved is unused" {
+  expect unused_lines(["# restore", "# save", "# restore", "# restore"]) == [1, 4]
+}
+
+test "a directive that's ignored says why, and isn't also called unused" {
+  expect problems([
+    "a # disable until=2027-01-07",
+    "a # disable emtpy, nonsense",
+    "a # disable until=tomorrow",
+    "a # save a",
+  ])
+    == [
+      "1: expired after 2027-01-07",
+      `2: ignored, because "emtpy" is unknown (did you mean "empty"?) and "nonsense" is unknown`,
+      `3: ignored, because "tomorrow" isn't a date written as YYYY-MM-DD`,
+      "4: ignored, because save and restore take no names",
+    ]
+}
