@@ -3,7 +3,12 @@ import time { Date }
 import ./directives { Directive, has_expired }
 import ./syntax { Mistake, Typo }
 
-pub type ProblemKind = malformed(Mistake) | misspelled(List<Typo>) | expired(Date) | unused
+pub type ProblemKind =
+  | malformed(Mistake)
+  | misspelled(List<Typo>)
+  | expired(Date)
+  | unused
+  | never_closed
 
 // `directive` is an index into the Scopes' directives.
 pub data Problem { directive: Size, kind: ProblemKind }
@@ -28,6 +33,7 @@ pub ProblemKind is Shown {
       :misspelled(typos) => "ignored, because {typos.map(correction).join(" and ")}"
       :expired(last_day) => "expired after {last_day}"
       :unused => "did nothing, and can be removed"
+      :never_closed => "is never closed"
     }
   }
 }

@@ -5,6 +5,7 @@ import ./directives { Comment, Directive, find_directives, step_for }
 import ./problems { Problem, defect_of }
 import ./regions { Region, regions_of }
 import ./timeline { Line, Position, Step, Timeline }
+import ./unclosed { unclosed_steps }
 import ./usage { used_steps }
 
 // Make one for a tool, and use it on each file.
@@ -63,12 +64,17 @@ pub fn Scopes.report(self, findings: [Finding]) -> Report {
 
 fn Scopes.problems(self, owners: [Size?]) -> List<Problem> {
   is_used = used_steps(@steps, @rules.value, owners)
+  unclosed = unclosed_steps(@steps)
   var problems = List<Problem>()
   for index, directive in @directives {
     if defect_of(directive, @today) is some(kind) {
       problems.push(Problem { directive: index, kind })
     } else if not is_used[index] {
       problems.push(Problem { directive: index, kind: :unused })
+    }
+
+    if unclosed.has(index) {
+      problems.push(Problem { directive: index, kind: :never_closed })
     }
   }
 

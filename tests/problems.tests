@@ -53,3 +53,32 @@ test "a directive that's ignored says why, and isn't also called unused" {
       "4: ignored, because save and restore take no names",
     ]
 }
+
+test "a block that's never closed is reported, and silences to the end" {
+  expect problems(["# disable a", "a"]) == ["1: is never closed"]
+  expect problems(["# disable a"]) == ["1: did nothing, and can be removed", "1: is never closed"]
+}
+
+test "a block is open until every one of its rules is enabled" {
+  expect problems(["# disable ab", "a", "# enable a"]) == ["1: is never closed"]
+  expect problems(["# disable ab", "a", "# enable a", "# enable b"]) == []
+}
+
+test "another disable doesn't close a block" {
+  expect problems(["# disable a", "a", "# disable a", "a"])
+    == ["1: is never closed", "3: is never closed"]
+}
+
+test "a restore closes the blocks since its save, and reopens those before it" {
+  expect problems(["# save", "# disable", "a", "# restore"]) == []
+  expect problems(["# disable", "a", "# save", "# enable", "# restore"]) == ["1: is never closed"]
+}
+
+test "a save that's never restored is reported" {
+  expect problems(["# save", "# save", "# restore"]) == ["1: is never closed"]
+}
+
+test "a misspelled enable leaves its block open, and both are reported" {
+  expect problems(["# disable a", "a", "# enabel a"])
+    == ["1: is never closed", `3: ignored, because "enabel" is unknown (did you mean "enable"?)`]
+}
