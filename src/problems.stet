@@ -8,6 +8,7 @@ pub type ProblemKind =
   | misspelled(List<Typo>)
   | expired(Date)
   | unused
+  | unused_names(List<Text>)  // The directive silenced something, but these names in it didn't.
   | never_closed
 
 // `directive` is an index into the Scopes' directives.
@@ -33,6 +34,7 @@ pub ProblemKind is Shown {
       :misspelled(typos) => "ignored, because {typos.map(correction).join(" and ")}"
       :expired(last_day) => "expired after {last_day}"
       :unused => "did nothing, and can be removed"
+      :unused_names(names) => "silenced nothing for {names.join(", ")}"
       :never_closed => "is never closed"
     }
   }

@@ -6,7 +6,7 @@ import ./problems { Problem, defect_of }
 import ./regions { Region, regions_of }
 import ./timeline { Line, Position, Step, Timeline }
 import ./unclosed { unclosed_steps }
-import ./usage { used_steps }
+import ./usage { unused_names, used_steps }
 
 // Make one for a tool, and use it on each file.
 pub type Parser { prefix: Text, catalog: Catalog }
@@ -59,11 +59,12 @@ pub fn Scopes.report(self, findings: [Finding]) -> Report {
     }
   }
 
-  Report { shown, silenced, problems: @problems(owners) }
+  Report { shown, silenced, problems: @problems(findings, owners) }
 }
 
-fn Scopes.problems(self, owners: [Size?]) -> List<Problem> {
+fn Scopes.problems(self, findings: [Finding], owners: [Size?]) -> List<Problem> {
   is_used = used_steps(@steps, @rules.value, owners)
+  silenced_rules = rules_by_owner(findings, owners)
   unclosed = unclosed_steps(@steps)
   var problems = List<Problem>()
   for index, directive in @directives {
@@ -71,6 +72,11 @@ fn Scopes.problems(self, owners: [Size?]) -> List<Problem> {
       problems.push(Problem { directive: index, kind })
     } else if not is_used[index] {
       problems.push(Problem { directive: index, kind: :unused })
+    } else if silenced_rules.get(index) is some(rules) {
+      names = unused_names(directive, @steps[index], rules)
+      if not names.is_empty() {
+        problems.push(Problem { directive: index, kind: :unused_names(names) })
+      }
     }
 
     if unclosed.has(index) {
@@ -98,4 +104,13 @@ fn indexes_by_rule(findings: [Finding]) -> Map<Text, List<Size>> {
   var indexes = Map<Text, List<Size>>()
   for index, finding in findings { indexes.get_or_insert(finding.rule, []).push(index) }
   indexes
+}
+
+fn rules_by_owner(findings: [Finding], owners: [Size?]) -> Map<Size, Set<Text>> {
+  var rules = Map<Size, Set<Text>>()
+  for index, finding in findings {
+    if owners[index] is some(owner) { rules.get_or_insert(owner, Set()).add(finding.rule) }
+  }
+
+  rules
 }

@@ -1,4 +1,5 @@
-// Finds the steps that did something.
+// Finds the steps, and the names in them, that did something.
+import ./directives { Directive }
 import ./timeline { Step, block_owners }
 
 // A step is used if it owns a finding, ends a block for some rule, saves, or restores something
@@ -36,4 +37,15 @@ fn mark_enables(edit is_used: [Bool], steps: [Step], rule: Str) {
   for index, step in steps {
     if step.action is :enable and owners[index] != owners[index + 1] { is_used[index] = true }
   }
+}
+
+// Returns the names in a directive that stand for none of the rules whose findings it silenced.
+internal fn unused_names(directive: Directive, step: Step, silenced: Set<Text>) -> List<Text> {
+  :understood(instruction) = directive.reading else panic("only an understood directive silences")
+  var unused = List<Text>()
+  for index, name in instruction.names {
+    if not step.targets[index].value.has_any(silenced) { unused.push(name) }
+  }
+
+  unused
 }

@@ -82,3 +82,9 @@ test "a misspelled enable leaves its block open, and both are reported" {
   expect problems(["# disable a", "a", "# enabel a"])
     == ["1: is never closed", `3: ignored, because "enabel" is unknown (did you mean "enable"?)`]
 }
+
+test "names that silenced nothing are listed, and a group needs just one finding" {
+  expect problems(["a # disable-line c, a, b"]) == ["1: silenced nothing for c, b"]
+  expect problems(["a # disable-line ab, empty"]) == ["1: silenced nothing for empty"]
+  expect problems(["a # disable-line"]) == []
+}
