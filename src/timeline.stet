@@ -1,5 +1,6 @@
 // Works out which directive, if any, has one rule switched off at each position of a file.
 import ./catalog { RuleSet }
+import ./meaning
 
 pub type Line = Int where it >= 1
 pub type Column = Int where it >= 1
@@ -12,15 +13,38 @@ pub type Action = nothing | silence_line(Line) | silence_file | disable | enable
 // What one directive does. A file's steps are in order, and are referred to by their indexes.
 pub data Step { start: Position, action: Action, targets: List<RuleSet> }
 
-pub fn Step.covers(self, rule: Str) -> Bool { @targets.any(rules => rules.value.has(rule)) }
+pub fn Step.covers(self, rule: Str) -> Bool {
+  claim result == meaning.is_about(self, rule)
+
+  @targets.any(rules => rules.value.has(rule))
+}
 
 // A position's owner is the step that's responsible for silencing the rule there.
 // block_owners[n] is the disable that's in force after the first n steps.
 pub type Timeline { line_owners: Map<Int, Size>, block_owners: List<Size?>, file_owner: Size? }
 
+pub spec fn Timeline.is_of(self, steps: [Step], rule: Str) -> Bool {
+  (every line: Int {
+    @line_owners.get(line) == meaning.line_owner(steps, steps.size, line, rule)
+  })
+    and @file_owner == meaning.file_owner(steps, steps.size, rule)
+    and @block_owners.size == steps.size + 1
+    and every count, owner in @block_owners {
+      owner == meaning.state_after(steps, count, rule).owner
+    }
+}
+
 pub fn Timeline.of(steps: [Step], rule: Str) -> Timeline {
+  claim result.is_of(steps, rule)
+
   var line_owners = Map<Int, Size>(), file_owner: Size? = none
   for index, step in steps {
+    invariant every line: Int {
+      line_owners.get(line) == meaning.line_owner(steps, index, line, rule)
+    }
+
+    invariant file_owner == meaning.file_owner(steps, index, rule)
+
     if step.action is :silence_line(line) and step.covers(rule) { line_owners[line] = index }
     if step.action is :silence_file and step.covers(rule) { file_owner = index }
   }
@@ -29,8 +53,20 @@ pub fn Timeline.of(steps: [Step], rule: Str) -> Timeline {
 }
 
 internal fn block_owners(steps: [Step], rule: Str) -> List<Size?> {
+  claim result.size == steps.size + 1
+  claim every count, owner in result { owner == meaning.state_after(steps, count, rule).owner }
+
   var owners: List<Size?> = [none], owner: Size? = none, saved = List<Size?>()
   for index, step in steps {
+    spec state = meaning.state_after(steps, index, rule)
+
+    invariant owner == state.owner and saved.size == state.saved.size
+    invariant every depth, earlier in saved { earlier == state.saved[depth] }
+    invariant owners.size == index + 1
+    invariant every count, found in owners {
+      found == meaning.state_after(steps, count, rule).owner
+    }
+
     match step.action {
       :disable => if step.covers(rule) { owner = index }
       :enable => if step.covers(rule) { owner = none }
@@ -47,6 +83,12 @@ internal fn block_owners(steps: [Step], rule: Str) -> List<Size?> {
 
 // The narrowest kind of directive wins. The steps have to be the ones that the timeline is of.
 pub fn Timeline.owner(self, steps: [Step], at: Position) -> Size? {
+  claim every rule: Text {
+    if meaning.is_in_order(steps) and @is_of(steps, rule) {
+      result == meaning.responsible(steps, rule, at)
+    }
+  }
+
   steps_taken = steps.partition_point(step => step.start <= at)
   @line_owners.get(at.line) else @block_owners[steps_taken] else @file_owner
 }

@@ -1,0 +1,73 @@
+// What a file's steps mean, in the slow and plain terms that the claims use. None of it is
+// compiled.
+import ./timeline { Position, Step }
+
+pub spec fn is_about(step: Step, rule: Str) -> Bool {
+  any rules in step.targets { rules.value.has(rule) }
+}
+
+// For one rule, the disable that's in force, and those that each open save will bring back.
+pub spec data State { owner: Int?, saved: List<Int?> }
+
+pub spec fn state_after(steps: [Step], count: Int, rule: Str) -> State {
+  decreases count
+
+  if count <= 0 or count > steps.size { return State { owner: none, saved: [] } }
+  before = state_after(steps, count - 1, rule)
+  step = steps[count - 1]
+  depth = before.saved.size
+  match step.action {
+    :disable if is_about(step, rule) => State { owner: count - 1, saved: before.saved }
+    :enable if is_about(step, rule) => State { owner: none, saved: before.saved }
+    :save => State { owner: before.owner, saved: before.saved + [before.owner] }
+    :restore if depth > 0 => State {
+      owner: before.saved[depth - 1],
+      saved: before.saved[..depth - 1],
+    }
+    else => before
+  }
+}
+
+pub spec fn silences_line(step: Step, line: Int, rule: Str) -> Bool {
+  step.action is :silence_line(silenced) and silenced == line and is_about(step, rule)
+}
+
+pub spec fn silences_file(step: Step, rule: Str) -> Bool {
+  step.action is :silence_file and is_about(step, rule)
+}
+
+// The last of the first `count` steps that silences the rule on this line.
+pub spec fn line_owner(steps: [Step], count: Int, line: Int, rule: Str) -> Int? {
+  decreases count
+
+  if count <= 0 or count > steps.size { return none }
+  if silences_line(steps[count - 1], line, rule) { return count - 1 }
+  line_owner(steps, count - 1, line, rule)
+}
+
+// The last of the first `count` steps that silences the rule in the whole file.
+pub spec fn file_owner(steps: [Step], count: Int, rule: Str) -> Int? {
+  decreases count
+
+  if count <= 0 or count > steps.size { return none }
+  if silences_file(steps[count - 1], rule) { return count - 1 }
+  file_owner(steps, count - 1, rule)
+}
+
+pub spec fn is_in_order(steps: [Step]) -> Bool {
+  every j in 0..steps.size {
+    every i in 0..j { steps[i].start <= steps[j].start }
+  }
+}
+
+// How many steps come at or before a position.
+pub spec fn steps_taken(steps: [Step], at: Position) -> Int {
+  steps.find_where(step => step.start > at) else steps.size
+}
+
+// The step that's responsible for silencing a rule at a position.
+pub spec fn responsible(steps: [Step], rule: Str, at: Position) -> Int? {
+  line_owner(steps, steps.size, at.line, rule)
+    else state_after(steps, steps_taken(steps, at), rule).owner
+    else file_owner(steps, steps.size, rule)
+}
