@@ -15,8 +15,17 @@ pub fn Directive.reason(self) -> Text? {
   if @reading is :understood(instruction) { instruction.reason } else { none }
 }
 
+// Whether a directive was understood, and its last day hasn't passed.
+pub spec fn Directive.is_in_force(self, today: Date) -> Bool {
+  @reading is :understood(instruction) and today <= (instruction.expiry else today)
+}
+
 // Returns the directives in the order of their positions.
 internal fn find_directives(comments: [Comment], prefix: Str, catalog: Catalog) -> List<Directive> {
+  claim every j in 0..result.size {
+    every i in 0..j { result[i].start <= result[j].start }
+  }
+
   var directives = List<Directive>()
   for index, comment in comments {
     reading = read_comment(comment.text, prefix, catalog) else continue
@@ -35,6 +44,9 @@ internal fn has_expired(instruction: Instruction, today: Date) -> Bool {
 
 // The content lines have to be sorted.
 internal fn step_for(directive: Directive, catalog: Catalog, content: [Line], today: Date) -> Step {
+  claim result.start == directive.start
+  claim directive.is_in_force(today) or result.action is :nothing
+
   start = directive.start
   if directive.reading is :understood(instruction) and not has_expired(instruction, today) {
     action: Action = match instruction.verb {

@@ -9,8 +9,21 @@ pub spec fn is_about(step: Step, rule: Str) -> Bool {
 // For one rule, the disable that's in force, and those that each open save will bring back.
 pub spec data State { owner: Int?, saved: List<Int?> }
 
+pub spec fn is_none_or_disable(steps: [Step], count: Int, rule: Str, owner: Int?) -> Bool {
+  if owner is some(index) {
+    0 <= index < count
+      and index < steps.size
+      and steps[index].action is :disable
+      and is_about(steps[index], rule)
+  } else {
+    true
+  }
+}
+
 pub spec fn state_after(steps: [Step], count: Int, rule: Str) -> State {
   decreases count
+  claim is_none_or_disable(steps, count, rule, result.owner)
+  claim every owner in result.saved { is_none_or_disable(steps, count, rule, owner) }
 
   if count <= 0 or count > steps.size { return State { owner: none, saved: [] } }
   before = state_after(steps, count - 1, rule)
@@ -39,6 +52,9 @@ pub spec fn silences_file(step: Step, rule: Str) -> Bool {
 // The last of the first `count` steps that silences the rule on this line.
 pub spec fn line_owner(steps: [Step], count: Int, line: Int, rule: Str) -> Int? {
   decreases count
+  claim if result is some(index) {
+    0 <= index < steps.size and silences_line(steps[index], line, rule)
+  }
 
   if count <= 0 or count > steps.size { return none }
   if silences_line(steps[count - 1], line, rule) { return count - 1 }
@@ -48,6 +64,9 @@ pub spec fn line_owner(steps: [Step], count: Int, line: Int, rule: Str) -> Int? 
 // The last of the first `count` steps that silences the rule in the whole file.
 pub spec fn file_owner(steps: [Step], count: Int, rule: Str) -> Int? {
   decreases count
+  claim if result is some(index) {
+    0 <= index < steps.size and silences_file(steps[index], rule)
+  }
 
   if count <= 0 or count > steps.size { return none }
   if silences_file(steps[count - 1], rule) { return count - 1 }
@@ -65,8 +84,20 @@ pub spec fn steps_taken(steps: [Step], at: Position) -> Int {
   steps.find_where(step => step.start > at) else steps.size
 }
 
+// Whether a step could be to blame for a finding, whatever the other steps do.
+pub spec fn reaches(step: Step, rule: Str, at: Position) -> Bool {
+  is_about(step, rule) and match step.action {
+    :silence_line(line) => line == at.line
+    :silence_file => true
+    :disable => step.start <= at
+    :nothing | :enable | :save | :restore => false
+  }
+}
+
 // The step that's responsible for silencing a rule at a position.
 pub spec fn responsible(steps: [Step], rule: Str, at: Position) -> Int? {
+  claim if result is some(index) { 0 <= index < steps.size and reaches(steps[index], rule, at) }
+
   line_owner(steps, steps.size, at.line, rule)
     else state_after(steps, steps_taken(steps, at), rule).owner
     else file_owner(steps, steps.size, rule)

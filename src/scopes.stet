@@ -2,6 +2,7 @@
 import time { Date }
 import ./catalog { Catalog, Group, RuleSet, SetupError }
 import ./directives { Comment, Directive, find_directives, step_for }
+import ./meaning { is_in_order, reaches, responsible }
 import ./problems { Problem, defect_of }
 import ./regions { Region, regions_of }
 import ./timeline { Line, Position, Step, Timeline }
@@ -31,6 +32,12 @@ pub type Scopes {
   rules: RuleSet,
   today: Date,
 }
+  claim @steps.size == @directives.size and is_in_order(@steps)
+
+  // A malformed, misspelled or expired directive does nothing at all.
+  claim every index, directive in @directives {
+    directive.is_in_force(@today) or @steps[index].action is :nothing
+  }
 
 // Returns the regions where a rule is off, in order and without overlaps, or none if the tool has
 // no such rule.
@@ -50,9 +57,33 @@ pub data Report { shown: List<Size>, silenced: List<Silenced>, problems: List<Pr
 
 // A finding whose rule the parser wasn't told of, such as a syntax error, is always shown.
 pub fn Scopes.report(self, findings: [Finding]) -> Report {
+  // Every finding is shown or silenced, exactly once.
+  claim every index in 0..findings.size {
+    result.shown.count(shown => shown == index)
+        + result.silenced.count(entry => entry.finding == index)
+      == 1
+  }
+
+  claim every index in result.shown { index < findings.size and @blame(findings[index]) is none }
+  claim every entry in result.silenced {
+    entry.finding < findings.size and @blame(findings[entry.finding]) == entry.directive
+  }
+
+  // Nothing is hidden by a directive that's void, or that's about another rule or another place.
+  claim every entry in result.silenced {
+    spec finding = findings[entry.finding]
+    @directives[entry.directive].is_in_force(@today)
+      and reaches(@steps[entry.directive], finding.rule, finding.position)
+  }
+
   owners = @owners_of(findings)
   var shown = List<Size>(), silenced = List<Silenced>()
   for finding, owner in owners {
+    invariant every index in 0..findings.size {
+      shown.count(other => other == index) + silenced.count(entry => entry.finding == index)
+        == if index < finding { 1 } else { 0 }
+    }
+
     match owner {
       some(directive) => silenced.push(Silenced { finding, directive })
       none => shown.push(finding)
@@ -60,6 +91,10 @@ pub fn Scopes.report(self, findings: [Finding]) -> Report {
   }
 
   Report { shown, silenced, problems: @problems(findings, owners) }
+}
+
+pub spec fn Scopes.blame(self, finding: Finding) -> Int? {
+  responsible(@steps, finding.rule, finding.position)
 }
 
 fn Scopes.problems(self, findings: [Finding], owners: [Size?]) -> List<Problem> {
@@ -89,10 +124,25 @@ fn Scopes.problems(self, findings: [Finding], owners: [Size?]) -> List<Problem> 
 
 // This takes the rules one at a time, so that only one timeline is ever in memory.
 fn Scopes.owners_of(self, findings: [Finding]) -> List<Size?> {
+  claim result.size == findings.size
+  claim every index, finding in findings { result[index] == @blame(finding) }
+
   var owners = List<Size?>.filled(findings.size, none)
-  for rule, indexes in indexes_by_rule(findings) {
+  by_rule = indexes_by_rule(findings)
+  for rule, indexes in by_rule {
+    invariant owners.size == findings.size
+    invariant every index, finding in findings {
+      _rest.has(finding.rule) or owners[index] == @blame(finding)
+    }
+
     timeline = Timeline.of(@steps, rule)
-    for index in indexes {
+    spec before = owners
+    for done, index in indexes {
+      invariant owners.size == findings.size
+      invariant every other, finding in findings {
+        owners[other] == if indexes[..done].has(other) { @blame(finding) } else { before[other] }
+      }
+
       owners[index] = timeline.owner(@steps, findings[index].position)
     }
   }
@@ -101,6 +151,14 @@ fn Scopes.owners_of(self, findings: [Finding]) -> List<Size?> {
 }
 
 fn indexes_by_rule(findings: [Finding]) -> Map<Text, List<Size>> {
+  claim every rule, indexes in result {
+    every index in indexes { index < findings.size and findings[index].rule == rule }
+  }
+
+  claim every index, finding in findings {
+    result.get(finding.rule) is some(indexes) and indexes.has(index)
+  }
+
   var indexes = Map<Text, List<Size>>()
   for index, finding in findings { indexes.get_or_insert(finding.rule, []).push(index) }
   indexes
