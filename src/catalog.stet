@@ -34,6 +34,7 @@ fn is_writable(name: Str) -> Bool {
 }
 
 pub type Catalog { pub readonly all_rules: RuleSet, meanings: Map<Text, RuleSet> }
+  claim every _, rules in @meanings { @all_rules.value.has_all(rules.value) }
 
 pub fn Catalog.new(rules: [Text], groups: [Group]) -> Catalog {
   all_rules = Set.of(rules)

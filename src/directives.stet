@@ -46,6 +46,7 @@ internal fn has_expired(instruction: Instruction, today: Date) -> Bool {
 internal fn step_for(directive: Directive, catalog: Catalog, content: [Line], today: Date) -> Step {
   claim result.start == directive.start
   claim directive.is_in_force(today) or result.action is :nothing
+  claim every rules in result.targets { catalog.all_rules.value.has_all(rules.value) }
 
   start = directive.start
   if directive.reading is :understood(instruction) and not has_expired(instruction, today) {
@@ -72,6 +73,8 @@ fn silence_line_after(last_line: Line, content: [Line]) -> Action {
 
 // Returns one set for each name, or the set of all rules if there are no names.
 fn targets_of(names: [Text], catalog: Catalog) -> List<RuleSet> {
+  claim every rules in result { catalog.all_rules.value.has_all(rules.value) }
+
   if names.is_empty() { return [catalog.all_rules] }
   names.map(name => catalog.rules_named(name) else panic("an understood directive's names exist"))
 }

@@ -102,3 +102,30 @@ pub spec fn responsible(steps: [Step], rule: Str, at: Position) -> Int? {
     else state_after(steps, steps_taken(steps, at), rule).owner
     else file_owner(steps, steps.size, rule)
 }
+
+// How many saves are waiting for a restore after the first `count` steps.
+pub spec fn depth_after(steps: [Step], count: Int) -> Int {
+  decreases count
+  claim result >= 0
+
+  if count <= 0 or count > steps.size { return 0 }
+  depth = depth_after(steps, count - 1)
+  action = steps[count - 1].action
+  if action is :save {
+    depth + 1
+  } else if action is :restore and depth > 0 {
+    depth - 1
+  } else {
+    depth
+  }
+}
+
+// Whether a step leaves a rule's state alone, unless that's by silencing the rule itself.
+pub spec fn is_idle(steps: [Step], index: Int, rule: Str) -> Bool {
+  0 <= index < steps.size and match steps[index].action {
+    :save => false
+    :restore => depth_after(steps, index) == 0
+    :enable => not is_about(steps[index], rule) or state_after(steps, index, rule).owner is none
+    :nothing | :silence_line(_) | :silence_file | :disable => true
+  }
+}

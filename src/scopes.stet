@@ -2,7 +2,7 @@
 import time { Date }
 import ./catalog { Catalog, Group, RuleSet, SetupError }
 import ./directives { Comment, Directive, find_directives, step_for }
-import ./meaning { is_in_order, reaches, responsible }
+import ./meaning { is_idle, is_in_order, reaches, responsible }
 import ./problems { Problem, defect_of }
 import ./regions { Region, regions_of }
 import ./timeline { Line, Position, Step, Timeline }
@@ -28,11 +28,14 @@ pub fn Parser.parse(self, comments: [Comment], content_lines: [Line], today: Dat
 // One file's directives, in the order of their positions. Results refer to them by index.
 pub type Scopes {
   pub readonly directives: List<Directive>,
-  steps: List<Step>,
+  internal readonly steps: List<Step>,
   rules: RuleSet,
   today: Date,
 }
   claim @steps.size == @directives.size and is_in_order(@steps)
+  claim every step in @steps {
+    every rules in step.targets { @rules.value.has_all(rules.value) }
+  }
 
   // A malformed, misspelled or expired directive does nothing at all.
   claim every index, directive in @directives {
@@ -76,6 +79,10 @@ pub fn Scopes.report(self, findings: [Finding]) -> Report {
       and reaches(@steps[entry.directive], finding.rule, finding.position)
   }
 
+  claim every problem in result.problems {
+    if problem.kind is :unused { @is_needless(problem.directive, findings) }
+  }
+
   owners = @owners_of(findings)
   var shown = List<Size>(), silenced = List<Silenced>()
   for finding, owner in owners {
@@ -97,7 +104,20 @@ pub spec fn Scopes.blame(self, finding: Finding) -> Int? {
   responsible(@steps, finding.rule, finding.position)
 }
 
+// What removal_law.stet needs to know of a directive, to show that it can be removed.
+pub spec fn Scopes.is_needless(self, directive: Int, findings: [Finding]) -> Bool {
+  every finding in findings {
+    @blame(finding) != directive and is_idle(@steps, directive, finding.rule)
+  }
+}
+
 fn Scopes.problems(self, findings: [Finding], owners: [Size?]) -> List<Problem> {
+  proved require owners.size == findings.size
+  proved require every index, finding in findings { owners[index] == @blame(finding) }
+  claim every problem in result {
+    if problem.kind is :unused { @is_needless(problem.directive, findings) }
+  }
+
   is_used = used_steps(@steps, @rules.value, owners)
   silenced_rules = rules_by_owner(findings, owners)
   unclosed = unclosed_steps(@steps)

@@ -1,11 +1,23 @@
 // Finds the steps, and the names in them, that did something.
 import ./directives { Directive }
+import ./meaning { depth_after, is_idle }
 import ./timeline { Step, block_owners }
 
 // A step is used if it owns a finding, ends a block for some rule, saves, or restores something
 // that was saved. A save and its restore always count, since removing just one of them would pair
 // the other with a different partner.
 internal fn used_steps(steps: [Step], rules: Set<Text>, owners: [Size?]) -> List<Bool> {
+  claim result.size == steps.size
+  claim every index in 0..steps.size { result[index] or not owners.has(index) }
+  claim every index, step in steps {
+    result[index] or match step.action {
+      :save => false
+      :restore => depth_after(steps, index) == 0
+      :enable => every rule in rules { is_idle(steps, index, rule) }
+      else => true
+    }
+  }
+
   var is_used = List.filled(steps.size, false)
   for owner in owners {
     if owner is some(index) { is_used[index] = true }
@@ -13,15 +25,36 @@ internal fn used_steps(steps: [Step], rules: Set<Text>, owners: [Size?]) -> List
 
   mark_saves_and_restores(edit is_used, steps)
   if steps.any(step => step.action is :enable) {
-    for rule in rules { mark_enables(edit is_used, steps, rule) }
+    spec before = is_used
+    for rule in rules {
+      invariant is_used.size == steps.size
+      invariant every index, was_used in before { is_used[index] or not was_used }
+      invariant every index, step in steps {
+        if step.action is :enable and not is_used[index] {
+          every done in rules { _rest.has(done) or is_idle(steps, index, done) }
+        }
+      }
+
+      mark_enables(edit is_used, steps, rule)
+    }
   }
 
   is_used
 }
 
 fn mark_saves_and_restores(edit is_used: [Bool], steps: [Step]) {
+  require is_used.size == steps.size
+  claim every index, step in steps {
+    is_used[index]
+      == ((old is_used)[index]
+        or step.action is :save
+        or (step.action is :restore and depth_after(steps, index) > 0))
+  }
+
   var depth = 0
   for index, step in steps {
+    invariant depth == depth_after(steps, index)
+
     if step.action is :save {
       is_used[index] = true
       depth += 1
@@ -33,6 +66,12 @@ fn mark_saves_and_restores(edit is_used: [Bool], steps: [Step]) {
 }
 
 fn mark_enables(edit is_used: [Bool], steps: [Step], rule: Str) {
+  require is_used.size == steps.size
+  claim every index, step in steps {
+    is_used[index]
+      == ((old is_used)[index] or (step.action is :enable and not is_idle(steps, index, rule)))
+  }
+
   owners = block_owners(steps, rule)
   for index, step in steps {
     if step.action is :enable and owners[index] != owners[index + 1] { is_used[index] = true }
