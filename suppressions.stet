@@ -6,6 +6,9 @@
 
 pub module
 
+// Comments come from files that anyone may have written, so each index and sum has to be proved.
+must only panic explicitly
+
 import ./src/catalog
 import ./src/directives
 import ./src/problems

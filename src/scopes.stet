@@ -185,6 +185,8 @@ fn indexes_by_rule(findings: [Finding]) -> Map<Text, List<Size>> {
 }
 
 fn rules_by_owner(findings: [Finding], owners: [Size?]) -> Map<Size, Set<Text>> {
+  require owners.size == findings.size
+
   var rules = Map<Size, Set<Text>>()
   for index, finding in findings {
     if owners[index] is some(owner) { rules.get_or_insert(owner, Set()).add(finding.rule) }

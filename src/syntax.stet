@@ -3,6 +3,8 @@ import spelling
 import time { Date }
 import ./catalog { Catalog, expiry_marker, is_reason_marker, name_separators }
 
+const whitespace = ascii_set_where(c => c.is_space())
+
 // Only a verb that silences can expire, since an enable that expired would switch its rules off.
 pub table Verb      | word: Str           | takes_names: Bool | can_expire: Bool {
   disable_line      | "disable-line"      | true              | true
@@ -107,17 +109,14 @@ fn read_arguments(verb: Verb, text: Str) -> Instruction fails Mistake {
 
 // The marker has to be a word of its own, or "disable --no-tabs" would silence every rule.
 fn cut_reason(text: Str) -> (Str, Str?) {
-  var start = 0
-  for word in text.split_in(whitespace) {
+  for start, byte in text.bytes {
+    if byte != '-' or (start > 0 and not text[start - 1].is_space()) { continue }
+    (word, rest) = text[start..].cut_in(whitespace)
     if is_reason_marker(word) {
-      reason = text[start + word.size..].trim()
+      reason = (rest else "").trim()
       return (text[..start], if reason.is_empty() { none } else { reason })
     }
-
-    start += word.size + 1
   }
 
   (text, none)
 }
-
-const whitespace = ascii_set_where(c => c.is_space())

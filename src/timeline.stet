@@ -83,6 +83,7 @@ internal fn block_owners(steps: [Step], rule: Str) -> List<Size?> {
 
 // The narrowest kind of directive wins. The steps have to be the ones that the timeline is of.
 pub fn Timeline.owner(self, steps: [Step], at: Position) -> Size? {
+  require @block_owners.size == steps.size + 1
   claim every rule: Text {
     if meaning.is_in_order(steps) and @is_of(steps, rule) {
       result == meaning.responsible(steps, rule, at)

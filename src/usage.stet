@@ -7,6 +7,10 @@ import ./timeline { Step, block_owners }
 // that was saved. A save and its restore always count, since removing just one of them would pair
 // the other with a different partner.
 internal fn used_steps(steps: [Step], rules: Set<Text>, owners: [Size?]) -> List<Bool> {
+  proved require every owner in owners {
+    if owner is some(index) { index < steps.size }
+  }
+
   claim result.size == steps.size
   claim every index in 0..steps.size { result[index] or not owners.has(index) }
   claim every index, step in steps {
@@ -83,7 +87,8 @@ internal fn unused_names(directive: Directive, step: Step, silenced: Set<Text>) 
   :understood(instruction) = directive.reading else panic("only an understood directive silences")
   var unused = List<Text>()
   for index, name in instruction.names {
-    if not step.targets[index].value.has_any(silenced) { unused.push(name) }
+    rules = step.targets.get(index) else panic("a step has a target for each name")
+    if not rules.value.has_any(silenced) { unused.push(name) }
   }
 
   unused
