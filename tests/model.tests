@@ -106,14 +106,25 @@ fn is_unused(rows: [Row], row: Int) -> Bool {
     :restore => partner(rows, row) is none
     :enable =>
       rules.all(r => not rows[row].does(:enable, r) or open_blocks(rows, row, r).is_empty())
-    else => {
-      for index, other in rows {
-        if other.code.written.words().any(r => responsible(rows, index, r) == row) { return false }
-      }
+    else => not rules.any(rule => silences_any(rows, row, rule))
+  }
+}
 
-      true
+fn silences_any(rows: [Row], row: Int, rule: Str) -> Bool {
+  for index, other in rows {
+    if other.code.written.words().has(rule) and responsible(rows, index, rule) == row {
+      return true
     }
   }
+
+  false
+}
+
+// Only a pair of names can be partly used.
+fn unused_names(rows: [Row], row: Int) -> List<Text> {
+  pair: List<Text> = ["a", "c"]
+  unused = pair.filter(rule => not silences_any(rows, row, rule))
+  if rows[row].names == :pair and unused.size == 1 { unused } else { [] }
 }
 
 fn is_never_closed(rows: [Row], row: Int) -> Bool {
@@ -151,6 +162,8 @@ fn expect_model(rows: [Row]) {
     } else {
       expect kinds.has(:unused) == is_unused(rows, index)
       expect kinds.has(:never_closed) == is_never_closed(rows, index)
+      expect kinds.flat_map(kind => if kind is :unused_names(names) { names } else { [] })
+        == unused_names(rows, index)
     }
   }
 }
