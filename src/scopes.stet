@@ -19,6 +19,8 @@ pub fn Parser.new(prefix: Str, rules: [Text], groups: [Group] = []) -> Parser fa
 
 // The comments and the lines that hold content may be in any order.
 pub fn Parser.parse(self, comments: [Comment], content_lines: [Line], today: Date) -> Scopes {
+  claim result.today == today
+
   directives = find_directives(comments, @prefix, @catalog)
   content = content_lines.sorted()
   steps = directives.map(directive => step_for(directive, @catalog, content, today))
@@ -33,6 +35,7 @@ pub type Scopes {
   today: Date,
 }
   claim @steps.size == @directives.size and is_in_order(@steps)
+  claim every index, directive in @directives { @steps[index].start == directive.start }
   claim every step in @steps {
     every rules in step.targets { @rules.value.has_all(rules.value) }
   }
