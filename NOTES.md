@@ -16,3 +16,22 @@
 4. A malformed, misspelled or expired directive silences nothing.
 5. Removing any of the directives that are reported as unused changes no finding.
 6. A finding is silenced exactly when it lies in one of its rule's regions.
+
+## Other rules that a user would notice
+- A comment holds at most one directive, and has to begin with it. Case matters.
+- A prefix that ends in a letter or a digit has to be followed by white space.
+- Any comment that begins with the prefix is a directive, so a tool with other commands under the
+  same prefix should leave those comments out.
+- With an empty prefix, a comment is a directive if its first word is a verb, begins with
+  `disable-`, or has a hyphen and is close to a verb.
+- The `--` before a reason has to be a word of its own, and may have more dashes.
+- Only a directive that disables can have an expiry date. A date inside its reason, written with
+  `until=`, makes it malformed, and so does a comma with no names.
+- A finding of a rule that the parser wasn't told of is always shown.
+- A group holds rules and not other groups. An empty group silences nothing.
+- Setup fails for a name that no directive could spell, a group whose name is taken, or a group
+  that lists an unknown rule.
+- Comments at the same position act in the order that they were passed in.
+- The `enable` of an unused block is only reported once the `disable` is gone, since removing it
+  alone could silence more. A `save` and its `restore` are never reported as unused.
+- A directive that's ignored has just that one problem. An unused block can also be never closed.

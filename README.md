@@ -1,3 +1,104 @@
 # suppressions
-Parses comments like `disable-next-line` and `enable rule-a` into the exact regions where each named
-check is switched off, and reports suppressions that did nothing.
+A package for spell checkers, style checkers and coverage tools whose users silence them with
+comments like `disable-next-line` and `enable rule-a`. It works out the exact regions where each
+check is off, sorts your findings into shown and silenced, and lists the directives that are unused,
+expired, misspelled or never closed. It reads no files and no clock.
+
+Add it with `stet add DIR scope/suppressions`, where DIR is this folder.
+
+```stet
+import time
+import scope/suppressions { Comment, Finding, Group, Parser, Position }
+
+fn main() {
+  parser = Parser.new("lint:", ["no-tabs", "no-goto"], [Group { name: "style", rules: ["no-tabs"] }])
+
+  comments = [
+    Comment { text: "lint: disable-next-line style -- a table", start: Position { line: 1, column: 1 } },
+    Comment { text: "lint: disable-line no-gotto", start: Position { line: 4, column: 12 } },
+  ]
+
+  findings = [
+    Finding { rule: "no-tabs", position: Position { line: 3, column: 5 } },
+    Finding { rule: "no-goto", position: Position { line: 4, column: 1 } },
+  ]
+
+  content_lines: List<suppressions.Line> = [3, 4]
+  scopes = parser.parse(comments, content_lines, time.date(Clock.now()))
+  report = scopes.report(findings)
+
+  for index in report.shown { Console.print("shown: {findings[index].rule}") }
+  for entry in report.silenced {
+    line = scopes.directives[entry.directive].start.line
+    Console.print("silenced by line {line}: {findings[entry.finding].rule}")
+  }
+
+  for problem in report.problems {
+    Console.print("line {scopes.directives[problem.directive].start.line}: {problem.kind}")
+  }
+}
+```
+```text
+shown: no-goto
+silenced by line 1: no-tabs
+line 4: ignored, because "no-gotto" is unknown (did you mean "no-goto"?)
+```
+
+Pass each comment's text **without its markers**, such as `//` or `*/`, and give a comment of
+several lines its `last_line`. Lines and columns count from 1. Content lines are those that aren't
+blank or just a comment. `scopes.regions(rule)` lists where a rule is off, and because of which
+directive. A directive's `comment` is its index among your comments. demo/main.stet is a whole,
+tiny checker.
+
+## Directives
+
+    PREFIX VERB [NAME, …] [until=YYYY-MM-DD] [-- REASON]
+
+The prefix is yours, such as `lint:` or `eslint-`, and may be empty. Names are rules or groups,
+separated by commas or spaces. No names means every rule. A directive works through its `until` day.
+
+| Verb | What it does |
+|-|-|
+| `disable-line` | Silences the line that the comment starts on. |
+| `disable-next-line` | Silences the first content line after the comment. |
+| `disable`, `enable` | Start and end a block, at the column where the comment starts. Blocks don't nest, and `enable` ends only blocks. |
+| `save`, `restore` | Remember which blocks are in force, and bring them back. These nest, and take no names. |
+| `disable-file` | Silences the whole file, wherever the comment is. |
+
+Where directives overlap, a line's is responsible before a block's, and a block's before the file's.
+Among those of one kind, it's the latest.
+
+| Problem | What it means |
+|-|-|
+| `malformed`, `misspelled`, `expired` | The whole directive is ignored. A misspelling comes with a suggestion, if one is close. |
+| `unused` | It's responsible for no finding, or is an `enable` that ends no block, or a `restore` with nothing saved. |
+| `unused_names` | It silenced something, but these names in it didn't. |
+| `never_closed` | A `disable` or a `save` is still open at the end of the file. Such a block does silence to the end. |
+
+"Unused" is about the findings that you pass, so pass all of a file's findings in one call.
+
+## What's proved
+These hold for any list of directives, once each has been read, and its verb, names and line have
+been worked out.
+- Every finding is either shown or silenced, exactly once. It's silenced just when the rules above
+  for lines, blocks, saved states and files say so, and it names the directive that they make
+  responsible. That directive is about the finding's rule, and is a whole-file one, one for its line,
+  or a block that starts at or before it.
+- A directive that was read as malformed or misspelled, or whose last day has passed, silences
+  nothing, and has no effect on any other.
+- A `restore` brings back exactly the blocks that were in force at its matching `save`.
+- Removing any number of the directives that are reported as unused leaves each finding shown or
+  silenced as it was, by the same directive. This takes the findings, the content lines and the other
+  comments to stay where they are.
+- No index or sum in the package's own code can go out of range. Three assumptions about its own
+  bookkeeping are checked at run time.
+
+## What's only tested
+- Finding and reading the directives, including what counts as malformed, and working out each one's
+  verb, names and line.
+- The regions, which are compared with the verdicts at each position of random files.
+- That each problem is reported when it should be, which is compared with a plain model on random
+  files. The same tests really delete the unused directives, and parse the file again.
+
+A report's time grows with the number of rules times the number of directives. test/large.stet has
+500 rules, 100,000 directives and a million findings, and takes about 2 seconds and 110 MB.
