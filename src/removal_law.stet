@@ -40,6 +40,7 @@ pub proof fn removing_unused_changes_no_finding(
   require lacks_only_unused(before.steps, after.steps, report)
   claim after.blame(finding) == before.blame(finding)
 
+  // By the claims of `report`, no removed step was responsible for a finding or changed any state.
   prove every index in 0..before.steps.size {
     is_kept(before.steps, after.steps, index) or before.is_needless(index, findings)
   }

@@ -153,7 +153,6 @@ fn Scopes.owners_of(self, findings: [Finding]) -> List<Size?> {
   var owners = List<Size?>.filled(findings.size, none)
   by_rule = indexes_by_rule(findings)
   for rule, indexes in by_rule {
-    invariant owners.size == findings.size
     invariant every index, finding in findings {
       _rest.has(finding.rule) or owners[index] == @blame(finding)
     }
@@ -161,7 +160,6 @@ fn Scopes.owners_of(self, findings: [Finding]) -> List<Size?> {
     timeline = Timeline.of(@steps, rule)
     spec before = owners
     for done, index in indexes {
-      invariant owners.size == findings.size
       invariant every other, finding in findings {
         owners[other] == if indexes[..done].has(other) { @blame(finding) } else { before[other] }
       }

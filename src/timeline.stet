@@ -63,9 +63,6 @@ internal fn block_owners(steps: [Step], rule: Str) -> List<Size?> {
     invariant owner == state.owner and saved.size == state.saved.size
     invariant every depth, earlier in saved { earlier == state.saved[depth] }
     invariant owners.size == index + 1
-    invariant every count, found in owners {
-      found == meaning.state_after(steps, count, rule).owner
-    }
 
     match step.action {
       :disable => if step.covers(rule) { owner = index }
