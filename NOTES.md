@@ -27,6 +27,7 @@
 - The `--` before a reason has to be a word of its own, and may have more dashes.
 - Only a directive that disables can have an expiry date. A date inside its reason, written with
   `until=`, makes it malformed, and so does a comma with no names.
+- A suggestion is the closest word within one slip, or two if what was typed has over five characters.
 - A finding of a rule that the parser wasn't told of is always shown.
 - A group holds rules and not other groups. An empty group silences nothing.
 - Setup fails for a name that no directive could spell, a group whose name is taken, or a group

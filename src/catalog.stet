@@ -1,5 +1,5 @@
 // The rules and groups that a tool has, and what each name in a directive stands for.
-import spelling
+import ./suggest { likely_meant }
 
 // A set is shared, so that a directive that names a large group doesn't copy it.
 pub type RuleSet = Frozen<Set<Text>>
@@ -64,5 +64,5 @@ pub fn Catalog.rules_named(self, name: Str) -> RuleSet? { @meanings.get(name) }
 pub fn Catalog.suggestion(self, typed: Str) -> Text? {
   var names = List<Str>()
   for name, _ in @meanings { names.push(name) }
-  names[try spelling.likely_meant(typed, names)]
+  likely_meant(typed, names)
 }

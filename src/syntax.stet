@@ -1,7 +1,7 @@
 // Reads one comment: PREFIX VERB [NAME, …] [until=YYYY-MM-DD] [-- REASON]
-import spelling
 import time { Date }
 import ./catalog { Catalog, expiry_marker, is_reason_marker, name_separators }
+import ./suggest { likely_meant }
 
 const whitespace = ascii_set_where(c => c.is_space())
 
@@ -75,10 +75,7 @@ fn looks_like_verb(word: Str) -> Bool {
     or (word.has('-') and suggested_verb(word) is not none)
 }
 
-fn suggested_verb(typed: Str) -> Text? {
-  words = Verb.all.map(verb => verb.word)
-  words[try spelling.likely_meant(typed, words)]
-}
+fn suggested_verb(typed: Str) -> Text? { likely_meant(typed, Verb.all.map(verb => verb.word)) }
 
 fn read_arguments(verb: Verb, text: Str) -> Instruction fails Mistake {
   (arguments, reason) = cut_reason(text)
