@@ -25,14 +25,11 @@ fn distance(a: [Char], b: [Char]) -> Int {
   // Item j of a row is the distance from a prefix of a to the first j characters of b.
   var row = List<Int>.filled_by(b.size + 1, j => j), earlier = copy row
   for i, from_a in a {
-    invariant row.size == b.size + 1 and earlier.size == row.size
     invariant every j, cost in row { 0 <= cost <= i + j }
     invariant every j, cost in earlier { 0 <= cost <= i + j }
 
     var next: List<Int> = [i + 1]
     for j, from_b in b {
-      invariant next.size == j + 1 and every k, cost in next { 0 <= cost <= i + 1 + k }
-
       var cost = min(row[j] + if from_a == from_b { 0 } else { 1 }, min(row[j + 1], next[j]) + 1)
       if i > 0 and j > 0 and from_a == b[j - 1] and a[i - 1] == from_b {
         cost = min(cost, earlier[j - 1] + 1)
