@@ -35,3 +35,10 @@ test "a group holds only rules" {
     [inner, Group { name: "outer", rules: ["inner"] }],
   ) fails :unknown_member("inner")
 }
+
+test "a refusal says which name is at fault" {
+  expect "{SetupError.unwritable_name("a b")}" == `a directive couldn't name "a b"`
+  expect "{SetupError.name_taken("g")}"
+    == `the group "g" has the name of a rule or of another group`
+  expect "{SetupError.unknown_member("x")}" == `a group lists "x", which isn't a rule`
+}

@@ -15,3 +15,35 @@ test "a distant word isn't suggested" {
   expect likely_meant(each("", "x", "sole", "restaurant"), ["y", "save", "restore"]) is none
   expect likely_meant("save".repeat(100_000), ["save"]) is none
 }
+
+test "a word of over five characters is allowed two slips, and a shorter one is allowed one" {
+  expect likely_meant(each("abcdXY", "abcdefXY", "bacdfe"), ["abcdef"]) == "abcdef"
+  expect likely_meant(each("abcXYZ", "abcdefXYZ", "abcdX", "àbcdé"), ["abcdef"]) is none
+  expect likely_meant(each("abcde", "abcXef"), ["abcdef"]) == "abcdef"
+}
+
+test "a closer word beats an earlier one" {
+  expect likely_meant("abcdef", ["abcdXY", "abcdeX", "abcXYf"]) == "abcdeX"
+}
+
+// The definition of the distance, which tries every slip at the front of the words.
+fn plain_distance(a: Str, b: Str) -> Int {
+  if a.is_empty() or b.is_empty() { return a.size + b.size }
+  changed = plain_distance(a[1..], b[1..]) + if a[0] == b[0] { 0 } else { 1 }
+  least = min(changed, 1 + min(plain_distance(a[1..], b), plain_distance(a, b[1..])))
+  is_swap = a.size > 1 and b.size > 1 and a[0] == b[1] and a[1] == b[0]
+  if is_swap { min(least, 1 + plain_distance(a[2..], b[2..])) } else { least }
+}
+
+test "the distance between any two short words is the plain one" {
+  var words: List<Text> = [""]
+  for _ in 0..3 {
+    words = [Text()] + words.flat_map(word => ["{word}a", "{word}b", "{word}c"])
+  }
+
+  for a in words {
+    for b in words {
+      expect distance(a.char_list(), b.char_list()) == plain_distance(a, b)
+    }
+  }
+}

@@ -78,3 +78,54 @@ test "any text after the prefix is answered" (verb: Verb, pieces: List<Text>) {
   expect reading("lint: {verb.word} {pieces.join(" ")}") is not none
   expect reading("lint:{pieces.join("")}") is not none
 }
+
+test "only the verbs that disable can expire" {
+  expiry = Date.of(2030, 1, 1)
+  for word in ["disable-line", "disable-next-line", "disable-file", "disable"] {
+    expect reading("lint: {word} until=2030-01-01") is some(:understood(instruction))
+      and instruction.expiry == expiry
+    expect reading("lint: {word} -- until=2030-01-01") == :malformed(:expiry_in_reason)
+  }
+
+  for word in ["enable", "save", "restore"] {
+    expect reading("lint: {word} until=2030-01-01") == :malformed(:expiry_not_allowed)
+    expect reading("lint: {word} -- until=2030-01-01") is some(:understood(instruction))
+      and instruction.expiry is none
+      and instruction.reason == "until=2030-01-01"
+  }
+}
+
+test "the dashes before a reason need white space on both sides" {
+  rest = each("rule-a-- why", "rule-a,-- why", "rule-a --why", "rule-a --, why")
+  expect reading("lint: disable {rest}") is some(:misspelled(_))
+}
+
+test "with no prefix, a word that begins with disable- is a directive, however far from a verb" {
+  expect reading("disable-everything-here", "")
+    == :misspelled([Typo { word: "disable-everything-here", suggestion: none }])
+}
+
+test "with no prefix, a near miss is a directive only if it has a hyphen" {
+  expect reading("disabel-line", "")
+    == :misspelled([Typo { word: "disabel-line", suggestion: "disable-line" }])
+  expect reading(each("disabel", "Disable", "restored", "re-enable-it"), "") is none
+}
+
+test "a prefix that ends in a letter or a digit is a whole word" {
+  prefix = each("lint", "LINT", "pep8")
+  expect reading("{prefix}save", prefix) is none
+  expect reading("{prefix}: save", prefix) is none
+  expect reading("{prefix}\nsave", prefix) == :understood(Instruction { verb: :save })
+  expect reading(prefix, prefix) == :malformed(:missing_verb)
+}
+
+test "case matters" {
+  expect reading("Lint: save") is none
+  expect reading("lint: Save") == :misspelled([Typo { word: "Save", suggestion: "save" }])
+  expect reading("lint: disable Style")
+    == :misspelled([Typo { word: "Style", suggestion: "style" }])
+}
+
+test "a comment holds just one directive" {
+  expect reading("lint: disable rule-a\nlint: enable rule-a") is some(:misspelled(_))
+}

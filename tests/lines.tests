@@ -1,4 +1,4 @@
-import suppressions { Comment, Finding, Silenced }
+import suppressions { Comment, Finding, Parser, Silenced }
 import ./helpers { at, checked, parser, silenced, today }
 
 test "disable-line silences the named rules on its own line" {
@@ -65,4 +65,17 @@ test "a directive knows its comment and its reason" {
 test "an empty file has an empty report" {
   report = checked([]).report
   expect report.shown.is_empty() and report.silenced.is_empty() and report.problems.is_empty()
+}
+
+test "disable-line silences the first line of a comment that has several" {
+  comment = Comment { text: "lint: disable-line\n a\n", start: at(2, 5), last_line: 4 }
+  findings = [1, 2, 3, 4, 5].map(line => Finding { rule: "a", position: at(line, 1) })
+  report = parser().parse([comment], [1, 2, 4, 5], today).report(findings)
+  expect report.silenced == [Silenced { finding: 1, directive: 0 }]
+}
+
+test "white space around the prefix is no part of it" {
+  comments = [Comment { text: "lint disable-line", start: at(1, 1) }]
+  scopes = Parser.new(each(" lint", "lint\t\n"), ["a"]).parse(comments, [1], today)
+  expect scopes.report([Finding { rule: "a", position: at(1, 1) }]).shown == []
 }

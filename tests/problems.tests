@@ -88,3 +88,24 @@ test "names that silenced nothing are listed, and a group needs just one finding
   expect problems(["a # disable-line ab, empty"]) == ["1: silenced nothing for empty"]
   expect problems(["a # disable-line"]) == []
 }
+
+test "each mistake is explained" {
+  expect problems([
+    "#",
+    "# disable ,",
+    "# enable until=2030-01-01",
+    "# disable until=2030-01-01 until=2030-01-01",
+    "# disable -- until=2030-01-01",
+  ])
+    == [
+      "1: ignored, because it doesn't say what to do",
+      "2: ignored, because it has a comma but no names",
+      "3: ignored, because only a directive that disables can expire",
+      "4: ignored, because it has two expiry dates",
+      `5: ignored, because its expiry date has to come before the "--"`,
+    ]
+}
+
+test "a directive that wasn't understood has no reason" {
+  expect checked(["# disable nonsense -- why"]).scopes.directives[0].reason() is none
+}
