@@ -1,5 +1,6 @@
 // Reads one comment: PREFIX VERB [NAME, …] [until=YYYY-MM-DD] [-- REASON]
 import time { Date }
+import unicode
 import ./catalog { Catalog, expiry_marker, is_reason_marker, name_separators }
 import ./suggest { likely_meant }
 
@@ -63,7 +64,8 @@ fn after_prefix(comment: Str, prefix: Str) -> Str? {
   from comment
 
   rest = try comment.trim().strip_prefix(prefix)
-  ends_in_word = prefix.bytes.last() is some(last) and (last.is_letter() or last.is_digit())
+  ends_in_word =
+    prefix.char_list().last() is some(last) and (unicode.is_letter(last) or unicode.is_digit(last))
   if ends_in_word and rest.get(0) is some(next) and not next.is_space() { none } else { rest }
 }
 

@@ -129,3 +129,10 @@ test "case matters" {
 test "a comment holds just one directive" {
   expect reading("lint: disable rule-a\nlint: enable rule-a") is some(:misspelled(_))
 }
+
+test "a prefix is a whole word in any script" {
+  prefix = each("qualité", "стиль", "lint٣")
+  expect reading("{prefix}s are prose", prefix) is none
+  expect reading("{prefix} save", prefix) == :understood(Instruction { verb: :save })
+  expect reading("lint→save", "lint→") == :understood(Instruction { verb: :save })
+}
