@@ -25,8 +25,9 @@
 - With an empty prefix, a comment is a directive if its first word is a verb, begins with
   `disable-`, or has a hyphen and is close to a verb.
 - The `--` before a reason has to be a word of its own, and may have more dashes.
-- Only a directive that disables can have an expiry date. A date inside its reason, written with
-  `until=`, makes it malformed, and so does a comma with no names.
+- Only a directive that disables can have an expiry date. It's malformed if its reason has `until=`
+  at the start of a word, or anywhere before a date.
+- A comma with no names makes a directive malformed.
 - A suggestion is the closest word within one slip, or two if what was typed has over five characters.
 - A finding of a rule that the parser wasn't told of is always shown.
 - A group holds rules and not other groups. An empty group silences nothing.

@@ -97,13 +97,19 @@ fn read_arguments(verb: Verb, text: Str) -> Instruction fails Mistake {
   if instruction.names.is_empty() and arguments.has(',') { fail :comma_without_name }
 
   // A date that was read as part of the reason would never take effect.
-  if verb.can_expire
-      and reason is some(why)
-      and why.words().any(w => w.starts_with(expiry_marker)) {
-    fail :expiry_in_reason
-  }
+  if verb.can_expire and reason is some(why) and mentions_expiry(why) { fail :expiry_in_reason }
 
   instruction
+}
+
+// Inside a word, the marker counts only before a date, so that "wait_until=load" is left alone.
+fn mentions_expiry(reason: Str) -> Bool {
+  reason.words().any(word => word.starts_with(expiry_marker))
+    or reason.split_text(expiry_marker)[1..].any(starts_with_date)
+}
+
+fn starts_with_date(text: Str) -> Bool {
+  Date.parse(text.first_bytes("YYYY-MM-DD".size)) is not none
 }
 
 // The marker has to be a word of its own, or "disable --no-tabs" would silence every rule.

@@ -136,3 +136,14 @@ test "a prefix is a whole word in any script" {
   expect reading("{prefix} save", prefix) == :understood(Instruction { verb: :save })
   expect reading("lint→save", "lint→") == :understood(Instruction { verb: :save })
 }
+
+test "a date in a reason is found even beside punctuation" {
+  why = each("slow (until=2020-01-01)", "slow,until=2020-01-01.", "until=soon")
+  expect reading("lint: disable -- {why}") == :malformed(:expiry_in_reason)
+}
+
+test "a reason may mention until= or a date by itself" {
+  why: Text = each("needs wait_until=load", "2020-01-01 was until 2021-01-01", "x_until=ééééééé")
+  expect reading("lint: disable -- {why}")
+    == :understood(Instruction { verb: :disable, reason: why })
+}
