@@ -1,8 +1,8 @@
 // Compares the package with a slow model that shares none of its code, and tries the rules in
 // NOTES.md on the same files.
 import random
-import suppressions { Finding, ProblemKind, Silenced }
-import ./helpers { Checked, at, checked }
+import suppressions { Comment, Finding, Line, Position, ProblemKind, Silenced }
+import ./helpers { Checked, at, parser, today }
 
 type Kind =
   | prose
@@ -14,7 +14,7 @@ type Kind =
   | save
   | restore
 
-type Flaw = sound | expired | misspelled | malformed
+type Flaw = sound | last_day | expired | misspelled | malformed
 
 table Names | written: Str | rules: Str {
   unnamed   | ""           | "abc"
@@ -25,45 +25,82 @@ table Names | written: Str | rules: Str {
   empty     | "empty"      | ""
 }
 
-table Code | written: Str {
-  blank    | ""
-  clean    | "other "
-  a        | "a "
-  b        | "b "
-  three    | "a b c "
-}
+// The parser isn't told of `other`.
+type Rule = a | b | c | other
 
-// One line of a file: its findings, and then perhaps a directive.
-data Row { code: Code, kind: Kind, names: Names, flaw: Flaw }
+// Files are small, so that comments and findings often share a line, or even a position.
+const max_line = 12
+const max_column = 4
+const max_extra_lines = 2
 
-fn Row.written(self) -> Text {
-  if @kind == :prose { return @code.written }
+type SmallLine = Int where 1 <= it <= max_line
+type SmallColumn = Int where 1 <= it <= max_column
+type ExtraLines = Int where 0 <= it <= max_extra_lines
+
+data Spot { line: SmallLine, column: SmallColumn }
+data Note { spot: Spot, extra_lines: ExtraLines, kind: Kind, names: Names, flaw: Flaw }
+
+// Each list may be in any order, and may have repeats.
+data File { notes: List<Note>, content: List<SmallLine>, findings: List<(Rule, Spot)> }
+
+fn Spot.position(self) -> Position { at(@line, @column) }
+
+fn Note.comment(self) -> Comment {
   names = if @kind is :save | :restore { "" } else { @names.written }
   flaw = match @flaw {
     :sound => "-- a reason"
+    :last_day => "until=2027-01-08"
     :expired => "until=2027-01-07"
     :misspelled => "nonsense"
     :malformed => "until=never"
   }
 
-  "{@code.written}# {@kind.name.replace("_", "-")} {names} {flaw}"
+  verb = @kind.name.replace("_", "-") + "\n".repeat(@extra_lines)
+  Comment {
+    text: if @kind == :prose { "some prose" } else { "lint: {verb} {names} {flaw}" },
+    start: @spot.position(),
+    last_line: if @extra_lines == 0 { none } else { @spot.line + @extra_lines },
+  }
 }
 
-fn check(rows: [Row]) -> Checked {
-  lines = rows.map(row => row.written())
-  checked(lines.map(line => line[..]))
+fn File.check(self) -> Checked {
+  comments = @notes.map(note => note.comment())
+  findings = @findings.map(((rule, spot)) => Finding { rule: rule.name, position: spot.position() })
+  scopes = parser().parse(comments, @content.map(line => Line(line)), today)
+  report = scopes.report(findings)
+  Checked { scopes, findings, report }
 }
 
-fn Row.is_a(self, kind: Kind) -> Bool { @kind == kind and @flaw == :sound }
-fn Row.does(self, kind: Kind, rule: Str) -> Bool { @is_a(kind) and @names.rules.contains(rule) }
+fn Note.is_sound(self) -> Bool {
+  @flaw == :sound or (@flaw == :last_day and @kind is not :enable | :save | :restore)
+}
 
-// Returns the row of the save that a restore goes back to.
-fn partner(rows: [Row], restore: Int) -> Int? {
+fn Note.is_a(self, kind: Kind) -> Bool { @kind == kind and @is_sound() }
+fn Note.does(self, kind: Kind, rule: Str) -> Bool { @is_a(kind) and @names.rules.contains(rule) }
+
+// The notes in the order that they act. `passed_as` has each one's index in the file's own list.
+data Model { notes: List<Note>, passed_as: List<Int>, content: List<SmallLine> }
+
+fn Model.of(file: File) -> Model {
+  var passed_as = List<Int>()
+  for line in 1..=max_line {
+    for column in 1..=max_column {
+      for index, note in file.notes {
+        if note.spot == (Spot { line, column }) { passed_as.push(index) }
+      }
+    }
+  }
+
+  Model { notes: passed_as.map(index => file.notes[index]), passed_as, content: file.content }
+}
+
+// Returns the save that a restore goes back to.
+fn Model.partner(self, restore: Int) -> Int? {
   var inner = 0
-  for row in reverse 0..restore {
-    if rows[row].is_a(:restore) { inner += 1 }
-    if rows[row].is_a(:save) {
-      if inner == 0 { return row }
+  for index in reverse 0..restore {
+    if @notes[index].is_a(:restore) { inner += 1 }
+    if @notes[index].is_a(:save) {
+      if inner == 0 { return index }
       inner -= 1
     }
   }
@@ -71,105 +108,111 @@ fn partner(rows: [Row], restore: Int) -> Int? {
   none
 }
 
-// Returns the rows of the disables that are open for a rule above a row, latest first.
-fn open_blocks(rows: [Row], above: Int, rule: Str) -> List<Int> {
-  var open = List<Int>(), row = above - 1
-  while row >= 0 and not rows[row].does(:enable, rule) {
-    if rows[row].does(:disable, rule) { open.push(row) }
-    if rows[row].is_a(:restore) and partner(rows, row) is some(save) { row = save }
-    row -= 1
+// Returns the disables that are open for a rule after the first `count` notes, latest first.
+fn Model.open_blocks(self, count: Int, rule: Str) -> List<Int> {
+  var open = List<Int>(), index = count - 1
+  while index >= 0 and not @notes[index].does(:enable, rule) {
+    if @notes[index].does(:disable, rule) { open.push(index) }
+    if @notes[index].is_a(:restore) and @partner(index) is some(save) { index = save }
+    index -= 1
   }
 
   open
 }
 
-// Returns the row of the directive that silences a rule at the start of a row.
-fn responsible(rows: [Row], row: Int, rule: Str) -> Int? {
-  if rows[row].does(:disable_line, rule) { return row }
-  if rows[row].code != :blank {
-    for above in reverse 0..row {
-      if rows[above].does(:disable_next_line, rule) { return above }
-      if rows[above].code != :blank { break }
-    }
-  }
+fn Model.silences_line(self, note: Note, rule: Str, line: Int) -> Bool {
+  last_line = note.spot.line + note.extra_lines
+  (note.does(:disable_line, rule) and note.spot.line == line)
+    or (note.does(:disable_next_line, rule) and @content.filter(n => n > last_line).min() == line)
+}
 
-  // On a blank row, the comment itself is at the start.
-  taken = if rows[row].code == :blank { row + 1 } else { row }
-  open_blocks(rows, taken, rule).first() else rows.find_last_where(r => r.does(:disable_file, rule))
+// Returns the note that silences a finding.
+fn Model.responsible(self, finding: Finding) -> Int? {
+  Finding { rule, position } = finding
+  above =
+    @notes.count(note => (note.spot.line, note.spot.column) <= (position.line, position.column))
+  @notes.find_last_where(note => @silences_line(note, rule, position.line))
+    else @open_blocks(above, rule).first()
+    else @notes.find_last_where(note => note.does(:disable_file, rule))
 }
 
 const rules: List<Text> = ["a", "b", "c"]
 
-fn is_unused(rows: [Row], row: Int) -> Bool {
-  match rows[row].kind {
+// `silenced` has the rules of the findings that the note is responsible for.
+fn Model.is_unused(self, index: Int, silenced: [Text]) -> Bool {
+  note = @notes[index]
+  match note.kind {
     :prose | :save => false
-    :restore => partner(rows, row) is none
-    :enable =>
-      rules.all(r => not rows[row].does(:enable, r) or open_blocks(rows, row, r).is_empty())
-    else => not rules.any(rule => silences_any(rows, row, rule))
+    :restore => @partner(index) is none
+    :enable => rules.all(r => not note.does(:enable, r) or @open_blocks(index, r).is_empty())
+    else => silenced.is_empty()
   }
-}
-
-fn silences_any(rows: [Row], row: Int, rule: Str) -> Bool {
-  for index, other in rows {
-    if other.code.written.words().has(rule) and responsible(rows, index, rule) == row {
-      return true
-    }
-  }
-
-  false
 }
 
 // Only a pair of names can be partly used.
-fn unused_names(rows: [Row], row: Int) -> List<Text> {
+fn unused_names(note: Note, silenced: [Text]) -> List<Text> {
   pair: List<Text> = ["a", "c"]
-  unused = pair.filter(rule => not silences_any(rows, row, rule))
-  if rows[row].names == :pair and unused.size == 1 { unused } else { [] }
+  unused = pair.filter(rule => not silenced.has(rule))
+  if note.names == :pair and unused.size == 1 { unused } else { [] }
 }
 
-fn is_never_closed(rows: [Row], row: Int) -> Bool {
-  for later in row..rows.size {
-    if rows[later].is_a(:restore) and partner(rows, later) == row { return false }
+fn Model.is_never_closed(self, index: Int) -> Bool {
+  for later in index..@notes.size {
+    if @notes[later].is_a(:restore) and @partner(later) == index { return false }
   }
 
-  rows[row].is_a(:save) or rules.any(rule => open_blocks(rows, rows.size, rule).has(row))
+  @notes[index].is_a(:save) or rules.any(rule => @open_blocks(@notes.size, rule).has(index))
 }
 
-fn Checked.row_of(self, directive: Size) -> Int { @scopes.directives[directive].start.line - 1 }
-
-// For each finding, the row of the directive that silenced it.
+// For each finding, the index of the comment that silenced it.
 fn Checked.verdicts(self) -> List<Int?> {
   var verdicts = List<Int?>.filled(@findings.size, none)
-  for entry in @report.silenced { verdicts[entry.finding] = @row_of(entry.directive) }
+  for entry in @report.silenced {
+    verdicts[entry.finding] = @scopes.directives[entry.directive].comment
+  }
+
   verdicts
 }
 
-fn Checked.problems_at(self, row: Int) -> List<ProblemKind> {
-  @report.problems.filter(problem => @row_of(problem.directive) == row).map(problem => problem.kind)
+fn Checked.problems_of(self, comment: Int) -> List<ProblemKind> {
+  @report.problems
+    .filter(problem => @scopes.directives[problem.directive].comment == comment)
+    .map(problem => problem.kind)
 }
 
-fn expect_model(rows: [Row]) {
-  file = check(rows)
-  expect file.verdicts() == file.findings.map(f => responsible(rows, f.position.line - 1, f.rule))
+fn expect_model(file: File) {
+  (checked, model) = (file.check(), Model.of(file))
+  owners = checked.findings.map(finding => model.responsible(finding))
+  expect checked.verdicts() == owners.map(owner => owner.map(index => model.passed_as[index]))
 
-  listed = file.report.shown + file.report.silenced.map(entry => entry.finding)
-  expect listed.sorted() == List<Size>.filled_by(file.findings.size, index => index)
+  report = checked.report
+  silenced = report.silenced.map(entry => entry.finding)
+  expect (report.shown + silenced).sorted() == List<Size>.filled_by(owners.size, index => index)
+  expect report.shown.is_sorted() and silenced.is_sorted()
+  expect report.problems.map(problem => problem.directive).is_sorted()
 
-  for index, row in rows {
-    kinds = file.problems_at(index)
-    if row.kind != :prose and row.flaw != :sound {
+  for index, note in model.notes {
+    kinds = checked.problems_of(model.passed_as[index])
+    if note.kind != :prose and not note.is_sound() {
       expect kinds is [:expired(_) | :misspelled(_) | :malformed(_)]
-    } else {
-      expect kinds.has(:unused) == is_unused(rows, index)
-      expect kinds.has(:never_closed) == is_never_closed(rows, index)
-      expect kinds.flat_map(kind => if kind is :unused_names(names) { names } else { [] })
-        == unused_names(rows, index)
+      continue
     }
+
+    var its_rules = List<Text>(), expected = List<ProblemKind>()
+    for finding, owner in owners {
+      if owner == index { its_rules.push(checked.findings[finding].rule) }
+    }
+
+    names = unused_names(note, its_rules)
+    if model.is_unused(index, its_rules) { expected.push(:unused) }
+    if not names.is_empty() { expected.push(:unused_names(names)) }
+    if model.is_never_closed(index) { expected.push(:never_closed) }
+    expect kinds == expected
   }
 }
 
-fn expect_exact_regions(rows: [Row]) {
-  scopes = check(rows).scopes
+fn expect_exact_regions(file: File) {
+  (scopes, model) = (file.check().scopes, Model.of(file))
   for rule in rules {
     regions = scopes.regions(rule) else panic("that's a rule")
     for index, region in regions {
@@ -181,13 +224,18 @@ fn expect_exact_regions(rows: [Row]) {
     }
 
     var probes = List<Finding>(), expected = List<Silenced>()
-    for line in 1..=rows.size + 1 {
-      for column in 1..=8 {
-        for region in regions.filter(region => region.contains(at(line, column))) {
+    for line in 1..=max_line + 1 {
+      for column in 1..=max_column + 1 {
+        probe = Finding { rule, position: at(line, column) }
+        around = regions.filter(region => region.contains(probe.position))
+        expect around.map(region => Int(scopes.directives[region.directive].comment)).first()
+          == model.responsible(probe).map(index => model.passed_as[index])
+
+        for region in around {
           expected.push(Silenced { finding: probes.size, directive: region.directive })
         }
 
-        probes.push(Finding { rule, position: at(line, column) })
+        probes.push(probe)
       }
     }
 
@@ -195,40 +243,59 @@ fn expect_exact_regions(rows: [Row]) {
   }
 }
 
-// Deletes each directive that did nothing by itself, and then all of them together.
-fn expect_safe_removals(rows: [Row]) {
-  file = check(rows)
-  var without_all = copy rows
-  for index in 0..rows.size {
-    if file.problems_at(index).all(kind => kind is :never_closed | :unused_names(_)) { continue }
-    var without_one = copy rows
-    without_one[index].kind = :prose
-    without_all[index].kind = :prose
-    expect check(without_one).verdicts() == file.verdicts()
-  }
-
-  expect check(without_all).verdicts() == file.verdicts()
+// Parses the file again without some comments, and returns the verdicts by their old indexes.
+fn File.verdicts_without(self, deleted: [Int]) -> List<Int?> {
+  kept = List<Int>.filled_by(@notes.size, index => index).filter(index => not deleted.has(index))
+  shorter = File { ..self, notes: kept.map(index => @notes[index]) }
+  shorter.check().verdicts().map(verdict => verdict.map(index => kept[index]))
 }
 
-fn expect_all(rows: [Row]) {
-  expect_model(rows)
-  expect_exact_regions(rows)
-  expect_safe_removals(rows)
+// Deletes each directive that did nothing by itself, and then all of them together.
+fn expect_safe_removals(file: File) {
+  checked = file.check()
+  var needless = List<Int>()
+  for index in 0..file.notes.size {
+    if checked.problems_of(index).all(kind => kind is :never_closed | :unused_names(_)) { continue }
+    expect file.verdicts_without([index]) == checked.verdicts()
+    needless.push(index)
+  }
+
+  expect file.verdicts_without(needless) == checked.verdicts()
+}
+
+fn expect_all(file: File) {
+  expect_model(file)
+  expect_exact_regions(file)
+  expect_safe_removals(file)
+}
+
+fn random_spot(edit rng: random.Rng, lines: Int) -> Spot {
+  Spot { line: 1 + rng.below(lines), column: 1 + rng.below(max_column) }
+}
+
+fn random_file(edit rng: random.Rng) -> File {
+  lines = 1 + rng.below(max_line)
+  notes = List.filled_by(rng.below(24), _ => Note {
+    spot: random_spot(edit rng, lines),
+    extra_lines: if rng.below(2) == 0 { 0 } else { rng.below(max_extra_lines + 1) },
+    kind: Kind.all[if rng.below(3) == 0 { rng.below(8) } else { 4 + rng.below(4) }],
+    names: Names.all[rng.below(Names.all.size)],
+    flaw: if rng.below(5) == 0 { Flaw.all[rng.below(Flaw.all.size)] } else { :sound },
+  })
+
+  File {
+    notes,
+    content: List<SmallLine>.filled_by(rng.below(2 * lines), _ => 1 + rng.below(lines)),
+    findings: List.filled_by(rng.below(32), _ => {
+      (Rule.all[rng.below(Rule.all.size)], random_spot(edit rng, lines))
+    }),
+  }
 }
 
 // Generated lists are short and mostly flawed, so these files are longer and mostly sound.
 test "random files agree with the model, and keep the rules" {
   var rng = random.new(2027)
-  for _ in 0..400 {
-    expect_all(List.filled_by(rng.below(24), _ => Row {
-      code: Code.all[rng.below(Code.all.size)],
-      kind: Kind.all[if rng.below(3) == 0 { rng.below(8) } else { 4 + rng.below(4) }],
-      names: Names.all[rng.below(Names.all.size)],
-      flaw: if rng.below(6) == 0 { Flaw.all[rng.below(Flaw.all.size)] } else { :sound },
-    }))
-  }
+  for _ in 0..400 { expect_all(random_file(edit rng)) }
 }
 
-test "generated files agree with the model, and keep the rules" (rows: List<Row>) {
-  expect_all(rows)
-}
+test "generated files agree with the model, and keep the rules" (file: File) { expect_all(file) }
