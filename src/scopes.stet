@@ -4,7 +4,7 @@ import ./catalog { Catalog, Group, RuleSet, SetupError }
 import ./directives { Comment, Directive, find_directives, step_for }
 import ./meaning { is_idle, is_in_order, reaches, responsible }
 import ./problems { Problem, defect_of }
-import ./regions { Region, regions_of }
+import ./regions { Region, are_tidy, assigns, regions_of }
 import ./timeline { Line, Position, Step, Timeline }
 import ./unclosed { unclosed_steps }
 import ./usage { unused_names, used_steps }
@@ -48,6 +48,14 @@ pub type Scopes {
 // Returns the regions where a rule is off, in order and without overlaps, or none if the tool has
 // no such rule.
 pub fn Scopes.regions(self, rule: Str) -> List<Region>? {
+  claim (result is not none) == @rules.value.has(rule)
+  claim if result is some(regions) { are_tidy(regions) }
+
+  // A finding is silenced exactly when it lies in a region, and by that region's directive.
+  claim every finding: Finding {
+    if finding.rule == rule { assigns(result else [], finding.position, @blame(finding)) }
+  }
+
   if @rules.value.has(rule) { regions_of(@steps, rule) } else { none }
 }
 
