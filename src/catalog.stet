@@ -36,15 +36,55 @@ fn is_writable(name: Str) -> Bool {
 pub type Catalog { pub readonly all_rules: RuleSet, meanings: Map<Text, RuleSet> }
   claim every _, rules in @meanings { @all_rules.value.has_all(rules.value) }
 
+pub spec fn Catalog.has_rule(self, rule: Str) -> Bool { @all_rules.value.has(rule) }
+pub spec fn Catalog.has_name(self, name: Str) -> Bool { @meanings.has(name) }
+
+pub spec fn Catalog.stands_for(self, name: Str, rule: Str) -> Bool {
+  @meanings.get(name) is some(rules) and rules.value.has(rule)
+}
+
+// A rule's name stands for that rule, a group's for its members, and there are no other names.
+pub spec fn Catalog.is_of(self, rules: [Text], groups: [Group]) -> Bool {
+  (every rule: Text { @has_rule(rule) == rules.has(rule) })
+    and (every name, _ in @meanings {
+      rules.has(name) or any group in groups { group.name == name }
+    })
+    and (every rule in rules { means_itself(@meanings, rule) })
+    and every group in groups { means_members(@meanings, group) }
+}
+
+spec fn means_itself(meanings: Map<Text, RuleSet>, name: Str) -> Bool {
+  meanings.get(name) is some(rules) and every rule: Text { rules.value.has(rule) == (rule == name) }
+}
+
+spec fn means_members(meanings: Map<Text, RuleSet>, group: Group) -> Bool {
+  meanings.get(group.name) is some(rules)
+    and every rule: Text { rules.value.has(rule) == group.rules.has(rule) }
+}
+
 pub fn Catalog.new(rules: [Text], groups: [Group]) -> Catalog {
+  claim if succeeds { result.is_of(rules, groups) }
+
   all_rules = Set.of(rules)
   var meanings = Map<Text, RuleSet>()
   for rule in all_rules {
+    invariant every name, _ in meanings { all_rules.has(name) }
+    invariant every _, members in meanings { all_rules.has_all(members.value) }
+    invariant every name in all_rules { _rest.has(name) or means_itself(meanings, name) }
+
     if not is_writable(rule) { fail SetupError.unwritable_name(rule) }
     meanings[rule] = Frozen.of(Set.of([rule]))
   }
 
-  for group in groups {
+  for done, group in groups {
+    invariant every name, _ in meanings {
+      all_rules.has(name) or any index in 0..done { groups[index].name == name }
+    }
+
+    invariant every _, members in meanings { all_rules.has_all(members.value) }
+    invariant every name in all_rules { means_itself(meanings, name) }
+    invariant every index in 0..done { means_members(meanings, groups[index]) }
+
     if not is_writable(group.name) { fail SetupError.unwritable_name(group.name) }
     if meanings.has(group.name) { fail SetupError.name_taken(group.name) }
     for rule in group.rules {
@@ -58,7 +98,14 @@ pub fn Catalog.new(rules: [Text], groups: [Group]) -> Catalog {
 }
 
 // Returns the rules that a rule's or a group's name stands for, or none if the name is unknown.
-pub fn Catalog.rules_named(self, name: Str) -> RuleSet? { @meanings.get(name) }
+pub fn Catalog.rules_named(self, name: Str) -> RuleSet? {
+  claim (result is not none) == @has_name(name)
+  claim if result is some(rules) {
+    every rule: Text { rules.value.has(rule) == @stands_for(name, rule) }
+  }
+
+  @meanings.get(name)
+}
 
 // Returns the name that was probably meant by an unknown one.
 pub fn Catalog.suggestion(self, typed: Str) -> Text? {

@@ -14,6 +14,8 @@ pub type Parser { prefix: Text, catalog: Catalog }
 
 // The prefix is what each directive begins with, such as "lint:", and may be empty.
 pub fn Parser.new(prefix: Str, rules: [Text], groups: [Group] = []) -> Parser fails SetupError {
+  claim if succeeds { result.catalog.is_of(rules, groups) }
+
   Parser { prefix: prefix.trim(), catalog: Catalog.new(rules, groups) }
 }
 
