@@ -3,6 +3,7 @@ import time { Date }
 import ./catalog { Catalog, RuleSet }
 import ./syntax { Instruction, Reading, read_comment }
 import ./timeline { Action, Line, Position, Step }
+import ./wording { is_step_for, silences_next_line }
 
 // The text leaves out markers such as "//". Only a comment of several lines needs a last line.
 pub data Comment { text: Text, start: Position, last_line: Line? = none }
@@ -42,8 +43,9 @@ internal fn has_expired(instruction: Instruction, today: Date) -> Bool {
   instruction.expiry is some(last_day) and last_day < today
 }
 
-// The content lines have to be sorted.
 internal fn step_for(directive: Directive, catalog: Catalog, content: [Line], today: Date) -> Step {
+  proved require content.is_sorted()
+  claim is_step_for(result, directive, catalog, content, today)
   claim result.start == directive.start
   claim directive.is_in_force(today) or result.action is :nothing
   claim every rules in result.targets { catalog.all_rules.value.has_all(rules.value) }
@@ -67,6 +69,9 @@ internal fn step_for(directive: Directive, catalog: Catalog, content: [Line], to
 }
 
 fn silence_line_after(last_line: Line, content: [Line]) -> Action {
+  proved require content.is_sorted()
+  claim silences_next_line(result, last_line, content)
+
   next = content.get(content.partition_point(line => line <= last_line)) else return :nothing
   :silence_line(next)
 }
@@ -74,6 +79,14 @@ fn silence_line_after(last_line: Line, content: [Line]) -> Action {
 // Returns one set for each name, or the set of all rules if there are no names.
 fn targets_of(names: [Text], catalog: Catalog) -> List<RuleSet> {
   claim every rules in result { catalog.all_rules.value.has_all(rules.value) }
+  claim every rule: Text {
+    (any rules in result { rules.value.has(rule) })
+      == if names.is_empty() {
+        catalog.has_rule(rule)
+      } else {
+        any name in names { catalog.stands_for(name, rule) }
+      }
+  }
 
   if names.is_empty() { return [catalog.all_rules] }
   names.map(name => catalog.rules_named(name) else panic("an understood directive's names exist"))

@@ -8,6 +8,7 @@ import ./regions { Region, are_tidy, assigns, regions_of }
 import ./timeline { Line, Position, Step, Timeline }
 import ./unclosed { unclosed_steps }
 import ./usage { unused_names, used_steps }
+import ./wording { is_step_for }
 
 // Make one for a tool, and use it on each file.
 pub type Parser { prefix: Text, catalog: Catalog }
@@ -22,6 +23,10 @@ pub fn Parser.new(prefix: Str, rules: [Text], groups: [Group] = []) -> Parser fa
 // The comments and the lines that hold content may be in any order.
 pub fn Parser.parse(self, comments: [Comment], content_lines: [Line], today: Date) -> Scopes {
   claim result.today == today
+  claim identical(result.rules, @catalog.all_rules)
+  claim every index, directive in result.directives {
+    is_step_for(result.steps[index], directive, @catalog, content_lines, today)
+  }
 
   directives = find_directives(comments, @prefix, @catalog)
   content = content_lines.sorted()
