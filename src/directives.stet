@@ -21,14 +21,67 @@ pub spec fn Directive.is_in_force(self, today: Date) -> Bool {
   @reading is :understood(instruction) and today <= (instruction.expiry else today)
 }
 
-// Returns the directives in the order of their positions.
-internal fn find_directives(comments: [Comment], prefix: Str, catalog: Catalog) -> List<Directive> {
-  claim every j in 0..result.size {
-    every i in 0..j { result[i].start <= result[j].start }
+// Directives at the same position act in the order that their comments were passed in.
+pub spec fn are_in_order(directives: [Directive]) -> Bool {
+  every j, later in directives {
+    every i in 0..j {
+      directives[i].start < later.start
+        or (directives[i].start == later.start and directives[i].comment < later.comment)
+    }
   }
+}
+
+// Whether the directives are just the comments that `read_comment` takes for directives, each with
+// its own comment's reading and lines.
+pub spec fn are_read_from(
+  directives: [Directive],
+  comments: [Comment],
+  prefix: Str,
+  catalog: Catalog,
+) -> Bool {
+  (every directive in directives { is_read_from(directive, comments, prefix, catalog) })
+    and every index, comment in comments {
+      is_prose(comment, prefix, catalog)
+        or any directive in directives { directive.comment == index }
+    }
+}
+
+pub spec fn is_prose(comment: Comment, prefix: Str, catalog: Catalog) -> Bool {
+  read_comment(comment.text, prefix, catalog) is none
+}
+
+pub spec fn is_read_from(
+  directive: Directive,
+  comments: [Comment],
+  prefix: Str,
+  catalog: Catalog,
+) -> Bool {
+  comments.get(directive.comment) is some(comment)
+    and directive.start == comment.start
+    and directive.last_line == (comment.last_line else comment.start.line)
+    and read_comment(comment.text, prefix, catalog) is some(reading)
+    and identical(directive.reading, reading)
+}
+
+internal fn find_directives(comments: [Comment], prefix: Str, catalog: Catalog) -> List<Directive> {
+  claim are_in_order(result)
+  claim are_read_from(result, comments, prefix, catalog)
 
   var directives = List<Directive>()
   for index, comment in comments {
+    invariant every directive in directives {
+      directive.comment < index and is_read_from(directive, comments, prefix, catalog)
+    }
+
+    invariant every j, later in directives {
+      every i in 0..j { directives[i].comment < later.comment }
+    }
+
+    invariant every done in 0..index {
+      is_prose(comments[done], prefix, catalog)
+        or any directive in directives { directive.comment == done }
+    }
+
     reading = read_comment(comment.text, prefix, catalog) else continue
     last_line = comment.last_line else comment.start.line
     directives.push(Directive { comment: index, start: comment.start, last_line, reading })

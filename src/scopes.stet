@@ -1,7 +1,7 @@
 // A tool's parser, and the scopes that it finds in one file.
 import time { Date }
 import ./catalog { Catalog, Group, RuleSet, SetupError }
-import ./directives { Comment, Directive, find_directives, step_for }
+import ./directives { Comment, Directive, are_in_order, are_read_from, find_directives, step_for }
 import ./meaning { is_idle, is_in_order, reaches, responsible }
 import ./problems { Problem, defect_of }
 import ./regions { Region, are_tidy, assigns, regions_of }
@@ -24,6 +24,8 @@ pub fn Parser.new(prefix: Str, rules: [Text], groups: [Group] = []) -> Parser fa
 pub fn Parser.parse(self, comments: [Comment], content_lines: [Line], today: Date) -> Scopes {
   claim result.today == today
   claim identical(result.rules, @catalog.all_rules)
+  claim are_read_from(result.directives, comments, @prefix, @catalog)
+  claim are_in_order(result.directives)
   claim every index, directive in result.directives {
     is_step_for(result.steps[index], directive, @catalog, content_lines, today)
   }
