@@ -39,8 +39,22 @@ pub type Mistake =
 
 pub type Reading = understood(Instruction) | misspelled(List<Typo>) | malformed(Mistake)
 
+// An enable, a save or a restore that expired could switch rules off, and a save or a restore with
+// names would do more than it says.
+pub spec fn fits_its_verb(instruction: Instruction) -> Bool {
+  match instruction.verb {
+    :save | :restore => instruction.expiry is none and instruction.names.is_empty()
+    :enable => instruction.expiry is none
+    :disable_line | :disable_next_line | :disable_file | :disable => true
+  }
+}
+
 // Returns none if the comment isn't meant as a directive.
 pub fn read_comment(comment: Str, prefix: Str, catalog: Catalog) -> Reading? {
+  claim if result is some(:understood(instruction)) {
+    fits_its_verb(instruction) and every name in instruction.names { catalog.has_name(name) }
+  }
+
   words = (try after_prefix(comment, prefix)).words_n(2)
   if prefix.is_empty() and not looks_like_verb(try words.first()) { return none }
 
@@ -80,6 +94,8 @@ fn looks_like_verb(word: Str) -> Bool {
 fn suggested_verb(typed: Str) -> Text? { likely_meant(typed, Verb.all.map(verb => verb.word)) }
 
 fn read_arguments(verb: Verb, text: Str) -> Instruction fails Mistake {
+  claim if succeeds { result.verb == verb and fits_its_verb(result) }
+
   (arguments, reason) = cut_reason(text)
   var instruction = Instruction { verb, reason }
   for word in arguments.split_in(name_separators) {
