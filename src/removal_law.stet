@@ -1,100 +1,156 @@
-// Proves that removing directives that are reported as unused changes no finding.
+// Proves that deleting the comments that are reported as unused, and parsing the file again,
+// changes no finding.
 //
-// A directive is removed by leaving a step that does nothing in its place, so that the others keep
-// their indexes.
-import ./meaning {
-  depth_after, file_owner, is_idle, line_owner, responsible, state_after, steps_taken,
-}
-import ./scopes { Finding, Report, Scopes }
-import ./timeline { Position, Step }
+// `origins` has the index that each of the `remaining` comments had before the deletion.
+import time { Date }
+import ./catalog { Catalog }
+import ./directives { Comment, Directive, are_in_order, are_read_from, is_prose, is_read_from }
+import ./dropped_steps { are_alike, lacks_only_idle, owner_is_kept, picks_in_order }
+import ./meaning { is_idle }
+import ./scopes { Finding, Parser, Report, Scopes }
+import ./timeline { Line, Step }
+import ./wording { is_step_for }
 
-spec fn is_kept(before: [Step], after: [Step], index: Int) -> Bool {
-  0 <= index < before.size and index < after.size and identical(after[index], before[index])
-}
-
-spec fn is_removed(before: [Step], after: [Step], index: Int) -> Bool {
-  0 <= index < before.size
-    and index < after.size
-    and after[index].action is :nothing
-    and after[index].start == before[index].start
+spec fn are_kept_from(remaining: [Comment], comments: [Comment], origins: [Int]) -> Bool {
+  origins.size == remaining.size
+    and picks_in_order(origins, comments.size)
+    and every index, origin in origins { identical(remaining[index], comments[origin]) }
 }
 
-spec fn lacks_only_unused(before: [Step], after: [Step], report: Report) -> Bool {
-  after.size == before.size and every index in 0..before.size {
-    is_kept(before, after, index)
-      or (is_removed(before, after, index) and any problem in report.problems {
-        problem.directive == index and problem.kind is :unused
-      })
-  }
+spec fn is_called_unused(report: Report, directive: Int) -> Bool {
+  any problem in report.problems { problem.directive == directive and problem.kind is :unused }
 }
 
-// Any number of them may be removed together, and each finding keeps even its directive.
+// Any number may be deleted together, along with prose and with directives that are ignored. Each
+// finding that was shown still is, and each of the others is silenced by the same comment.
 pub proof fn removing_unused_changes_no_finding(
+  parser: Parser,
+  comments: [Comment],
+  remaining: [Comment],
+  origins: [Int],
+  content: [Line],
+  today: Date,
+  findings: [Finding],
   before: Scopes,
   after: Scopes,
-  findings: [Finding],
   report: Report,
   finding: Finding,
 ) {
-  require identical(report, before.report(findings)) and findings.has(finding)
-  require lacks_only_unused(before.steps, after.steps, report)
-  claim after.blame(finding) == before.blame(finding)
-
-  // By the claims of `report`, no removed step was responsible for a finding or changed any state.
-  prove every index in 0..before.steps.size {
-    is_kept(before.steps, after.steps, index) or before.is_needless(index, findings)
+  require identical(before, parser.parse(comments, content, today))
+  require identical(after, parser.parse(remaining, content, today))
+  require identical(report, before.report(findings))
+  require findings.has(finding) and are_kept_from(remaining, comments, origins)
+  require every index, directive in before.directives {
+    origins.has(directive.comment)
+      or is_called_unused(report, index)
+      or not directive.is_in_force(today)
   }
 
-  blame_is_kept(before.steps, after.steps, finding.rule, finding.position)
-}
-
-spec fn lacks_only_idle(before: [Step], after: [Step], rule: Str) -> Bool {
-  after.size == before.size and every index in 0..before.size {
-    is_kept(before, after, index)
-      or (is_removed(before, after, index) and is_idle(before, index, rule))
+  claim if before.blame(finding) is some(was) {
+    after.blame(finding) is some(now)
+      and origins.get(after.directives[now].comment) == before.directives[was].comment
+  } else {
+    after.blame(finding) is none
   }
-}
 
-// An owner can change only if it was itself removed.
-spec fn agree(before: [Step], after: [Step], was: Int?, now: Int?) -> Bool {
-  now == was or (was is some(index) and not is_kept(before, after, index))
-}
-
-proof fn blame_is_kept(before: [Step], after: [Step], rule: Str, at: Position) {
-  require lacks_only_idle(before, after, rule)
-  claim agree(before, after, responsible(before, rule, at), responsible(after, rule, at))
-
-  prove steps_taken(after, at) == steps_taken(before, at)
-
-  lines_and_file_agree(before, after, before.size, at.line, rule)
-  blocks_agree(before, after, steps_taken(before, at), rule)
-}
-
-proof fn lines_and_file_agree(before: [Step], after: [Step], count: Int, line: Int, rule: Str) {
-  require lacks_only_idle(before, after, rule) and 0 <= count <= before.size
-  decreases count
-  claim agree(
-    before,
-    after,
-    line_owner(before, count, line, rule),
-    line_owner(after, count, line, rule),
+  spec places = places_of(before.directives, after.directives, origins)
+  directives_are_kept(
+    before.directives, after.directives, comments, remaining, origins, parser.prefix,
+    parser.catalog,
   )
-  claim agree(before, after, file_owner(before, count, rule), file_owner(after, count, rule))
 
-  if count > 0 { lines_and_file_agree(before, after, count - 1, line, rule) }
-}
-
-proof fn blocks_agree(before: [Step], after: [Step], count: Int, rule: Str) {
-  require lacks_only_idle(before, after, rule) and 0 <= count <= before.size
-  decreases count
-
-  spec was = state_after(before, count, rule)
-  spec now = state_after(after, count, rule)
-  claim was.saved.size == depth_after(before, count) and now.saved.size == was.saved.size
-  claim agree(before, after, was.owner, now.owner)
-  claim every depth in 0..was.saved.size {
-    agree(before, after, was.saved[depth], now.saved[depth])
+  prove every index, place in places {
+    are_alike(after.steps[index], before.steps[place], finding.rule)
+  } by {
+    same_words_give_alike_steps(
+      after.steps[index],
+      before.steps[place],
+      after.directives[index],
+      before.directives[place],
+      parser.catalog,
+      content,
+      today,
+      finding.rule,
+    )
   }
 
-  if count > 0 { blocks_agree(before, after, count - 1, rule) }
+  // By the claims of `report`, no deleted directive silenced a finding or changed any state.
+  prove every index in 0..before.steps.size {
+    places.has(index)
+      or (before.blame(finding) != index and is_idle(before.steps, index, finding.rule))
+  }
+
+  owner_is_kept(before.steps, after.steps, places, finding.rule, finding.position)
+}
+
+// The index that each directive of `after` has in `before`.
+spec fn places_of(before: [Directive], after: [Directive], origins: [Int]) -> List<Int> {
+  after.map(directive => place_of(before, origins.get(directive.comment) else -1))
+}
+
+spec fn place_of(directives: [Directive], comment: Int) -> Int {
+  directives.find_where(directive => directive.comment == comment) else -1
+}
+
+spec fn have_same_words(a: Directive, b: Directive) -> Bool {
+  a.start == b.start and a.last_line == b.last_line and identical(a.reading, b.reading)
+}
+
+proof fn directives_are_kept(
+  before: [Directive],
+  after: [Directive],
+  comments: [Comment],
+  remaining: [Comment],
+  origins: [Int],
+  prefix: Str,
+  catalog: Catalog,
+) {
+  require are_kept_from(remaining, comments, origins)
+  require are_read_from(before, comments, prefix, catalog) and are_in_order(before)
+  require are_read_from(after, remaining, prefix, catalog) and are_in_order(after)
+
+  spec places = places_of(before, after, origins)
+  claim places.size == after.size and picks_in_order(places, before.size)
+  claim every index, place in places {
+    have_same_words(after[index], before[place])
+      and origins.get(after[index].comment) == before[place].comment
+  }
+
+  claim every index, directive in before { places.has(index) or not origins.has(directive.comment) }
+
+  prove every directive in after {
+    directive.comment < origins.size
+      and not is_prose(comments[origins[directive.comment]], prefix, catalog)
+  }
+
+  prove every index, place in places {
+    0 <= place < before.size and origins.get(after[index].comment) == before[place].comment
+  }
+
+  prove every index, place in places { have_same_words(after[index], before[place]) }
+  prove every index, directive in before { place_of(before, directive.comment) == index }
+  prove every index, directive in before {
+    every kept, origin in origins {
+      if origin == directive.comment {
+        not is_prose(remaining[kept], prefix, catalog)
+          and places.get(place_of(after, kept)) == index
+      }
+    }
+  }
+}
+
+proof fn same_words_give_alike_steps(
+  a: Step,
+  b: Step,
+  for_a: Directive,
+  for_b: Directive,
+  catalog: Catalog,
+  content: [Line],
+  today: Date,
+  rule: Str,
+) {
+  require have_same_words(for_a, for_b)
+  require is_step_for(a, for_a, catalog, content, today)
+    and is_step_for(b, for_b, catalog, content, today)
+  claim are_alike(a, b, rule)
 }

@@ -11,7 +11,7 @@ import ./usage { unused_names, used_steps }
 import ./wording { is_step_for }
 
 // Make one for a tool, and use it on each file.
-pub type Parser { prefix: Text, catalog: Catalog }
+pub type Parser { internal readonly prefix: Text, internal readonly catalog: Catalog }
 
 // The prefix is what each directive begins with, such as "lint:", and may be empty.
 pub fn Parser.new(prefix: Str, rules: [Text], groups: [Group] = []) -> Parser fails SetupError {

@@ -1,0 +1,122 @@
+// Proves that dropping idle steps from a file changes no owner, unless that owner was dropped.
+//
+// `places` has the index that each step of `after` had in `before`.
+import ./meaning {
+  depth_after, file_owner, is_about, is_idle, is_in_order, line_owner, responsible, state_after,
+  steps_taken,
+}
+import ./timeline { Position, Step }
+
+// Whether these are indexes into a list of this size, in order and with no repeats.
+pub spec fn picks_in_order(indexes: [Int], size: Int) -> Bool {
+  every j, index in indexes {
+    0 <= index < size and every i in 0..j { indexes[i] < index }
+  }
+}
+
+pub spec fn are_alike(a: Step, b: Step, rule: Str) -> Bool {
+  a.start == b.start and a.action == b.action and is_about(a, rule) == is_about(b, rule)
+}
+
+pub spec fn lacks_only_idle(before: [Step], after: [Step], places: [Int], rule: Str) -> Bool {
+  places.size == after.size
+    and picks_in_order(places, before.size)
+    and (every index, place in places { are_alike(after[index], before[place], rule) })
+    and every index in 0..before.size { places.has(index) or is_idle(before, index, rule) }
+}
+
+// An owner can change only if it was itself dropped.
+pub spec fn agree(places: [Int], was: Int?, now: Int?) -> Bool {
+  if was is some(place) {
+    not places.has(place) or (now is some(index) and places.get(index) == place)
+  } else {
+    now is none
+  }
+}
+
+pub proof fn owner_is_kept(before: [Step], after: [Step], places: [Int], rule: Str, at: Position) {
+  require lacks_only_idle(before, after, places, rule) and is_in_order(before)
+  claim agree(places, responsible(before, rule, at), responsible(after, rule, at))
+
+  lines_and_file_agree(before, after, places, before.size, after.size, at.line, rule)
+  prove are_left(places, steps_taken(before, at), steps_taken(after, at))
+  blocks_agree(before, after, places, steps_taken(before, at), steps_taken(after, at), rule)
+}
+
+// Whether `left` of the first `count` steps weren't dropped.
+spec fn are_left(places: [Int], count: Int, left: Int) -> Bool {
+  0 <= left <= places.size and every index, place in places { (index < left) == (place < count) }
+}
+
+// How many are left of one step fewer.
+spec fn left_before(places: [Int], count: Int, left: Int) -> Int {
+  if places.get(left - 1) == count - 1 { left - 1 } else { left }
+}
+
+proof fn step_back(before: [Step], after: [Step], places: [Int], count: Int, left: Int, rule: Str) {
+  require lacks_only_idle(before, after, places, rule)
+  require 0 < count <= before.size and are_left(places, count, left)
+  claim are_left(places, count - 1, left_before(places, count, left))
+  claim if left_before(places, count, left) == left {
+    not places.has(count - 1) and is_idle(before, count - 1, rule)
+  } else {
+    are_alike(after[left - 1], before[count - 1], rule)
+  }
+}
+
+proof fn lines_and_file_agree(
+  before: [Step],
+  after: [Step],
+  places: [Int],
+  count: Int,
+  left: Int,
+  line: Int,
+  rule: Str,
+) {
+  require lacks_only_idle(before, after, places, rule)
+  require 0 <= count <= before.size and are_left(places, count, left)
+  decreases count
+  claim agree(places, line_owner(before, count, line, rule), line_owner(after, left, line, rule))
+  claim agree(places, file_owner(before, count, rule), file_owner(after, left, rule))
+
+  if count > 0 {
+    step_back(before, after, places, count, left, rule)
+    lines_and_file_agree(
+      before,
+      after,
+      places,
+      count - 1,
+      left_before(places, count, left),
+      line,
+      rule,
+    )
+  } else {
+    prove left == 0 or places[0] < 0
+  }
+}
+
+proof fn blocks_agree(
+  before: [Step],
+  after: [Step],
+  places: [Int],
+  count: Int,
+  left: Int,
+  rule: Str,
+) {
+  require lacks_only_idle(before, after, places, rule)
+  require 0 <= count <= before.size and are_left(places, count, left)
+  decreases count
+
+  spec was = state_after(before, count, rule)
+  spec now = state_after(after, left, rule)
+  claim was.saved.size == depth_after(before, count) and now.saved.size == was.saved.size
+  claim agree(places, was.owner, now.owner)
+  claim every depth in 0..was.saved.size { agree(places, was.saved[depth], now.saved[depth]) }
+
+  if count > 0 {
+    step_back(before, after, places, count, left, rule)
+    blocks_agree(before, after, places, count - 1, left_before(places, count, left), rule)
+  } else {
+    prove left == 0 or places[0] < 0
+  }
+}
