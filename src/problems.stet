@@ -14,8 +14,25 @@ pub type ProblemKind =
 // `directive` is an index into the Scopes' directives.
 pub data Problem { directive: Size, kind: ProblemKind }
 
+// Whether a directive is ignored, and this kind of problem gives the true reason.
+pub spec fn is_defect_of(kind: ProblemKind, directive: Directive, today: Date) -> Bool {
+  match kind {
+    :malformed(mistake) => directive.reading is :malformed(read) and read == mistake
+    :misspelled(typos) => directive.reading is :misspelled(read) and identical(read, typos)
+    :expired(last_day) =>
+      directive.reading is :understood(read) and read.expiry == last_day and last_day < today
+    :unused | :unused_names(_) | :never_closed => false
+  }
+}
+
 // Returns why a directive is ignored, or none if it's in force.
 internal fn defect_of(directive: Directive, today: Date) -> ProblemKind? {
+  claim if result is some(kind) {
+    is_defect_of(kind, directive, today)
+  } else {
+    directive.is_in_force(today)
+  }
+
   match directive.reading {
     :malformed(mistake) => :malformed(mistake)
     :misspelled(typos) => :misspelled(typos)

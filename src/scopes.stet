@@ -3,7 +3,7 @@ import time { Date }
 import ./catalog { Catalog, Group, RuleSet, SetupError }
 import ./directives { Comment, Directive, are_in_order, are_read_from, find_directives, step_for }
 import ./meaning { is_idle, is_in_order, reaches, responsible }
-import ./problems { Problem, defect_of }
+import ./problems { Problem, defect_of, is_defect_of }
 import ./regions { Region, are_tidy, assigns, regions_of }
 import ./timeline { Line, Position, Step, Timeline }
 import ./unclosed { unclosed_steps }
@@ -103,6 +103,8 @@ pub fn Scopes.report(self, findings: [Finding]) -> Report {
     if problem.kind is :unused { @is_needless(problem.directive, findings) }
   }
 
+  claim every index in 0..@directives.size { @is_accounted_for(index, findings, result.problems) }
+
   owners = @owners_of(findings)
   var shown = List<Size>(), silenced = List<Silenced>()
   for finding, owner in owners {
@@ -131,6 +133,26 @@ pub spec fn Scopes.is_needless(self, directive: Int, findings: [Finding]) -> Boo
   }
 }
 
+// An ignored directive is reported with its reason. One that disables and is in force either
+// silences a finding or is reported as unused.
+pub spec fn Scopes.is_accounted_for(
+  self,
+  index: Int,
+  findings: [Finding],
+  problems: [Problem],
+) -> Bool {
+  directive = @directives.get(index) else return true
+  if directive.is_in_force(@today) {
+    @steps[index].action is :enable | :save | :restore
+      or (any finding in findings { @blame(finding) == index })
+      or any problem in problems { problem.directive == index and problem.kind is :unused }
+  } else {
+    any problem in problems {
+      problem.directive == index and is_defect_of(problem.kind, directive, @today)
+    }
+  }
+}
+
 fn Scopes.problems(self, findings: [Finding], owners: [Size?]) -> List<Problem> {
   proved require owners.size == findings.size
   proved require every index, finding in findings { owners[index] == @blame(finding) }
@@ -138,11 +160,15 @@ fn Scopes.problems(self, findings: [Finding], owners: [Size?]) -> List<Problem> 
     if problem.kind is :unused { @is_needless(problem.directive, findings) }
   }
 
+  claim every index in 0..@directives.size { @is_accounted_for(index, findings, result) }
+
   is_used = used_steps(@steps, @rules.value, owners)
   silenced_rules = rules_by_owner(findings, owners)
   unclosed = unclosed_steps(@steps)
   var problems = List<Problem>()
   for index, directive in @directives {
+    invariant every done in 0..index { @is_accounted_for(done, findings, problems) }
+
     if defect_of(directive, @today) is some(kind) {
       problems.push(Problem { directive: index, kind })
     } else if not is_used[index] {

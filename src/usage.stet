@@ -22,6 +22,12 @@ internal fn used_steps(steps: [Step], rules: Set<Text>, owners: [Size?]) -> List
     }
   }
 
+  claim every index, step in steps {
+    if result[index] {
+      owners.has(index) or step.action is :enable | :save | :restore
+    }
+  }
+
   var is_used = List.filled(steps.size, false)
   for owner in owners {
     if owner is some(index) { is_used[index] = true }
@@ -33,6 +39,10 @@ internal fn used_steps(steps: [Step], rules: Set<Text>, owners: [Size?]) -> List
     for rule in rules {
       invariant is_used.size == steps.size
       invariant every index, was_used in before { is_used[index] or not was_used }
+      invariant every index, step in steps {
+        step.action is :enable or is_used[index] == before[index]
+      }
+
       invariant every index, step in steps {
         if step.action is :enable and not is_used[index] {
           every done in rules { _rest.has(done) or is_idle(steps, index, done) }
