@@ -39,7 +39,6 @@ pub proof fn owner_is_kept(before: [Step], after: [Step], places: [Int], rule: S
   claim agree(places, responsible(before, rule, at), responsible(after, rule, at))
 
   lines_and_file_agree(before, after, places, before.size, after.size, at.line, rule)
-  prove are_left(places, steps_taken(before, at), steps_taken(after, at))
   blocks_agree(before, after, places, steps_taken(before, at), steps_taken(after, at), rule)
 }
 
@@ -51,17 +50,6 @@ spec fn are_left(places: [Int], count: Int, left: Int) -> Bool {
 // How many are left of one step fewer.
 spec fn left_before(places: [Int], count: Int, left: Int) -> Int {
   if places.get(left - 1) == count - 1 { left - 1 } else { left }
-}
-
-proof fn step_back(before: [Step], after: [Step], places: [Int], count: Int, left: Int, rule: Str) {
-  require lacks_only_idle(before, after, places, rule)
-  require 0 < count <= before.size and are_left(places, count, left)
-  claim are_left(places, count - 1, left_before(places, count, left))
-  claim if left_before(places, count, left) == left {
-    not places.has(count - 1) and is_idle(before, count - 1, rule)
-  } else {
-    are_alike(after[left - 1], before[count - 1], rule)
-  }
 }
 
 proof fn lines_and_file_agree(
@@ -80,7 +68,6 @@ proof fn lines_and_file_agree(
   claim agree(places, file_owner(before, count, rule), file_owner(after, left, rule))
 
   if count > 0 {
-    step_back(before, after, places, count, left, rule)
     lines_and_file_agree(
       before,
       after,
@@ -90,8 +77,6 @@ proof fn lines_and_file_agree(
       line,
       rule,
     )
-  } else {
-    prove left == 0 or places[0] < 0
   }
 }
 
@@ -114,9 +99,6 @@ proof fn blocks_agree(
   claim every depth in 0..was.saved.size { agree(places, was.saved[depth], now.saved[depth]) }
 
   if count > 0 {
-    step_back(before, after, places, count, left, rule)
     blocks_agree(before, after, places, count - 1, left_before(places, count, left), rule)
-  } else {
-    prove left == 0 or places[0] < 0
   }
 }

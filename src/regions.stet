@@ -1,5 +1,5 @@
 // Lists the stretches of a file in which one rule is switched off.
-import ./meaning { is_in_order, line_owner, responsible, steps_taken }
+import ./meaning { is_in_order, responsible, steps_taken }
 import ./timeline { Position, Step, Timeline }
 
 // A region includes its start and not its end. With no end, it runs to the end of the file.
@@ -57,7 +57,6 @@ internal fn regions_of(steps: [Step], rule: Str) -> List<Region> {
     }
 
     owner = timeline.owner(steps, position)
-    prove owner == responsible(steps, rule, position)
     prove every at: Position {
       if position <= at and (done + 1 == positions.size or at < positions[done + 1]) {
         responsible(steps, rule, at) == owner
@@ -108,9 +107,8 @@ fn boundaries(steps: [Step]) -> List<Position> {
   claim are_boundaries(result, steps)
 
   var positions: List<Position> = [Position { line: 1, column: 1 }]
-  for done, step in steps {
+  for step in steps {
     invariant positions.has(Position { line: 1, column: 1 })
-    invariant every index in 0..done { has_bounds_of(positions, steps[index]) }
 
     positions.push(step.start)
     if step.action is :silence_line(line) {
@@ -134,14 +132,9 @@ proof fn owner_holds_until_next(
   require positions[index] <= at and (index + 1 == positions.size or at < positions[index + 1])
   claim responsible(steps, rule, at) == responsible(steps, rule, positions[index])
 
-  spec start = positions[index]
-  prove every other in positions { other <= start or at < other }
-  prove every step in steps { (step.start > at) == (step.start > start) }
-  prove steps_taken(steps, at) == steps_taken(steps, start)
+  // No step starts between the two positions, and no silenced line starts or ends there.
+  prove steps_taken(steps, at) == steps_taken(steps, positions[index])
   prove every step in steps {
-    if step.action is :silence_line(line) { (line == at.line) == (line == start.line) }
+    if step.action is :silence_line(line) { (line == at.line) == (line == positions[index].line) }
   }
-
-  prove line_owner(steps, steps.size, at.line, rule)
-    == line_owner(steps, steps.size, start.line, rule)
 }

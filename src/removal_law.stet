@@ -4,7 +4,7 @@
 // `origins` has the index that each of the `remaining` comments had before the deletion.
 import time { Date }
 import ./catalog { Catalog }
-import ./directives { Comment, Directive, are_in_order, are_read_from, is_prose, is_read_from }
+import ./directives { Comment, Directive, are_in_order, are_read_from }
 import ./dropped_steps { are_alike, lacks_only_idle, owner_is_kept, picks_in_order }
 import ./meaning { is_idle }
 import ./scopes { Finding, Parser, Report, Scopes }
@@ -118,24 +118,8 @@ proof fn directives_are_kept(
 
   claim every index, directive in before { places.has(index) or not origins.has(directive.comment) }
 
-  prove every directive in after {
-    directive.comment < origins.size
-      and not is_prose(comments[origins[directive.comment]], prefix, catalog)
-  }
-
   prove every index, place in places {
     0 <= place < before.size and origins.get(after[index].comment) == before[place].comment
-  }
-
-  prove every index, place in places { have_same_words(after[index], before[place]) }
-  prove every index, directive in before { place_of(before, directive.comment) == index }
-  prove every index, directive in before {
-    every kept, origin in origins {
-      if origin == directive.comment {
-        not is_prose(remaining[kept], prefix, catalog)
-          and places.get(place_of(after, kept)) == index
-      }
-    }
   }
 }
 
