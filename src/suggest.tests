@@ -47,3 +47,8 @@ test "the distance between any two short words is the plain one" {
     }
   }
 }
+
+test "slips are counted in characters, whatever their case or their size in bytes" {
+  expect likely_meant("notabs", ["NoTABS"]) == "NoTABS"
+  expect likely_meant("стил", ["стиль"]) == "стиль"
+}

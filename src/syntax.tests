@@ -12,7 +12,7 @@ test "each verb is read" {
 }
 
 test "names are separated by commas, spaces or both" {
-  names = each("rule-a,style", "rule-a style", "rule-a ,\r\n\tstyle,")
+  names = each("rule-a,style", "rule-a style", "rule-a ,\r\n\tstyle,", "rule-a\u{c}style")
   expect reading("lint:enable {names}")
     == :understood(Instruction { verb: :enable, names: ["rule-a", "style"] })
 }
