@@ -18,8 +18,9 @@
 6. A finding is silenced exactly when it lies in one of its rule's regions.
 
 ## Other rules that a user would notice
+- White space around the prefix that a tool gives is dropped.
 - A comment holds at most one directive, and has to begin with it. Case matters.
-- A prefix that ends in a letter or a digit has to be followed by white space.
+- A prefix that ends in a letter or a digit, of any script, has to be followed by white space.
 - Any comment that begins with the prefix is a directive, so a tool with other commands under the
   same prefix should leave those comments out.
 - With an empty prefix, a comment is a directive if its first word is a verb, begins with
@@ -29,6 +30,7 @@
   at the start of a word, or anywhere before a date.
 - A comma with no names makes a directive malformed.
 - A suggestion is the closest word within one slip, or two if what was typed has over five characters.
+  It ignores ASCII case, and at least one character has to survive.
 - A finding of a rule that the parser wasn't told of is always shown.
 - A group holds rules and not other groups. An empty group silences nothing.
 - Setup fails for a name that no directive could spell, a group whose name is taken, or a group

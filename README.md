@@ -78,27 +78,48 @@ Among those of one kind, it's the latest.
 "Unused" is about the findings that you pass, so pass all of a file's findings in one call.
 
 ## What's proved
-These hold for any list of directives, once each has been read, and its verb, names and line have
-been worked out.
+The proofs go from the rules, groups, comments and content lines that you pass in to the regions and
+the report. **They stop at the text of a single comment:** they hold whatever verb, names and date
+it's read as, but that it's read rightly is only tested.
+- In a parser that was set up, a rule's name stands for that rule, a group's for its members, and no
+  other name is known.
+- Each comment that's read as a directive becomes exactly one, at its own position. A directive in
+  force gets the action, the rules and the line that the table above gives for its verb and names.
 - Every finding is either shown or silenced, exactly once. It's silenced just when the rules above
   for lines, blocks, saved states and files say so, and it names the directive that they make
   responsible. That directive is about the finding's rule, and is a whole-file one, one for its line,
   or a block that starts at or before it.
+- A finding is silenced exactly when it lies in one of its rule's regions, and by that region's
+  directive. The regions are in order, none is empty, none overlap, and no two could be joined.
 - A directive that was read as malformed or misspelled, or whose last day has passed, silences
-  nothing, and has no effect on any other.
+  nothing, has no effect on any other, and is reported with that reason.
+- A directive is never understood if a name that was read in it is unknown. An understood `enable`,
+  `save` or `restore` has no expiry date, and the last two have no names.
 - A `restore` brings back exactly the blocks that were in force at its matching `save`.
-- Removing any number of the directives that are reported as unused leaves each finding shown or
-  silenced as it was, by the same directive. This takes the findings, the content lines and the other
-  comments to stay where they are.
-- No index or sum in the package's own code can go out of range. Three assumptions about its own
-  bookkeeping are checked at run time.
+- A directive in force that disables, and is responsible for no finding, is reported as unused.
+- Deleting any number of the comments that are reported as unused, and parsing again, leaves each
+  finding shown as it was, or silenced by the same comment. So does deleting prose and ignored
+  directives. This takes the date, the findings, the content lines and the other comments' positions
+  to stay as they are.
+- No index or sum in the package's own code can go out of range.
+
+The proofs are about calls that return. They don't show that a call ends, or how long it takes.
+
+## What's checked at run time
+Three assumptions about the package's own bookkeeping would panic if they were false: that an
+understood directive's names exist, that only an understood directive silences, and that it has a
+set of rules for each name.
 
 ## What's only tested
-- Finding and reading the directives, including what counts as malformed, and working out each one's
-  verb, names and line.
-- The regions, which are compared with the verdicts at each position of random files.
-- That each problem is reported when it should be, which is compared with a plain model on random
-  files. The same tests really delete the unused directives, and parse the file again.
+- Reading a comment's text: the prefix, the verb, the names, the date, the reason, and what counts as
+  malformed. There are examples, and what follows the verb is compared with a model, for every verb
+  with up to three pieces from a list of ten, and for longer generated comments.
+- Suggestions, the wording of messages, and which rules and groups `Parser.new` refuses.
+- The rest of the problems: `never_closed`, `unused_names`, that an idle `enable` or `restore` is
+  reported, and that a sound directive isn't said to be ignored. These, and the order of a report's
+  lists, are checked against a plain model on random files. Those files have comments in any order,
+  several to a line and of several lines, and findings in any column. The same tests compare the
+  verdicts and the regions, and really delete the unused directives.
 
 A report's time grows with the number of rules times the number of directives. test/large.stet has
 500 rules, 100,000 directives and a million findings, and takes about 2 seconds and 110 MB.
