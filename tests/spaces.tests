@@ -1,5 +1,5 @@
 // White space is whatever Unicode says it is, since an author can't see which kind was typed.
-import suppressions { Comment, Finding }
+import suppressions { Comment, Finding, Group, Parser, Reading, SetupError }
 import ./helpers { at, parser, today }
 
 test "an enable after a no-break space ends its block" {
@@ -14,4 +14,49 @@ test "an enable after a no-break space ends its block" {
   report = parser().parse(comments, [2, 4, 6], today).report(findings)
   expect report.problems == []
   expect report.shown == [1]
+}
+
+// Every character that has Unicode's White_Space property.
+const spaces =
+  "\t\n\u{b}\u{c}\r \u{85}\u{a0}\u{1680}\u{2000}\u{2001}\u{2002}\u{2003}\u{2004}\u{2005}"
+    + "\u{2006}\u{2007}\u{2008}\u{2009}\u{200a}\u{2028}\u{2029}\u{202f}\u{205f}\u{3000}"
+
+fn readings(prefix: Str, text: Str) -> List<Reading> {
+  Parser.new(prefix, ["a", "b"])
+    .parse([Comment { text, start: at(1, 1) }], [], today).directives
+    .map(directive => directive.reading)
+}
+
+test "any kind of white space, in any one gap, is read as a plain space is" {
+  prefix = each("lint:", "lint", "")
+  rest = each(
+    "enable a b",
+    "disable-line a , b until=2030-01-01 -- why",
+    "disable --",
+    "disable -- until=soon",
+    "disable-lin a",
+    "disable a nonsense",
+  )
+
+  plain = " {prefix} {rest} "
+  expected = readings(prefix, plain)
+  expect expected.size == 1
+  for space in spaces.chars {
+    expect readings("{space}{prefix}{space}", plain) == expected
+    for gap, byte in plain.bytes {
+      if byte != ' ' { continue }
+      expect readings(prefix, "{plain[..gap]}{space}{plain[gap + 1..]}") == expected
+    }
+  }
+}
+
+test "any kind of white space in a reason starts a word" {
+  space = each(spaces.char_list())
+  expect readings("", "disable -- slow{space}until=soon") == [:malformed(:expiry_in_reason)]
+}
+
+test "a name with any kind of white space in it is refused" {
+  name = "a{each(spaces.char_list())}b"
+  expect Parser.new("", [name]) fails SetupError.unwritable_name(name)
+  expect Parser.new("", [], [Group { name, rules: [] }]) fails SetupError.unwritable_name(name)
 }
