@@ -18,7 +18,8 @@
 6. A finding is silenced exactly when it lies in one of its rule's regions.
 
 ## Other rules that a user would notice
-- White space around the prefix that a tool gives is dropped.
+- White space is any of Unicode's, such as a no-break space. Around the prefix that a tool gives,
+  it's dropped.
 - A comment holds at most one directive, and has to begin with it. Case matters.
 - A prefix that ends in a letter or a digit, of any script, has to be followed by white space.
 - Any comment that begins with the prefix is a directive, so a tool with other commands under the

@@ -20,15 +20,16 @@ pub SetupError is Shown {
   }
 }
 
-pub const name_separators = ascii_set(", \t\n\r\u{c}")
 pub const expiry_marker = "until="
+
+pub fn is_name_separator(c: Char) -> Bool { c == ',' or c.is_space() }
 
 // Whether a word is the "--" that comes before a directive's reason. More dashes are allowed.
 pub fn is_reason_marker(word: Str) -> Bool { word.size >= 2 and word.bytes.all(c => c == '-') }
 
 fn is_writable(name: Str) -> Bool {
   not name.is_empty()
-    and name.find_in(name_separators) is none
+    and not name.chars.any(is_name_separator)
     and not name.starts_with(expiry_marker)
     and not is_reason_marker(name)
 }

@@ -1,5 +1,6 @@
 // A tool's parser, and the scopes that it finds in one file.
 import time { Date }
+import unicode
 import ./catalog { Catalog, Group, RuleSet, SetupError }
 import ./directives { Comment, Directive, are_in_order, are_read_from, find_directives, step_for }
 import ./meaning { is_idle, is_in_order, reaches, responsible }
@@ -17,7 +18,7 @@ pub type Parser { internal readonly prefix: Text, internal readonly catalog: Cat
 pub fn Parser.new(prefix: Str, rules: [Text], groups: [Group] = []) -> Parser fails SetupError {
   claim if succeeds { result.catalog.is_of(rules, groups) }
 
-  Parser { prefix: prefix.trim(), catalog: Catalog.new(rules, groups) }
+  Parser { prefix: unicode.trim(prefix), catalog: Catalog.new(rules, groups) }
 }
 
 // The comments and the lines that hold content may be in any order.

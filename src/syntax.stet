@@ -1,10 +1,10 @@
 // Reads one comment: PREFIX VERB [NAME, …] [until=YYYY-MM-DD] [-- REASON]
+//
+// White space is Unicode's throughout. Str's own `trim` and `words` would miss a no-break space.
 import time { Date }
 import unicode
-import ./catalog { Catalog, expiry_marker, is_reason_marker, name_separators }
+import ./catalog { Catalog, expiry_marker, is_name_separator, is_reason_marker }
 import ./suggest { likely_meant }
-
-const whitespace = ascii_set_where(c => c.is_space())
 
 // Only a verb that silences can expire, since an enable that expired would switch its rules off.
 pub table Verb      | word: Str           | takes_names: Bool | can_expire: Bool {
@@ -55,16 +55,14 @@ pub fn read_comment(comment: Str, prefix: Str, catalog: Catalog) -> Reading? {
     fits_its_verb(instruction) and every name in instruction.names { catalog.has_name(name) }
   }
 
-  words = (try after_prefix(comment, prefix)).words_n(2)
-  if prefix.is_empty() and not looks_like_verb(try words.first()) { return none }
+  (word, arguments) = cut_word(try after_prefix(comment, prefix))
+  if prefix.is_empty() and not looks_like_verb(word) { return none }
+  if word.is_empty() { return :malformed(:missing_verb) }
 
-  word = words.first() else return :malformed(:missing_verb)
   verb = Verb.all.first_where(verb => verb.word == word)
     else return :misspelled([Typo { word, suggestion: suggested_verb(word) }])
 
-  instruction = read_arguments(verb, words.get(1) else "") catch mistake {
-    return :malformed(mistake)
-  }
+  instruction = read_arguments(verb, arguments) catch mistake { return :malformed(mistake) }
 
   typos = instruction.names
     .filter(name => catalog.rules_named(name) is none)
@@ -77,10 +75,14 @@ pub fn read_comment(comment: Str, prefix: Str, catalog: Catalog) -> Reading? {
 fn after_prefix(comment: Str, prefix: Str) -> Str? {
   from comment
 
-  rest = try comment.trim().strip_prefix(prefix)
+  rest = try unicode.trim(comment).strip_prefix(prefix)
   ends_in_word =
     prefix.char_list().last() is some(last) and (unicode.is_letter(last) or unicode.is_digit(last))
-  if ends_in_word and rest.get(0) is some(next) and not next.is_space() { none } else { rest }
+  if ends_in_word and rest.chars.first() is some(next) and not next.is_space() {
+    none
+  } else {
+    rest
+  }
 }
 
 // With no prefix, only the first word sets a directive apart from prose. A near miss counts if it
@@ -98,7 +100,7 @@ fn read_arguments(verb: Verb, text: Str) -> Instruction fails Mistake {
 
   (arguments, reason) = cut_reason(text)
   var instruction = Instruction { verb, reason }
-  for word in arguments.split_in(name_separators) {
+  for word in unicode.split_where(arguments, is_name_separator) {
     if word.strip_prefix(expiry_marker) is some(date) {
       if not verb.can_expire { fail :expiry_not_allowed }
       if instruction.expiry is not none { fail :second_expiry }
@@ -120,7 +122,7 @@ fn read_arguments(verb: Verb, text: Str) -> Instruction fails Mistake {
 
 // Inside a word, the marker counts only before a date, so that "wait_until=load" is left alone.
 fn mentions_expiry(reason: Str) -> Bool {
-  reason.words().any(word => word.starts_with(expiry_marker))
+  unicode.words(reason).any(word => word.starts_with(expiry_marker))
     or reason.split_text(expiry_marker)[1..].any(starts_with_date)
 }
 
@@ -131,13 +133,22 @@ fn starts_with_date(text: Str) -> Bool {
 // The marker has to be a word of its own, or "disable --no-tabs" would silence every rule.
 fn cut_reason(text: Str) -> (Str, Str?) {
   for start, byte in text.bytes {
-    if byte != '-' or (start > 0 and not text[start - 1].is_space()) { continue }
-    (word, rest) = text[start..].cut_in(whitespace)
+    if byte != '-' or (start > 0 and not ends_in_space(text[..start])) { continue }
+    (word, rest) = cut_word(text[start..])
     if is_reason_marker(word) {
-      reason = (rest else "").trim()
+      reason = unicode.trim(rest)
       return (text[..start], if reason.is_empty() { none } else { reason })
     }
   }
 
   (text, none)
+}
+
+// Returns the first word, which is empty if there's none, and all that follows it.
+fn cut_word(text: Str) -> (Str, Str) {
+  unicode.split_prefix_where(unicode.trim(text), c => not c.is_space())
+}
+
+fn ends_in_space(text: Str) -> Bool {
+  not unicode.split_suffix_where(text, c => c.is_space()).1.is_empty()
 }
