@@ -147,3 +147,8 @@ test "a reason may mention until= or a date by itself" {
   expect reading("lint: disable -- {why}")
     == :understood(Instruction { verb: :disable, reason: why })
 }
+
+test "a prefix that ends in a vowel sign or an accent is a whole word" {
+  expect reading("वर्तनीकार ने लिखा", "वर्तनी") is none
+  expect reading("qualite\u{301}s are prose", "qualite\u{301}") is none
+}
