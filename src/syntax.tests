@@ -1,3 +1,4 @@
+import unicode
 import ./catalog { Group }
 
 fn reading(comment: Str, prefix: Str = "lint:") -> Reading? {
@@ -151,4 +152,19 @@ test "a reason may mention until= or a date by itself" {
 test "a prefix that ends in a vowel sign or an accent is a whole word" {
   expect reading("वर्तनीकार ने लिखा", "वर्तनी") is none
   expect reading("qualite\u{301}s are prose", "qualite\u{301}") is none
+}
+
+test "no mark changes whether a prefix is a whole word" {
+  for code in 0..0x2_0000 {
+    mark = Char.of(u32(code)) else continue
+    if not unicode.category(mark).label.starts_with("M") { continue }
+    for base in ["e", "न", "8"] {
+      expect after_prefix("{base}{mark}save", "{base}{mark}") is none
+      expect after_prefix("{base}{mark}{mark} save", "{base}{mark}{mark}") == " save"
+    }
+
+    for base in [":", "⚠"] {
+      expect after_prefix("{base}{mark}save", "{base}{mark}") == "save"
+    }
+  }
 }
