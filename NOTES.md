@@ -21,7 +21,8 @@
 - White space is any of Unicode's, such as a no-break space. Around the prefix that a tool gives,
   it's dropped.
 - A comment holds at most one directive, and has to begin with it. Case matters.
-- A prefix that ends in a letter or a digit, of any script, has to be followed by white space.
+- A prefix that ends in a letter or a digit, of any script and with any marks on it, has to be
+  followed by white space.
 - Any comment that begins with the prefix is a directive, so a tool with other commands under the
   same prefix should leave those comments out.
 - With an empty prefix, a comment is a directive if its first word is a verb, begins with

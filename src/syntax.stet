@@ -76,13 +76,18 @@ fn after_prefix(comment: Str, prefix: Str) -> Str? {
   from comment
 
   rest = try unicode.trim(comment).strip_prefix(prefix)
-  ends_in_word =
-    prefix.char_list().last() is some(last) and (unicode.is_letter(last) or unicode.is_digit(last))
-  if ends_in_word and rest.chars.first() is some(next) and not next.is_space() {
-    none
-  } else {
-    rest
-  }
+  is_joined = rest.chars.first() is some(next) and not next.is_space()
+  if is_joined and ends_in_word(prefix) { none } else { rest }
+}
+
+// An accent or a vowel sign belongs to the character before it.
+fn ends_in_word(text: Str) -> Bool {
+  text.char_list().last_where(c => not is_mark(c)) is some(last)
+    and (unicode.is_letter(last) or unicode.is_digit(last))
+}
+
+fn is_mark(c: Char) -> Bool {
+  unicode.category(c) is :nonspacing_mark | :spacing_mark | :enclosing_mark
 }
 
 // With no prefix, only the first word sets a directive apart from prose. A near miss counts if it
