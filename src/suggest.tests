@@ -52,3 +52,7 @@ test "slips are counted in characters, whatever their case or their size in byte
   expect likely_meant("notabs", ["NoTABS"]) == "NoTABS"
   expect likely_meant("стил", ["стиль"]) == "стиль"
 }
+
+test "a single character that survives gets a suggestion" {
+  expect likely_meant("E", ["W", "E1"]) == "E1"
+}
