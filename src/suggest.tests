@@ -35,12 +35,17 @@ fn plain_distance(a: Str, b: Str) -> Int {
   if is_swap { min(least, 1 + plain_distance(a[2..], b[2..])) } else { least }
 }
 
-test "the distance between any two short words is the plain one" {
+fn short_words() -> List<Text> {
   var words: List<Text> = [""]
   for _ in 0..3 {
     words = [Text()] + words.flat_map(word => ["{word}a", "{word}b", "{word}c"])
   }
 
+  words
+}
+
+test "the distance between any two short words is the plain one" {
+  words = short_words()
   for a in words {
     for b in words {
       expect distance(a.char_list(), b.char_list()) == plain_distance(a, b)
@@ -55,4 +60,24 @@ test "slips are counted in characters, whatever their case or their size in byte
 
 test "a single character that survives gets a suggestion" {
   expect likely_meant("E", ["W", "E1"]) == "E1"
+}
+
+// The rule in NOTES.md. Nothing survives if it takes as many slips as the longer word has letters.
+fn plain_suggestion(typed: Str, words: [Str]) -> Text? {
+  near = words.filter(word => {
+    slips = plain_distance(typed, word)
+    slips <= (if typed.size > 5 { 2 } else { 1 }) and slips < max(typed.size, word.size)
+  })
+
+  near.min_by(word => plain_distance(typed, word)).map(word => Text(word))
+}
+
+test "the suggestion for any short word, out of any two, is the one that the rule gives" {
+  words = short_words()
+  typed = each(words)
+  for first in words {
+    for second in words {
+      expect likely_meant(typed, [first, second]) == plain_suggestion(typed, [first, second])
+    }
+  }
 }
