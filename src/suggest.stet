@@ -4,12 +4,12 @@
 // is ignored. At least one character has to survive, or "x" would suggest "y".
 pub fn likely_meant(typed: Str, words: [Str]) -> Text? {
   letters = typed.lower_ascii().char_list()
-  var allowed = min(if letters.size <= 5 { 1 } else { 2 }, letters.size - 1), best: Text? = none
+  var allowed = if letters.size <= 5 { 1 } else { 2 }, best: Text? = none
   for word in words {
     // This keeps a very long word cheap, since it's never compared.
     if (word.char_count() - letters.size).abs() > allowed { continue }
     slips = distance(letters, word.lower_ascii().char_list())
-    if slips <= allowed {
+    if slips <= allowed and slips < max(letters.size, word.char_count()) {
       best = word
       allowed = slips - 1
     }
