@@ -106,6 +106,9 @@ pub fn Scopes.report(self, findings: [Finding]) -> Report {
 
   claim every index in 0..@directives.size { @is_accounted_for(index, findings, result.problems) }
 
+  // A timeline takes a pass over the steps, and the findings may name any number of other rules.
+  claim before Timeline.of(_, rule) { @rules.value.has(rule) }
+
   owners = @owners_of(findings)
   var shown = List<Size>(), silenced = List<Silenced>()
   for finding, owner in owners {
