@@ -201,9 +201,10 @@ fn Scopes.owners_of(self, findings: [Finding]) -> List<Size?> {
   by_rule = indexes_by_rule(findings)
   for rule, indexes in by_rule {
     invariant every index, finding in findings {
-      _rest.has(finding.rule) or owners[index] == @blame(finding)
+      owners[index] == if _rest.has(finding.rule) { none } else { @blame(finding) }
     }
 
+    if not @rules.value.has(rule) { continue }
     timeline = Timeline.of(@steps, rule)
     spec before = owners
     for done, index in indexes {
