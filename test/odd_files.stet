@@ -28,6 +28,7 @@ fn main() -> u8 {
   ordinary = time_file(parser, sound_comment, rule_name)
   odd_files: List<(Text, Duration)> = [
     ("unknown rules", time_file(parser, sound_comment, n => "word-{n}")),
+    ("renamed rules", time_file(parser, n => sound_comment(n).replace("type", "java"), rule_name)),
   ]
 
   for (name, taken) in odd_files { Console.print("{name}: {taken}, against {ordinary}") }
