@@ -4,43 +4,43 @@
 // is ignored. At least one character has to survive, or "x" would suggest "y".
 pub fn likely_meant(typed: Str, words: [Str]) -> Text? {
   letters = typed.lower_ascii().char_list()
-  var allowed = if letters.size <= 5 { 1 } else { 2 }, best: Text? = none
+  var too_many: Slips = if letters.size <= 5 { 2 } else { 3 }
+  var best: Text? = none, candidate = List<Char>()
   for word in words {
-    // This keeps a very long word cheap, since it's never compared.
-    if (word.char_count() - letters.size).abs() > allowed { continue }
-    slips = distance(letters, word.lower_ascii().char_list())
-    if slips <= allowed and slips < max(letters.size, word.char_count()) {
+    candidate.clear()
+    for c in word.chars { candidate.push(c.lower_ascii()) }
+    slips = distance(letters, candidate, too_many)
+    if slips < too_many and slips < max(letters.size, candidate.size) {
       best = word
-      allowed = slips - 1
+      too_many = slips
     }
   }
 
   best
 }
 
-// Counts the characters that have to be added, dropped, changed or swapped with a neighbor.
-fn distance(a: [Char], b: [Char]) -> Int {
-  claim result >= 0
+// The search branches at each slip, so it has to stop after a few.
+type Slips = Int where 0 <= it <= 3
 
-  // Item j of a row is the distance from a prefix of a to the first j characters of b.
-  var row = List<Int>.filled_by(b.size + 1, j => j), earlier = copy row
-  for i, from_a in a {
-    invariant every j, cost in row { 0 <= cost <= i + j }
-    invariant every j, cost in earlier { 0 <= cost <= i + j }
+// Counts the characters that have to be added, dropped, changed or swapped with a neighbor, and
+// stops counting at the limit.
+fn distance(typed: [Char], word: [Char], limit: Slips) -> Slips {
+  decreases limit
+  claim result <= limit
 
-    var next: List<Int> = [i + 1]
-    for j, from_b in b {
-      var cost = min(row[j] + if from_a == from_b { 0 } else { 1 }, min(row[j + 1], next[j]) + 1)
-      if i > 0 and j > 0 and from_a == b[j - 1] and a[i - 1] == from_b {
-        cost = min(cost, earlier[j - 1] + 1)
-      }
+  if (typed.size - word.size).abs() >= limit { return limit }
+  var same = 0
+  while same < typed.size and same < word.size and typed[same] == word[same] { same += 1 }
 
-      next.push(cost)
-    }
+  (a, b) = (typed[same..], word[same..])
+  if a.is_empty() or b.is_empty() { return a.size + b.size }
 
-    earlier = row
-    row = next
+  left = limit - 1
+  var rest =
+    min(distance(a[1..], b[1..], left), min(distance(a[1..], b, left), distance(a, b[1..], left)))
+  if a.size > 1 and b.size > 1 and a[0] == b[1] and a[1] == b[0] {
+    rest = min(rest, distance(a[2..], b[2..], left))
   }
 
-  row[b.size]
+  1 + rest
 }

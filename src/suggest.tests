@@ -1,10 +1,10 @@
 test "each kind of slip counts as one" {
   typed = each("sve", "saave", "sove", "svae")
-  expect distance(typed.char_list(), "save".char_list()) == 1
+  expect distance(typed.char_list(), "save".char_list(), 3) == 1
 }
 
-expect distance("kitten".char_list(), "sitting".char_list()) == 3
-expect distance("".char_list(), "abc".char_list()) == 3
+expect distance("kitten".char_list(), "sitting".char_list(), 3) == 3
+expect distance("".char_list(), "abc".char_list(), 3) == 3
 
 test "the closest word wins, and then the first" {
   expect likely_meant("no-tabz", ["no-taps", "no-tabs", "no-taby"]) == "no-tabs"
@@ -35,20 +35,22 @@ fn plain_distance(a: Str, b: Str) -> Int {
   if is_swap { min(least, 1 + plain_distance(a[2..], b[2..])) } else { least }
 }
 
-fn short_words() -> List<Text> {
+fn words_up_to(size: Int) -> List<Text> {
   var words: List<Text> = [""]
-  for _ in 0..3 {
+  for _ in 0..size {
     words = [Text()] + words.flat_map(word => ["{word}a", "{word}b", "{word}c"])
   }
 
   words
 }
 
-test "the distance between any two short words is the plain one" {
-  words = short_words()
-  for a in words {
-    for b in words {
-      expect distance(a.char_list(), b.char_list()) == plain_distance(a, b)
+test "the distance between any two short words is the plain one, up to the limit" {
+  words = words_up_to(4)
+  a = each(words)
+  for b in words {
+    slips = plain_distance(a, b)
+    for limit in 0..=3 {
+      expect distance(a.char_list(), b.char_list(), limit) == min(slips, limit)
     }
   }
 }
@@ -73,7 +75,7 @@ fn plain_suggestion(typed: Str, words: [Str]) -> Text? {
 }
 
 test "the suggestion for any short word, out of any two, is the one that the rule gives" {
-  words = short_words()
+  words = words_up_to(3)
   typed = each(words)
   for first in words {
     for second in words {

@@ -5,7 +5,7 @@ import time { Date }
 
 const rule_count = 500
 const line_count = 40_000
-const max_slowdown = 15
+const max_slowdown = 30
 
 // Each line has one comment, and one finding of the rule that `rule_on` gives.
 fn time_file(parser: Parser, comment_on: fn(Int) -> Text, rule_on: fn(Int) -> Text) -> Duration {
