@@ -141,6 +141,7 @@ test "a prefix is a whole word in any script" {
 test "a date in a reason is found even beside punctuation" {
   why = each("slow (until=2020-01-01)", "slow,until=2020-01-01.", "until=soon")
   expect reading("lint: disable -- {why}") == :malformed(:expiry_in_reason)
+  expect reading("lint: disable -- wait_until=load is {why}") == :malformed(:expiry_in_reason)
 }
 
 test "a reason may mention until= or a date by itself" {

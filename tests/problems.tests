@@ -86,6 +86,7 @@ test "a misspelled enable leaves its block open, and both are reported" {
 test "names that silenced nothing are listed, and a group needs just one finding" {
   expect problems(["a # disable-line c, a, b"]) == ["1: silenced nothing for c, b"]
   expect problems(["a # disable-line ab, empty"]) == ["1: silenced nothing for empty"]
+  expect problems(["c # disable-line ab, c"]) == ["1: silenced nothing for ab"]
   expect problems(["a # disable-line"]) == []
 }
 

@@ -1,5 +1,5 @@
 // Compares how a comment is read with a model that works on whole pieces, and so splits no text.
-import suppressions { Comment, Instruction, Mistake, Reading, Verb }
+import suppressions { Comment, Instruction, Mistake, Parser, Reading, Verb }
 import time { Date }
 import ./helpers { at, parser, today }
 
@@ -90,4 +90,28 @@ test "every verb with up to three pieces is read as the model says" {
 
 test "longer comments are read as the model says" (verb: Verb, pieces: List<Piece>, gap: Gap) {
   expect_model(verb, pieces, gap)
+}
+
+// Setup and the reader have to agree on what a name is, or a rule could never be silenced.
+fn expect_nameable(name: Text) {
+  comment = Comment { text: "disable {name}, {name} -- why", start: at(1, 1) }
+  expect Parser.new("", [name]).parse([comment], [], today).directives[0].reading
+    == :understood(Instruction { verb: :disable, names: [name, name], reason: "why" })
+}
+
+test "names like those of real tools are accepted, and read as they're written" {
+  expect_nameable(each("@typescript-eslint/no-var", "-Wall", "--strict", "wait_until=load", "save"))
+}
+
+test "a name may hold any visible ASCII character but a comma, in any place" {
+  for byte in '!'..='~' {
+    if byte == ',' { continue }
+    c = Char(byte)
+    for name in ["{c}", "{c}a", "a{c}", "a{c}b"] { expect_nameable(name) }
+  }
+}
+
+test "any name that setup accepts can be written in a directive" (name: Text) {
+  _ = Parser.new("", [name]) catch _ { return }
+  expect_nameable(name)
 }
