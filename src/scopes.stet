@@ -104,6 +104,7 @@ pub fn Scopes.report(self, findings: [Finding]) -> Report {
     if problem.kind is :unused { @is_needless(problem.directive, findings) }
   }
 
+  claim every problem in result.problems { @is_fair(problem) }
   claim every index in 0..@directives.size { @is_accounted_for(index, findings, result.problems) }
 
   // A timeline takes a pass over the steps, and the findings may name any number of other rules.
@@ -137,6 +138,16 @@ pub spec fn Scopes.is_needless(self, directive: Int, findings: [Finding]) -> Boo
   }
 }
 
+// A problem is about a real directive, and says that it's ignored just when it is.
+pub spec fn Scopes.is_fair(self, problem: Problem) -> Bool {
+  @directives.get(problem.directive) is some(directive)
+    and if directive.is_in_force(@today) {
+      problem.kind is :unused | :unused_names(_) | :never_closed
+    } else {
+      is_defect_of(problem.kind, directive, @today)
+    }
+}
+
 // An ignored directive is reported with its reason. One that disables and is in force either
 // silences a finding or is reported as unused.
 pub spec fn Scopes.is_accounted_for(
@@ -164,6 +175,7 @@ fn Scopes.problems(self, findings: [Finding], owners: [Size?]) -> List<Problem> 
     if problem.kind is :unused { @is_needless(problem.directive, findings) }
   }
 
+  claim every problem in result { @is_fair(problem) }
   claim every index in 0..@directives.size { @is_accounted_for(index, findings, result) }
 
   is_used = used_steps(@steps, @rules.value, owners)
@@ -171,6 +183,7 @@ fn Scopes.problems(self, findings: [Finding], owners: [Size?]) -> List<Problem> 
   unclosed = unclosed_steps(@steps)
   var problems = List<Problem>()
   for index, directive in @directives {
+    invariant every problem in problems { @is_fair(problem) }
     invariant every done in 0..index { @is_accounted_for(done, findings, problems) }
 
     if defect_of(directive, @today) is some(kind) {

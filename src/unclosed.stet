@@ -4,6 +4,10 @@ import ./timeline { Step }
 // A disable is closed once each of its rules has been enabled again, or a restore has undone it.
 // Another disable doesn't close it.
 internal fn unclosed_steps(steps: [Step]) -> Set<Size> {
+  claim every index in result {
+    index < steps.size and steps[index].action is :save | :disable
+  }
+
   var unclosed = Set<Size>(), enabled_later = Set<Text>()
   for index in reverse outside_restores(steps) {
     step = steps[index]
