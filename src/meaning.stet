@@ -129,3 +129,13 @@ pub spec fn is_idle(steps: [Step], index: Int, rule: Str) -> Bool {
     :nothing | :silence_line(_) | :silence_file | :disable => true
   }
 }
+
+// Whether a step saves, restores something that was saved, or ends some rule's block.
+pub spec fn is_needed_for_blocks(steps: [Step], index: Int, rules: Set<Text>) -> Bool {
+  0 <= index < steps.size and match steps[index].action {
+    :save => true
+    :restore => depth_after(steps, index) > 0
+    :enable => any rule in rules { not is_idle(steps, index, rule) }
+    :nothing | :silence_line(_) | :silence_file | :disable => false
+  }
+}

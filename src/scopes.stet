@@ -3,7 +3,7 @@ import time { Date }
 import unicode
 import ./catalog { Catalog, Group, RuleSet, SetupError }
 import ./directives { Comment, Directive, are_in_order, are_read_from, find_directives, step_for }
-import ./meaning { is_idle, is_in_order, reaches, responsible }
+import ./meaning { is_idle, is_in_order, is_needed_for_blocks, reaches, responsible }
 import ./problems { Problem, defect_of, is_defect_of }
 import ./regions { Region, are_tidy, assigns, regions_of }
 import ./timeline { Line, Position, Step, Timeline }
@@ -148,8 +148,8 @@ pub spec fn Scopes.is_fair(self, problem: Problem) -> Bool {
     }
 }
 
-// An ignored directive is reported with its reason. One that disables and is in force either
-// silences a finding or is reported as unused.
+// An ignored directive is reported with its reason. One that's in force silences a finding, does
+// something to the blocks, or is reported as unused.
 pub spec fn Scopes.is_accounted_for(
   self,
   index: Int,
@@ -158,7 +158,7 @@ pub spec fn Scopes.is_accounted_for(
 ) -> Bool {
   directive = @directives.get(index) else return true
   if directive.is_in_force(@today) {
-    @steps[index].action is :enable | :save | :restore
+    is_needed_for_blocks(@steps, index, @rules.value)
       or (any finding in findings { @blame(finding) == index })
       or any problem in problems { problem.directive == index and problem.kind is :unused }
   } else {

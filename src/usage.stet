@@ -1,6 +1,6 @@
 // Finds the steps, and the names in them, that did something.
 import ./directives { Directive }
-import ./meaning { depth_after, is_idle }
+import ./meaning { depth_after, is_idle, is_needed_for_blocks }
 import ./timeline { Step, block_owners }
 
 // A step is used if it owns a finding, ends a block for some rule, saves, or restores something
@@ -12,24 +12,14 @@ internal fn used_steps(steps: [Step], rules: Set<Text>, owners: [Size?]) -> List
   }
 
   claim result.size == steps.size
-  claim every index in 0..steps.size { result[index] or not owners.has(index) }
-  claim every index, step in steps {
-    result[index] or match step.action {
-      :save => false
-      :restore => depth_after(steps, index) == 0
-      :enable => every rule in rules { is_idle(steps, index, rule) }
-      else => true
-    }
-  }
-
-  claim every index, step in steps {
-    if result[index] {
-      owners.has(index) or step.action is :enable | :save | :restore
-    }
+  claim every index in 0..steps.size {
+    result[index] == (owners.has(index) or is_needed_for_blocks(steps, index, rules))
   }
 
   var is_used = List.filled(steps.size, false)
-  for owner in owners {
+  for done, owner in owners {
+    invariant every index in 0..steps.size { is_used[index] == owners[..done].has(index) }
+
     if owner is some(index) { is_used[index] = true }
   }
 
@@ -39,8 +29,8 @@ internal fn used_steps(steps: [Step], rules: Set<Text>, owners: [Size?]) -> List
     for rule in rules {
       invariant is_used.size == steps.size
       invariant every index, was_used in before { is_used[index] or not was_used }
-      invariant every index, step in steps {
-        step.action is :enable or is_used[index] == before[index]
+      invariant every index in 0..steps.size {
+        is_used[index] == before[index] or is_needed_for_blocks(steps, index, rules)
       }
 
       invariant every index, step in steps {
