@@ -63,7 +63,19 @@ spec fn means_members(meanings: Map<Text, RuleSet>, group: Group) -> Bool {
     and every rule: Text { rules.value.has(rule) == group.rules.has(rule) }
 }
 
+// Each name can be written, each group's is its own, and groups hold only rules.
+pub spec fn is_valid_setup(rules: [Text], groups: [Group]) -> Bool {
+  (every rule in rules { is_writable(rule) })
+    and every index, group in groups {
+      is_writable(group.name)
+        and not rules.has(group.name)
+        and (every earlier in 0..index { groups[earlier].name != group.name })
+        and every rule in group.rules { rules.has(rule) }
+    }
+}
+
 pub fn Catalog.new(rules: [Text], groups: [Group]) -> Catalog {
+  claim succeeds == is_valid_setup(rules, groups)
   claim if succeeds { result.is_of(rules, groups) }
 
   all_rules = Set.of(rules)

@@ -1,7 +1,7 @@
 // A tool's parser, and the scopes that it finds in one file.
 import time { Date }
 import unicode
-import ./catalog { Catalog, Group, RuleSet, SetupError }
+import ./catalog { Catalog, Group, RuleSet, SetupError, is_valid_setup }
 import ./directives { Comment, Directive, are_in_order, are_read_from, find_directives, step_for }
 import ./meaning { is_idle, is_in_order, is_needed_for_blocks, reaches, responsible }
 import ./problems { Problem, defect_of, is_defect_of }
@@ -16,6 +16,7 @@ pub type Parser { internal readonly prefix: Text, internal readonly catalog: Cat
 
 // The prefix is what each directive begins with, such as "lint:", and may be empty.
 pub fn Parser.new(prefix: Str, rules: [Text], groups: [Group] = []) -> Parser fails SetupError {
+  claim succeeds == is_valid_setup(rules, groups)
   claim if succeeds { result.catalog.is_of(rules, groups) }
 
   Parser { prefix: unicode.trim(prefix), catalog: Catalog.new(rules, groups) }
