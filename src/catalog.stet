@@ -65,13 +65,12 @@ spec fn means_members(meanings: Map<Text, RuleSet>, group: Group) -> Bool {
 
 // Each name can be written, each group's is its own, and groups hold only rules.
 pub spec fn is_valid_setup(rules: [Text], groups: [Group]) -> Bool {
-  (every rule in rules { is_writable(rule) })
-    and every index, group in groups {
-      is_writable(group.name)
-        and not rules.has(group.name)
-        and (every earlier in 0..index { groups[earlier].name != group.name })
-        and every rule in group.rules { rules.has(rule) }
-    }
+  (every rule in rules { is_writable(rule) }) and every index, group in groups {
+    is_writable(group.name)
+      and not rules.has(group.name)
+      and (every earlier in 0..index { groups[earlier].name != group.name })
+      and every rule in group.rules { rules.has(rule) }
+  }
 }
 
 pub fn Catalog.new(rules: [Text], groups: [Group]) -> Catalog {

@@ -3,7 +3,7 @@ import time { Date }
 import unicode
 import ./catalog { Catalog, Group, RuleSet, SetupError, is_valid_setup }
 import ./directives { Comment, Directive, are_in_order, are_read_from, find_directives, step_for }
-import ./meaning { is_idle, is_in_order, is_needed_for_blocks, reaches, responsible }
+import ./meaning { is_idle, is_in_order, is_needed_for_blocks, reaches, responsible, state_after }
 import ./problems { Problem, defect_of, is_defect_of }
 import ./regions { Region, are_tidy, assigns, regions_of }
 import ./timeline { Line, Position, Step, Timeline }
@@ -108,6 +108,15 @@ pub fn Scopes.report(self, findings: [Finding]) -> Report {
   claim every problem in result.problems { @is_fair(problem) }
   claim every index in 0..@directives.size { @is_accounted_for(index, findings, result.problems) }
 
+  // No block hides a rule to the end of the file without a word.
+  claim every rule: Text {
+    if state_after(@steps, @steps.size, rule).owner is some(index) {
+      any problem in result.problems {
+        problem.directive == index and problem.kind is :never_closed
+      }
+    }
+  }
+
   // A timeline takes a pass over the steps, and the findings may name any number of other rules.
   claim before Timeline.of(_, rule) { @rules.value.has(rule) }
 
@@ -178,6 +187,11 @@ fn Scopes.problems(self, findings: [Finding], owners: [Size?]) -> List<Problem> 
 
   claim every problem in result { @is_fair(problem) }
   claim every index in 0..@directives.size { @is_accounted_for(index, findings, result) }
+  claim every rule: Text {
+    if state_after(@steps, @steps.size, rule).owner is some(index) {
+      any problem in result { problem.directive == index and problem.kind is :never_closed }
+    }
+  }
 
   is_used = used_steps(@steps, @rules.value, owners)
   silenced_rules = rules_by_owner(findings, owners)
@@ -185,6 +199,11 @@ fn Scopes.problems(self, findings: [Finding], owners: [Size?]) -> List<Problem> 
   var problems = List<Problem>()
   for index, directive in @directives {
     invariant every problem in problems { @is_fair(problem) }
+    invariant every done in unclosed {
+      done >= index
+        or any problem in problems { problem.directive == done and problem.kind is :never_closed }
+    }
+
     invariant every done in 0..index { @is_accounted_for(done, findings, problems) }
 
     if defect_of(directive, @today) is some(kind) {

@@ -1,4 +1,5 @@
 // Finds the blocks and saves that are still open at the end of a file.
+import ./meaning { is_about, state_after }
 import ./timeline { Step }
 
 // A disable is closed once each of its rules has been enabled again, or a restore has undone it.
@@ -8,8 +9,23 @@ internal fn unclosed_steps(steps: [Step]) -> Set<Size> {
     index < steps.size and steps[index].action is :save | :disable
   }
 
+  claim every rule: Text {
+    if state_after(steps, steps.size, rule).owner is some(index) { result.has(index) }
+  }
+
   var unclosed = Set<Size>(), enabled_later = Set<Text>()
-  for index in reverse outside_restores(steps) {
+  kept = outside_restores(steps)
+  for place, index in reverse kept {
+    invariant every rule in enabled_later {
+      any later in place..kept.size { enables(steps, kept[later], rule) }
+    }
+
+    invariant every rule: Text {
+      every done in place..kept.size {
+        if state_after(steps, steps.size, rule).owner == kept[done] { unclosed.has(kept[done]) }
+      }
+    }
+
     step = steps[index]
     match step.action {
       :save => unclosed.add(index)
@@ -24,10 +40,56 @@ internal fn unclosed_steps(steps: [Step]) -> Set<Size> {
   unclosed
 }
 
+spec fn enables(steps: [Step], index: Int, rule: Str) -> Bool {
+  steps.get(index) is some(step) and step.action is :enable and is_about(step, rule)
+}
+
+// Whether a block's disable is among the first `count` that are kept, with no enable after it.
+spec fn is_left_open(steps: [Step], kept: [Size], count: Int, rule: Str, owner: Int?) -> Bool {
+  0 <= count <= kept.size
+    and if owner is some(index) {
+      (any place in 0..count { kept[place] == index }) and every place in 0..count {
+        kept[place] <= index or not enables(steps, kept[place], rule)
+      }
+    } else {
+      true
+    }
+}
+
 // Returns the indexes that are left when each save is dropped with all the steps up to its restore.
 fn outside_restores(steps: [Step]) -> List<Size> {
+  claim every j, index in result {
+    index < steps.size and every i in 0..j { result[i] < index }
+  }
+
+  claim every rule: Text {
+    is_left_open(steps, result, result.size, rule, state_after(steps, steps.size, rule).owner)
+  }
+
   var kept = List<Size>(), sizes_at_saves = List<Size>()
   for index, step in steps {
+    invariant every j, done in kept {
+      done < index and every i in 0..j { kept[i] < done }
+    }
+
+    invariant every j, size in sizes_at_saves {
+      size <= kept.size and every i in 0..j { sizes_at_saves[i] <= size }
+    }
+
+    invariant every rule: Text {
+      state_after(steps, index, rule).saved.size == sizes_at_saves.size
+    }
+
+    invariant every rule: Text {
+      is_left_open(steps, kept, kept.size, rule, state_after(steps, index, rule).owner)
+    }
+
+    invariant every rule: Text {
+      every depth, size in sizes_at_saves {
+        is_left_open(steps, kept, size, rule, state_after(steps, index, rule).saved[depth])
+      }
+    }
+
     if step.action is :save { sizes_at_saves.push(kept.size) }
     kept.push(index)
     if step.action is :restore and sizes_at_saves.pop() is some(size) { kept.truncate(size) }
