@@ -132,8 +132,10 @@ proof fn owner_holds_until_next(
   require positions[index] <= at and (index + 1 == positions.size or at < positions[index + 1])
   claim responsible(steps, rule, at) == responsible(steps, rule, positions[index])
 
-  // No step starts between the two positions, and no silenced line starts or ends there.
+  // No step starts between the two positions.
   prove steps_taken(steps, at) == steps_taken(steps, positions[index])
+
+  // And no silenced line starts or ends there.
   prove every step in steps {
     if step.action is :silence_line(line) { (line == at.line) == (line == positions[index].line) }
   }

@@ -198,13 +198,15 @@ fn Scopes.problems(self, findings: [Finding], owners: [Size?]) -> List<Problem> 
   unclosed = unclosed_steps(@steps)
   var problems = List<Problem>()
   for index, directive in @directives {
+    // Nothing that's been said so far is unfair.
     invariant every problem in problems { @is_fair(problem) }
+
+    // Each earlier directive has the problems that it's due.
+    invariant every done in 0..index { @is_accounted_for(done, findings, problems) }
     invariant every done in unclosed {
       done >= index
         or any problem in problems { problem.directive == done and problem.kind is :never_closed }
     }
-
-    invariant every done in 0..index { @is_accounted_for(done, findings, problems) }
 
     if defect_of(directive, @today) is some(kind) {
       problems.push(Problem { directive: index, kind })
