@@ -6,7 +6,19 @@
   cost is that a misspelled `enable` closes nothing, though its block is reported as never closed.
 - **Does a directive work on its expiry date?** It does here, and stops the day after.
 - **Which of several overlapping directives is responsible?** Here it's the narrowest kind (line,
-  then block, then file), and the latest of that kind.
+  then block, then file), and the latest of that kind. So a line's directive inside a block counts
+  as used, though the block would silence its findings too.
+- **Should a `save` and a `restore` with nothing to undo be reported?** They aren't, since removing
+  just one of them could change a finding, against rule 5. They could be a new kind of problem that
+  names the pair.
+- **Should a second `disable` of a rule that's already off be reported?** It isn't, and one `enable`
+  ends both. So a forgotten `enable` goes unnoticed if a later block for that rule is closed.
+- **Should a faulty date inside a reason's word void the directive?** `-- slow (until=2027-02-30)` is
+  just a reason here, and silences for good. A stricter rule would also refuse some honest reasons.
+- **Should a near miss of the prefix be reported?** With the prefix `lint`, both `lint: enable` and
+  `Lint enable` are prose here, and get no warning. Reporting them would flag some real prose.
+- **Should messages escape control characters?** They quote a word as it was written, so a tool that
+  prints them to a terminal passes on a file's escape codes. README.md leaves that to the tool.
 
 ## Rules that must always hold
 1. Every finding is either shown or silenced, exactly once.

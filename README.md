@@ -76,13 +76,16 @@ Among those of one kind, it's the latest.
 | `never_closed` | A `disable` or a `save` is still open at the end of the file. Such a block does silence to the end. |
 
 "Unused" is about the findings that you pass, so pass all of a file's findings in one call.
+Messages and reasons hold a comment's words as they were written, control characters included, so
+escape them as you would a line of the source.
 
 ## What's proved
 The proofs go from the rules, groups, comments and content lines that you pass in to the regions and
 the report. **They stop at the text of a single comment:** they hold whatever verb, names and date
 it's read as, but that it's read rightly is only tested.
-- In a parser that was set up, a rule's name stands for that rule, a group's for its members, and no
-  other name is known.
+- Setup succeeds just when each name is allowed, each group's name is its own, and groups list only
+  rules. Then a rule's name stands for that rule, a group's for its members, and no other name is
+  known.
 - Each comment that's read as a directive becomes exactly one, at its own position. A directive in
   force gets the action, the rules and the line that the table above gives for its verb and names.
 - Every finding is either shown or silenced, exactly once. It's silenced just when the rules above
@@ -92,11 +95,15 @@ it's read as, but that it's read rightly is only tested.
 - A finding is silenced exactly when it lies in one of its rule's regions, and by that region's
   directive. The regions are in order, none is empty, none overlap, and no two could be joined.
 - A directive that was read as malformed or misspelled, or whose last day has passed, silences
-  nothing, has no effect on any other, and is reported with that reason.
-- A directive is never understood if a name that was read in it is unknown. An understood `enable`,
-  `save` or `restore` has no expiry date, and the last two have no names.
+  nothing, has no effect on any other, and is reported with that reason and no other problem. No
+  other directive is said to be ignored, and each problem's index is that of a directive.
+- Every name that an understood directive ends up with is known. An understood `enable`, `save` or
+  `restore` has no expiry date, and the last two have no names.
 - A `restore` brings back exactly the blocks that were in force at its matching `save`.
-- A directive in force that disables, and is responsible for no finding, is reported as unused.
+- A directive in force that disables, and is responsible for no finding, is reported as unused. So
+  is an `enable` that ends no block, and a `restore` with nothing saved.
+- For each rule whose block is still in force at the end of the file, the latest `disable` of that
+  block is reported as never closed.
 - Deleting any number of the comments that are reported as unused, and parsing again, leaves each
   finding shown as it was, or silenced by the same comment. So does deleting prose and ignored
   directives. This takes the date, the findings, the content lines and the other comments' positions
@@ -113,13 +120,17 @@ set of rules for each name.
 ## What's only tested
 - Reading a comment's text: the prefix, the verb, the names, the date, the reason, and what counts as
   malformed. There are examples, and what follows the verb is compared with a model, for every verb
-  with up to three pieces from a list of ten, and for longer generated comments.
-- Suggestions, the wording of messages, and which rules and groups `Parser.new` refuses.
-- The rest of the problems: `never_closed`, `unused_names`, that an idle `enable` or `restore` is
-  reported, and that a sound directive isn't said to be ignored. These, and the order of a report's
-  lists, are checked against a plain model on random files. Those files have comments in any order,
-  several to a line and of several lines, and findings in any column. The same tests compare the
-  verdicts and the regions, and really delete the unused directives.
+  with up to three pieces from a list of ten, and for longer generated comments. Each kind of
+  white space is tried in each gap.
+- Suggestions, the wording of messages, and which names setup allows, namely those that a directive
+  can spell.
+- The rest of the problems: `unused_names`, and `never_closed` beyond the rule above, which includes
+  an open `save` and that nothing closed is reported. These, and the order of a report's lists, are
+  checked against a plain model on random files. Those files have comments in any order, several to
+  a line and of several lines, and findings in any column. The same tests compare the verdicts and
+  the regions, and really delete the unused directives.
 
 A report's time grows with the number of rules times the number of directives. test/large.stet has
 500 rules, 100,000 directives and a million findings, and takes about 2 seconds and 110 MB.
+Each unknown name is compared with every known one, for a suggestion. With 500 rules, 40,000 of them
+take about 3 seconds, as test/odd_files.stet shows.
