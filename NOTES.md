@@ -1,24 +1,7 @@
 # Notes
 
 ## Open questions
-- **Should one misspelled name void a whole directive?** It does here, so `disable rule-a, rlue-b`
-  silences neither. Otherwise a slip such as `untill=2027-01-31` would silence rule-a forever. The
-  cost is that a misspelled `enable` closes nothing, though its block is reported as never closed.
-- **Does a directive work on its expiry date?** It does here, and stops the day after.
-- **Which of several overlapping directives is responsible?** Here it's the narrowest kind (line,
-  then block, then file), and the latest of that kind. So a line's directive inside a block counts
-  as used, though the block would silence its findings too.
-- **Should a `save` and a `restore` with nothing to undo be reported?** They aren't, since removing
-  just one of them could change a finding, against rule 5. They could be a new kind of problem that
-  names the pair.
-- **Should a second `disable` of a rule that's already off be reported?** It isn't, and one `enable`
-  ends both. So a forgotten `enable` goes unnoticed if a later block for that rule is closed.
-- **Should a faulty date inside a reason's word void the directive?** `-- slow (until=2027-02-30)` is
-  just a reason here, and silences for good. A stricter rule would also refuse some honest reasons.
-- **Should a near miss of the prefix be reported?** With the prefix `lint`, both `lint: enable` and
-  `Lint enable` are prose here, and get no warning. Reporting them would flag some real prose.
-- **Should messages escape control characters?** They quote a word as it was written, so a tool that
-  prints them to a terminal passes on a file's escape codes. README.md leaves that to the tool.
+None.
 
 ## Rules that must always hold
 1. Every finding is either shown or silenced, exactly once.
@@ -28,11 +11,18 @@
 4. A malformed, misspelled or expired directive silences nothing.
 5. Removing any of the directives that are reported as unused changes no finding.
 6. A finding is silenced exactly when it lies in one of its rule's regions.
+7. After a cleanup, with positions, content lines and the date kept, each finding is shown as before,
+   or silenced by the same comment. A rule that didn't run is off in the same places, by the same
+   comments.
+8. One pass is enough: a second cleanup, with the same findings and list of rules, has no edits.
+9. A rewritten comment reads as the same verb, date and reason, with just its kept names.
+10. A cleanup never edits an ignored directive, nor a closer that one may need once it's mended.
 
 ## Other rules that a user would notice
 - White space is any of Unicode's, such as a no-break space. Around the prefix that a tool gives,
   it's dropped.
-- A comment holds at most one directive, and has to begin with it. Case matters.
+- A comment holds at most one directive, and has to begin with it. Case matters. A near miss of the
+  prefix, such as `Lint:` for `lint:`, is prose, and gets no warning.
 - A prefix that ends in a letter or a digit, of any script and with any marks on it, has to be
   followed by white space.
 - Any comment that begins with the prefix is a directive, so a tool with other commands under the
@@ -41,7 +31,8 @@
   `disable-`, or has a hyphen and is close to a verb.
 - The `--` before a reason has to be a word of its own, and may have more dashes.
 - Only a directive that disables can have an expiry date. It's malformed if its reason has `until=`
-  at the start of a word, or anywhere before a date.
+  at the start of a word, or anywhere before a real date. So `-- slow (until=2027-02-30)` is just a
+  reason.
 - A comma with no names makes a directive malformed.
 - A suggestion is the closest word within one slip, or two if what was typed has over five characters.
   It ignores ASCII case, and at least one character has to survive.
@@ -50,6 +41,17 @@
 - Setup fails for a name that no directive could spell, a group whose name is taken, or a group
   that lists an unknown rule.
 - Comments at the same position act in the order that they were passed in.
+- A second `disable` of a rule that's already off isn't a problem in itself, and one `enable` ends
+  both.
 - The `enable` of an unused block is only reported once the `disable` is gone, since removing it
-  alone could silence more. A `save` and its `restore` are never reported as unused.
+  alone could silence more. A `save` and its `restore` are never reported as unused. A cleanup
+  deletes all of these in one pass.
 - A directive that's ignored has just that one problem. An unused block can also be never closed.
+- A cleanup leaves an `enable` or a `restore` that follows a malformed or misspelled directive, or an
+  expired `disable`, though a report may still call it unused.
+- In a cleanup, a dropped name takes with it the commas and white space directly after it, or those
+  directly before it if no kept name comes later. A name that's written twice stays or goes twice.
+- A cleanup goes by who's responsible today. So a directive with no date is deleted if one with a
+  date is responsible for all its findings, and they're shown once that date has passed.
+- A directive that disables, and is about a rule that didn't run, is neither deleted nor called
+  unused, even a `disable-next-line` with no line after it.
