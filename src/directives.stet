@@ -16,6 +16,12 @@ pub fn Directive.reason(self) -> Text? {
   if @reading is :understood(instruction) { instruction.reason } else { none }
 }
 
+// Whether it was understood as any of the four verbs that disable.
+internal fn Directive.disables(self) -> Bool {
+  @reading is :understood(instruction)
+    and instruction.verb is :disable_line | :disable_next_line | :disable_file | :disable
+}
+
 // Whether a directive was understood, and its last day hasn't passed.
 pub spec fn Directive.is_in_force(self, today: Date) -> Bool {
   @reading is :understood(instruction) and today <= (instruction.expiry else today)

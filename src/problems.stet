@@ -8,7 +8,7 @@ pub type ProblemKind =
   | misspelled(List<Typo>)
   | expired(Date)
   | unused
-  | unused_names(List<Text>)  // The directive silenced something, but these names in it didn't.
+  | unused_names(List<Text>)  // The directive is needed, but these names in it aren't.
   | never_closed
 
 // `directive` is an index into the Scopes' directives.

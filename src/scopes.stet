@@ -8,7 +8,7 @@ import ./problems { Problem, defect_of, is_defect_of }
 import ./regions { Region, are_tidy, assigns, regions_of }
 import ./timeline { Line, Position, Step, Timeline }
 import ./unclosed { unclosed_steps }
-import ./usage { unused_names, used_steps }
+import ./usage { names_flagged, needed_for_blocks, needed_targets }
 import ./wording { is_step_for }
 
 // Make one for a tool, and use it on each file.
@@ -81,7 +81,9 @@ pub data Silenced { finding: Size, directive: Size }
 pub data Report { shown: List<Size>, silenced: List<Silenced>, problems: List<Problem> }
 
 // A finding whose rule the parser wasn't told of, such as a syntax error, is always shown.
-pub fn Scopes.report(self, findings: [Finding]) -> Report {
+// If the tool ran only some of its rules, list them, so that no directive or name for another rule
+// is called unused.
+pub fn Scopes.report(self, findings: [Finding], rules_run: [Text]? = none) -> Report {
   // Every finding is shown or silenced, exactly once.
   claim every index in 0..findings.size {
     result.shown.count(shown => shown == index)
@@ -134,7 +136,7 @@ pub fn Scopes.report(self, findings: [Finding]) -> Report {
     }
   }
 
-  Report { shown, silenced, problems: @problems(findings, owners) }
+  Report { shown, silenced, problems: @problems(findings, owners, @rules_not_run(rules_run)) }
 }
 
 pub spec fn Scopes.blame(self, finding: Finding) -> Int? {
@@ -178,7 +180,12 @@ pub spec fn Scopes.is_accounted_for(
   }
 }
 
-fn Scopes.problems(self, findings: [Finding], owners: [Size?]) -> List<Problem> {
+fn Scopes.problems(
+  self,
+  findings: [Finding],
+  owners: [Size?],
+  not_run: Set<Text>,
+) -> List<Problem> {
   proved require owners.size == findings.size
   proved require every index, finding in findings { owners[index] == @blame(finding) }
   claim every problem in result {
@@ -193,8 +200,8 @@ fn Scopes.problems(self, findings: [Finding], owners: [Size?]) -> List<Problem> 
     }
   }
 
-  is_used = used_steps(@steps, @rules.value, owners)
-  silenced_rules = rules_by_owner(findings, owners)
+  is_needed = needed_for_blocks(@steps, @rules.value)
+  silenced_rules = rules_by_owner(findings, owners, @steps.size)
   unclosed = unclosed_steps(@steps)
   var problems = List<Problem>()
   for index, directive in @directives {
@@ -210,13 +217,16 @@ fn Scopes.problems(self, findings: [Finding], owners: [Size?]) -> List<Problem> 
 
     if defect_of(directive, @today) is some(kind) {
       problems.push(Problem { directive: index, kind })
-    } else if not is_used[index] {
-      problems.push(Problem { directive: index, kind: :unused })
-    } else if silenced_rules.get(index) is some(rules) {
-      names = unused_names(directive, @steps[index], rules)
-      if not names.is_empty() {
+    } else if directive.disables() {
+      needed = needed_targets(@steps[index], silenced_rules[index], not_run)
+      if not needed.has(true) {
+        problems.push(Problem { directive: index, kind: :unused })
+      } else if needed.has(false) {
+        names = names_flagged(directive, needed, false)
         problems.push(Problem { directive: index, kind: :unused_names(names) })
       }
+    } else if not is_needed[index] {
+      problems.push(Problem { directive: index, kind: :unused })
     }
 
     if unclosed.has(index) {
@@ -225,6 +235,10 @@ fn Scopes.problems(self, findings: [Finding], owners: [Size?]) -> List<Problem> 
   }
 
   problems
+}
+
+fn Scopes.rules_not_run(self, rules_run: [Text]?) -> Set<Text> {
+  if rules_run is some(listed) { @rules.value.difference(Set.of(listed)) } else { Set() }
 }
 
 // This takes the rules one at a time, so that only one timeline is ever in memory.
@@ -268,12 +282,13 @@ fn indexes_by_rule(findings: [Finding]) -> Map<Text, List<Size>> {
   indexes
 }
 
-fn rules_by_owner(findings: [Finding], owners: [Size?]) -> Map<Size, Set<Text>> {
+// Returns, for each step, the rules of the findings that it's responsible for.
+fn rules_by_owner(findings: [Finding], owners: [Size?], step_count: Size) -> List<Set<Text>> {
   require owners.size == findings.size
 
-  var rules = Map<Size, Set<Text>>()
+  var rules = List.filled(step_count, Set<Text>())
   for index, finding in findings {
-    if owners[index] is some(owner) { rules.get_or_insert(owner, Set()).add(finding.rule) }
+    if owners[index] is some(owner) { rules[owner].add(finding.rule) }
   }
 
   rules

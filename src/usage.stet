@@ -3,26 +3,14 @@ import ./directives { Directive }
 import ./meaning { depth_after, is_idle, is_needed_for_blocks }
 import ./timeline { Step, block_owners }
 
-// A step is used if it owns a finding, ends a block for some rule, saves, or restores something
-// that was saved. A save and its restore always count, since removing just one of them would pair
-// the other with a different partner.
-internal fn used_steps(steps: [Step], rules: Set<Text>, owners: [Size?]) -> List<Bool> {
-  proved require every owner in owners {
-    if owner is some(index) { index < steps.size }
-  }
-
+// Returns whether each step ends a block for some rule, saves, or restores something that was
+// saved. A save and its restore always count, since removing just one of them would pair the other
+// with a different partner.
+internal fn needed_for_blocks(steps: [Step], rules: Set<Text>) -> List<Bool> {
   claim result.size == steps.size
-  claim every index in 0..steps.size {
-    result[index] == (owners.has(index) or is_needed_for_blocks(steps, index, rules))
-  }
+  claim every index in 0..steps.size { result[index] == is_needed_for_blocks(steps, index, rules) }
 
   var is_used = List.filled(steps.size, false)
-  for done, owner in owners {
-    invariant every index in 0..steps.size { is_used[index] == owners[..done].has(index) }
-
-    if owner is some(index) { is_used[index] = true }
-  }
-
   mark_saves_and_restores(edit is_used, steps)
   if steps.any(step => step.action is :enable) {
     spec before = is_used
@@ -82,14 +70,21 @@ fn mark_enables(edit is_used: [Bool], steps: [Step], rule: Str) {
   }
 }
 
-// Returns the names in a directive that stand for none of the rules whose findings it silenced.
-internal fn unused_names(directive: Directive, step: Step, silenced: Set<Text>) -> List<Text> {
-  :understood(instruction) = directive.reading else panic("only an understood directive silences")
-  var unused = List<Text>()
+// Returns whether a step that disables needs each of its targets. `silenced` has the rules of the
+// findings that it's responsible for. A rule that didn't run might have had some too.
+internal fn needed_targets(step: Step, silenced: Set<Text>, not_run: Set<Text>) -> List<Bool> {
+  step.targets.map(rules => rules.value.has_any(silenced) or rules.value.has_any(not_run))
+}
+
+// Returns a directive's names that have the wanted flag, given a flag for each of its targets.
+internal fn names_flagged(directive: Directive, flags: [Bool], wanted: Bool) -> List<Text> {
+  :understood(instruction) =
+    directive.reading else panic("only an understood directive has targets")
+  var names = List<Text>()
   for index, name in instruction.names {
-    rules = step.targets.get(index) else panic("a step has a target for each name")
-    if not rules.value.has_any(silenced) { unused.push(name) }
+    flag = flags.get(index) else panic("a step has a target for each name")
+    if flag == wanted { names.push(name) }
   }
 
-  unused
+  names
 }

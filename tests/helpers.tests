@@ -14,7 +14,7 @@ pub fn at(line: Line, column: Int) -> Position { Position { line, column } }
 
 pub data Checked { scopes: Scopes, findings: List<Finding>, report: Report }
 
-pub fn checked(lines: [Str]) -> Checked {
+pub fn checked(lines: [Str], rules_run: [Text]? = none) -> Checked {
   var comments = List<Comment>(), findings = List<Finding>(), content = List<Line>()
   for index, line in lines {
     (code, comment) = line.cut('#')
@@ -26,7 +26,7 @@ pub fn checked(lines: [Str]) -> Checked {
   }
 
   scopes = parser().parse(comments, content, today)
-  report = scopes.report(findings)
+  report = scopes.report(findings, rules_run)
   Checked { scopes, findings, report }
 }
 
@@ -42,8 +42,8 @@ pub fn silenced(lines: [Str]) -> Text {
 }
 
 // Lists the problems, each after its directive's line.
-pub fn problems(lines: [Str]) -> List<Text> {
-  file = checked(lines)
+pub fn problems(lines: [Str], rules_run: [Text]? = none) -> List<Text> {
+  file = checked(lines, rules_run)
   file.report.problems.map(problem => {
     "{file.scopes.directives[problem.directive].start.line}: {problem.kind}"
   })

@@ -41,7 +41,18 @@ data Spot { line: SmallLine, column: SmallColumn }
 data Note { spot: Spot, extra_lines: ExtraLines, kind: Kind, names: Names, flaw: Flaw }
 
 // Each list may be in any order, and may have repeats.
-data File { notes: List<Note>, content: List<SmallLine>, findings: List<(Rule, Spot)> }
+data File {
+  notes: List<Note>,
+  content: List<SmallLine>,
+  findings: List<(Rule, Spot)>,
+  ran: List<Rule>?,
+}
+
+fn File.rules_run(self) -> List<Text>? { @ran.map(ran => ran.map(rule => Text(rule.name))) }
+
+fn File.not_run(self) -> List<Text> {
+  rules.filter(rule => @rules_run() is some(ran) and not ran.has(rule))
+}
 
 fn Spot.position(self) -> Position { at(@line, @column) }
 
@@ -67,12 +78,16 @@ fn File.check(self) -> Checked {
   comments = @notes.map(note => note.comment())
   findings = @findings.map(((rule, spot)) => Finding { rule: rule.name, position: spot.position() })
   scopes = parser().parse(comments, @content.map(line => Line(line)), today)
-  report = scopes.report(findings)
+  report = scopes.report(findings, @rules_run())
   Checked { scopes, findings, report }
 }
 
 fn Note.is_sound(self) -> Bool {
   @flaw == :sound or (@flaw == :last_day and @kind is not :enable | :save | :restore)
+}
+
+fn Note.disables(self) -> Bool {
+  @is_sound() and @kind is not :prose | :enable | :save | :restore
 }
 
 fn Note.is_a(self, kind: Kind) -> Bool { @kind == kind and @is_sound() }
@@ -138,22 +153,23 @@ fn Model.responsible(self, finding: Finding) -> Int? {
 
 const rules: List<Text> = ["a", "b", "c"]
 
-// `silenced` has the rules of the findings that the note is responsible for.
-fn Model.is_unused(self, index: Int, silenced: [Text]) -> Bool {
+// `needed` has the rules of the findings that the note is responsible for, and those of its rules
+// that didn't run.
+fn Model.is_unused(self, index: Int, needed: [Text]) -> Bool {
   note = @notes[index]
   match note.kind {
     :prose | :save => false
     :restore => @partner(index) is none
     :enable => rules.all(r => not note.does(:enable, r) or @open_blocks(index, r).is_empty())
-    else => silenced.is_empty()
+    else => needed.is_empty()
   }
 }
 
 // Only a pair of names can be partly used.
-fn unused_names(note: Note, silenced: [Text]) -> List<Text> {
+fn unused_names(note: Note, needed: [Text]) -> List<Text> {
   pair: List<Text> = ["a", "c"]
-  unused = pair.filter(rule => not silenced.has(rule))
-  if note.names == :pair and unused.size == 1 { unused } else { [] }
+  unused = pair.filter(rule => not needed.has(rule))
+  if note.disables() and note.names == :pair and unused.size == 1 { unused } else { [] }
 }
 
 fn Model.is_never_closed(self, index: Int) -> Bool {
@@ -198,7 +214,8 @@ fn expect_model(file: File) {
       continue
     }
 
-    var its_rules = List<Text>(), expected = List<ProblemKind>()
+    var its_rules = file.not_run().filter(rule => note.names.rules.contains(rule))
+    var expected = List<ProblemKind>()
     for finding, owner in owners {
       if owner == index { its_rules.push(checked.findings[finding].rule) }
     }
@@ -289,6 +306,7 @@ fn random_file(edit rng: random.Rng) -> File {
     findings: List.filled_by(rng.below(32), _ => {
       (Rule.all[rng.below(Rule.all.size)], random_spot(edit rng, lines))
     }),
+    ran: none,
   }
 }
 
@@ -296,6 +314,13 @@ fn random_file(edit rng: random.Rng) -> File {
 test "random files agree with the model, and keep the rules" {
   var rng = random.new(2027)
   for _ in 0..400 { expect_all(random_file(edit rng)) }
+}
+
+test "random files agree with the model when only some rules ran" {
+  var rng = random.new(2028)
+  for _ in 0..400 {
+    expect_model(File { ..random_file(edit rng), ran: Rule.all.filter(_ => rng.below(3) > 0) })
+  }
 }
 
 test "generated files agree with the model, and keep the rules" (file: File) { expect_all(file) }

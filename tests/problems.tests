@@ -110,3 +110,44 @@ test "each mistake is explained" {
 test "a directive that wasn't understood has no reason" {
   expect checked(["# disable nonsense -- why"]).scopes.directives[0].reason() is none
 }
+
+test "nothing is called unused for a rule that didn't run" {
+  lines = [
+    "# disable a, b",
+    "x",
+    "# enable a, b",
+    "x # disable-line",
+    "x # disable-line ab",
+    "x # disable-line a",
+  ]
+
+  expect problems(lines, ["a", "zz"])
+    == ["1: silenced nothing for a", "6: did nothing, and can be removed"]
+  expect problems(lines, []) == []
+  expect problems(lines, ["c", "b", "a", "a"]) == problems(lines)
+}
+
+test "a group in the list of rules that ran is ignored" {
+  expect problems(["x # disable-line a, b", "x # disable-line ab"], ["ab"]) == []
+}
+
+test "a finding counts whether or not its rule is listed" {
+  expect checked(["a # disable-line a, b"], ["b"]).report.silenced.size == 1
+  expect problems(["a # disable-line ab, b"], ["b"]) == ["1: silenced nothing for b"]
+}
+
+test "a directive with no next line isn't unused if its rule didn't run" {
+  expect problems(["# disable-next-line a, b"], ["a"]) == ["1: silenced nothing for a"]
+}
+
+test "the list of rules that ran excuses no other problem" {
+  lines = ["# enable a", "# restore", "# disable empty", "# disable a", "# disable aa", "# save"]
+  expect problems(lines, []) == [
+    "1: did nothing, and can be removed",
+    "2: did nothing, and can be removed",
+    "3: did nothing, and can be removed",
+    "4: is never closed",
+    `5: ignored, because "aa" is unknown (did you mean "a"?)`,
+    "6: is never closed",
+  ]
+}
