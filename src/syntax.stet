@@ -1,4 +1,4 @@
-// Reads one comment: PREFIX VERB [NAME, …] [until=YYYY-MM-DD] [-- REASON]
+// Reads or rewrites one comment: PREFIX VERB [NAME, …] [until=YYYY-MM-DD] [-- REASON]
 //
 // White space is Unicode's throughout. Str's own `trim` and `words` would miss a no-break space.
 import time { Date }
@@ -69,6 +69,36 @@ pub fn read_comment(comment: Str, prefix: Str, catalog: Catalog) -> Reading? {
     .map(name => Typo { word: name, suggestion: catalog.suggestion(name) })
 
   if typos.is_empty() { :understood(instruction) } else { :misspelled(typos) }
+}
+
+// Returns an understood directive's comment with only some of its names, which have to be given in
+// their order. There has to be one at least, or the directive would come to mean every rule.
+internal fn with_only_names(comment: Str, prefix: Str, kept: [Text]) -> Text {
+  (body, trailing_space) = unicode.split_suffix_where(comment, c => c.is_space())
+  (_, rest) = cut_word(after_prefix(body, prefix) else panic("a directive has the prefix"))
+  up_to_verb = body.trim_suffix(rest)
+  (arguments, _) = cut_reason(rest)
+  "{up_to_verb}{keep_names(arguments, kept)}{rest.trim_prefix(arguments)}{trailing_space}"
+}
+
+// A dropped name takes the gap after it, or the gap before it if no kept name comes later. So
+// what's left is still apart from the verb, the date and the reason.
+fn keep_names(arguments: Str, kept: [Text]) -> Text {
+  var text = "", rest = arguments, names_to_come = kept, is_gap_taken = false
+  while not rest.is_empty() {
+    (gap, after_gap) = unicode.split_prefix_where(rest, is_name_separator)
+    (word, after_word) = unicode.split_prefix_where(after_gap, c => not is_name_separator(c))
+    rest = after_word
+
+    is_kept_name = names_to_come.first() is some(name) and name == word
+    if is_kept_name { names_to_come = names_to_come[1..] }
+    stays = is_kept_name or word.is_empty() or word.starts_with(expiry_marker)
+    if not is_gap_taken and (stays or not names_to_come.is_empty()) { text.add(gap) }
+    if stays { text.add(word) }
+    is_gap_taken = not stays and not names_to_come.is_empty()
+  }
+
+  text
 }
 
 // A prefix such as "lint" has to be a whole word, or it would claim "linting is slow".

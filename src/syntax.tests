@@ -1,3 +1,4 @@
+import random
 import unicode
 import ./catalog { Group }
 
@@ -167,5 +168,59 @@ test "no mark changes whether a prefix is a whole word" {
     for base in [":", "⚠"] {
       expect after_prefix("{base}{mark}save", "{base}{mark}") == "save"
     }
+  }
+}
+
+test "a dropped name takes the gap after it, or the gap before it if no kept name comes later" {
+  comment = " lint: disable  a, b ,c\t-- a, b "
+  expect with_only_names(comment, "lint:", ["b", "c"]) == " lint: disable  b ,c\t-- a, b "
+  expect with_only_names(comment, "lint:", ["a", "c"]) == " lint: disable  a, c\t-- a, b "
+  expect with_only_names(comment, "lint:", ["a"]) == " lint: disable  a\t-- a, b "
+}
+
+test "a date isn't a kept name" {
+  comment = "disable a,b until=2030-01-01,c"
+  expect with_only_names(comment, "", ["a"]) == "disable a until=2030-01-01"
+  expect with_only_names(comment, "", ["c"]) == "disable until=2030-01-01,c"
+}
+
+test "a name that's also in the prefix, the verb or the reason is dropped only as a name" {
+  expect with_only_names("-- a enable enable a b -- a", "-- a", ["b"]) == "-- a enable b -- a"
+  expect with_only_names("lint-enable règle règles ", "lint-", ["règles"]) == "lint-enable règles "
+}
+
+const arguments: List<Text> = ["rule-a", "règle", "style", "until=2030-01-01"]
+const gaps: List<Text> = [" ", ",", " ,\u{a0}\r\n", ",, "]
+
+// Deletes whole pieces from a list of them, and so splits no text. Gap n comes before word n.
+fn expect_rewrite(words: [Text], all_gaps: [Text], ending: Str, dropped: [Text]) {
+  is_kept_name = words.map(word => not word.starts_with("until=") and not dropped.has(word))
+  last_kept = is_kept_name.find_last_where(is_kept => is_kept) else return
+
+  var pieces = List<Text>()
+  for index, gap in all_gaps { pieces.extend([gap, words.get(index) else ""]) }
+  comment = "\u{3000}lint:disable\t{pieces.join("")}{ending}"
+  for index, word in words {
+    if not dropped.has(word) { continue }
+    pieces[2 * index + 1] = ""
+    pieces[if index < last_kept { 2 * index + 2 } else { 2 * index }] = ""
+  }
+
+  some(:understood(before)) = reading(comment) else panic("that's a sound directive")
+  names = before.names.filter(name => not dropped.has(name))
+  rewritten = with_only_names(comment, "lint:", names)
+  expect rewritten == "\u{3000}lint:disable\t{pieces.join("")}{ending}"
+  expect reading(rewritten) == :understood(Instruction { ..before, names })
+}
+
+test "a rewritten comment loses just what it should, and reads the same with its kept names" {
+  var rng = random.new(2027)
+  endings: List<Text> = ["", "\u{a0}", " --", " -- style, rule-a -- règle\n"]
+  for _ in 0..3000 {
+    words = List.filled_by(1 + rng.below(6), _ => arguments[rng.below(arguments.size)])
+    if words.count(word => word.starts_with("until=")) > 1 { continue }
+    all_gaps = List.filled_by(words.size + rng.below(2), _ => gaps[rng.below(gaps.size)])
+    dropped = arguments[..3].filter(_ => rng.below(2) == 0)
+    expect_rewrite(words, all_gaps, endings[rng.below(endings.size)], dropped)
   }
 }
