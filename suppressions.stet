@@ -2,7 +2,7 @@
 // named check is switched off, and reports suppressions that did nothing.
 //
 // Make a Parser for your tool, call `parse` on each file's comments, and ask the Scopes that it
-// returns for a `report` on that file's findings.
+// returns for a `report` on that file's findings, or for a `cleanup` of its stale directives.
 
 pub module
 
@@ -10,6 +10,7 @@ pub module
 must only panic explicitly
 
 import ./src/catalog
+import ./src/cleanup
 import ./src/directives
 import ./src/problems
 import ./src/regions
@@ -44,3 +45,7 @@ pub type Report = scopes.Report
 pub type Silenced = scopes.Silenced
 pub type Problem = problems.Problem
 pub type ProblemKind = problems.ProblemKind
+
+// What a cleanup asks a tool to do
+pub type Edit = cleanup.Edit
+pub type Change = cleanup.Change

@@ -2,6 +2,7 @@
 import time { Date }
 import unicode
 import ./catalog { Catalog, Group, RuleSet, SetupError, is_valid_setup }
+import ./cleanup { Edit, change_for, plan_cleanup }
 import ./directives { Comment, Directive, are_in_order, are_read_from, find_directives, step_for }
 import ./meaning { is_idle, is_in_order, is_needed_for_blocks, reaches, responsible, state_after }
 import ./problems { Problem, defect_of, is_defect_of }
@@ -35,13 +36,16 @@ pub fn Parser.parse(self, comments: [Comment], content_lines: [Line], today: Dat
   directives = find_directives(comments, @prefix, @catalog)
   content = content_lines.sorted()
   steps = directives.map(directive => step_for(directive, @catalog, content, today))
-  Scopes { directives, steps, rules: @catalog.all_rules, today }
+  texts = directives.map(directive => comments[directive.comment].text)
+  Scopes { directives, steps, texts, prefix: @prefix, rules: @catalog.all_rules, today }
 }
 
 // One file's directives, in the order of their positions. Results refer to them by index.
 pub type Scopes {
   pub readonly directives: List<Directive>,
   internal readonly steps: List<Step>,
+  texts: List<Text>,  // Each directive's comment as it was written, for a cleanup to rewrite.
+  prefix: Text,
   rules: RuleSet,
   today: Date,
 }
@@ -137,6 +141,23 @@ pub fn Scopes.report(self, findings: [Finding], rules_run: [Text]? = none) -> Re
   }
 
   Report { shown, silenced, problems: @problems(findings, owners, @rules_not_run(rules_run)) }
+}
+
+// Returns the edits that remove a file's stale directives and names, in the order of the
+// directives. Pass all of the file's findings, and `rules_run` as for a report.
+//
+// Apply the edits all together, since one alone may silence more or less, and never so as to join
+// two lines of content.
+pub fn Scopes.cleanup(self, findings: [Finding], rules_run: [Text]? = none) -> List<Edit> {
+  silenced_rules = rules_by_owner(findings, @owners_of(findings), @steps.size)
+  plan = plan_cleanup(@directives, @steps, silenced_rules, @rules_not_run(rules_run))
+  var edits = List<Edit>()
+  for index, directive in @directives {
+    change = change_for(directive, plan[index], @texts[index], @prefix) else continue
+    edits.push(Edit { comment: directive.comment, change })
+  }
+
+  edits
 }
 
 pub spec fn Scopes.blame(self, finding: Finding) -> Int? {

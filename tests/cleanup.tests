@@ -1,0 +1,70 @@
+import suppressions { Comment, Edit }
+import ./helpers { at, checked, parser, problems, today }
+
+// Lists a cleanup's edits, each after its comment's line. A new text is shown in brackets.
+fn edits(lines: [Str], rules_run: [Text]? = none) -> List<Text> {
+  file = checked(lines)
+  file.scopes.cleanup(file.findings, rules_run).map(entry => {
+    directive = file.scopes.directives.first_where(directive => directive.comment == entry.comment)
+      else panic("only a directive is edited")
+
+    match entry.change {
+      :delete => "{directive.start.line} deleted"
+      :rewrite(text) => "{directive.start.line} [{text}]"
+    }
+  })
+}
+
+test "a directive that disables, and is responsible for no finding, is deleted" {
+  verb = each("disable-line", "disable-next-line", "disable-file", "disable")
+  expect edits(["c # {verb} {each("a", "a, b", "ab", "empty")}", "c"]) == ["1 deleted"]
+  expect edits(["x # {verb}"]) == ["1 deleted"]
+}
+
+test "spacing stays, and a group needs one finding" {
+  expect edits(["a # disable-line  c,ab , b until=2027-06-30 c", "a b # disable-line"])
+    == ["1 [lint: disable-line  ab until=2027-06-30]"]
+}
+
+test "only the responsible directive keeps a name" {
+  lines = [
+    "# disable-file a",
+    "# save",
+    "# disable a, b",
+    "a # disable-line a",
+    "b",
+    "# restore",
+    "# save",
+  ]
+
+  expect edits(lines) == ["1 deleted", "3 [lint: disable b]"]
+  expect problems(lines).has("7: is never closed")
+}
+
+test "a name that's written twice stays or goes twice" {
+  expect edits(["a # disable-line b a b a b"]) == ["1 [lint: disable-line a a]"]
+}
+
+test "an ignored directive is never edited" {
+  rest = each("a until=2027-01-07", "a, aa", "a until=soon")
+  expect edits(["x # {each("disable-line", "disable")} {rest}"]) == []
+}
+
+test "a name stays if it stands for a rule that didn't run, or for a finding that was passed" {
+  expect edits(["# disable-next-line c, ab, a"], ["a", "c", "ab"])
+    == ["1 [lint: disable-next-line ab]"]
+  expect edits(["a # disable-line a, b"], ["b"]) == ["1 [lint: disable-line a]"]
+}
+
+test "edits are in the order of the directives, and give the indexes of their comments" {
+  comments = [
+    Comment { text: "prose", start: at(1, 1) },
+    Comment { text: "\tlint:disable-file a b ", start: at(3, 1) },
+    Comment { text: "lint: disable-line a", start: at(2, 1) },
+  ]
+
+  expect parser().parse(comments, [], today).cleanup([], ["a"]) == [
+    Edit { comment: 2, change: :delete },
+    Edit { comment: 1, change: :rewrite("\tlint:disable-file b ") },
+  ]
+}
