@@ -1,8 +1,10 @@
 // Decides what a cleanup leaves of each directive, and turns that into edits to the comments.
-import ./directives { Directive }
+import time { Date }
+import ./catalog { RuleSet }
+import ./directives { Directive, has_expired }
 import ./syntax { with_only_names }
 import ./timeline { Step }
-import ./usage { names_flagged, needed_targets }
+import ./usage { names_flagged, needed_for_blocks, needed_targets }
 
 // `rewrite` has a comment's whole new text, without its markers.
 pub type Change = delete | rewrite(Text)
@@ -18,6 +20,8 @@ pub type Plan = List<List<Bool>>
 internal fn plan_cleanup(
   directives: [Directive],
   steps: [Step],
+  today: Date,
+  rules: Set<Text>,
   silenced: [Set<Text>],
   not_run: Set<Text>,
 ) -> Plan {
@@ -28,7 +32,37 @@ internal fn plan_cleanup(
     }
   }
 
+  end = directives.find_where(directive => may_need_closers(directive, today)) else steps.size
+  needed = needed_for_blocks(steps_left(steps, plan), rules)
+  for index in 0..end {
+    if steps[index].action is :enable | :restore { plan[index] = needed[index] }
+  }
+
   plan
+}
+
+// Whether a directive is ignored, but might open a block or a save once it's mended or renewed.
+fn may_need_closers(directive: Directive, today: Date) -> Bool {
+  match directive.reading {
+    :malformed(_) | :misspelled(_) => true
+    :understood(instruction) => instruction.verb == :disable and has_expired(instruction, today)
+  }
+}
+
+// A step that goes is left as one that does nothing, so that the others keep their indexes.
+fn steps_left(steps: [Step], plan: Plan) -> List<Step> {
+  List.filled_by(steps.size, index => step_left(steps[index], plan[index]))
+}
+
+fn step_left(step: Step, stays: [Bool]) -> Step {
+  if not stays.has(false) { return step }
+
+  var targets = List<RuleSet>()
+  for index, rules in step.targets {
+    if stays[index] { targets.push(rules) }
+  }
+
+  Step { start: step.start, action: if stays.has(true) { step.action } else { :nothing }, targets }
 }
 
 // Returns none if the directive's comment stays as it is.

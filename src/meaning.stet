@@ -130,6 +130,16 @@ pub spec fn is_idle(steps: [Step], index: Int, rule: Str) -> Bool {
   }
 }
 
+// Whether a step saves, or restores something that was saved.
+pub spec fn is_paired(steps: [Step], index: Int) -> Bool {
+  steps.get(index) is some(step)
+    and (step.action is :save or (step.action is :restore and depth_after(steps, index) > 0))
+}
+
+pub spec fn ends_block(steps: [Step], index: Int, rule: Str) -> Bool {
+  steps.get(index) is some(step) and step.action is :enable and not is_idle(steps, index, rule)
+}
+
 // Whether a step saves, restores something that was saved, or ends some rule's block.
 pub spec fn is_needed_for_blocks(steps: [Step], index: Int, rules: Set<Text>) -> Bool {
   0 <= index < steps.size and match steps[index].action {

@@ -150,7 +150,8 @@ pub fn Scopes.report(self, findings: [Finding], rules_run: [Text]? = none) -> Re
 // two lines of content.
 pub fn Scopes.cleanup(self, findings: [Finding], rules_run: [Text]? = none) -> List<Edit> {
   silenced_rules = rules_by_owner(findings, @owners_of(findings), @steps.size)
-  plan = plan_cleanup(@directives, @steps, silenced_rules, @rules_not_run(rules_run))
+  not_run = @rules_not_run(rules_run)
+  plan = plan_cleanup(@directives, @steps, @today, @rules.value, silenced_rules, not_run)
   var edits = List<Edit>()
   for index, directive in @directives {
     change = change_for(directive, plan[index], @texts[index], @prefix) else continue
@@ -221,7 +222,7 @@ fn Scopes.problems(
     }
   }
 
-  is_needed = needed_for_blocks(@steps, @rules.value)
+  for_blocks = needed_for_blocks(@steps, @rules.value)
   silenced_rules = rules_by_owner(findings, owners, @steps.size)
   unclosed = unclosed_steps(@steps)
   var problems = List<Problem>()
@@ -246,7 +247,7 @@ fn Scopes.problems(
         names = names_flagged(directive, needed, false)
         problems.push(Problem { directive: index, kind: :unused_names(names) })
       }
-    } else if not is_needed[index] {
+    } else if not for_blocks[index].has(true) {
       problems.push(Problem { directive: index, kind: :unused })
     }
 

@@ -1,72 +1,83 @@
 // Finds the steps, and the names in them, that did something.
 import ./directives { Directive }
-import ./meaning { depth_after, is_idle, is_needed_for_blocks }
+import ./meaning { depth_after, ends_block, is_paired }
 import ./timeline { Step, block_owners }
 
-// Returns whether each step ends a block for some rule, saves, or restores something that was
-// saved. A save and its restore always count, since removing just one of them would pair the other
-// with a different partner.
-internal fn needed_for_blocks(steps: [Step], rules: Set<Text>) -> List<Bool> {
+// Returns, for each step, whether the blocks need each of its targets. They need an enable's if it
+// ends the block of one of its rules, a save's, and a restore's if something was saved. A save and
+// its restore always count, since removing just one would pair the other with a different partner.
+internal fn needed_for_blocks(steps: [Step], rules: Set<Text>) -> List<List<Bool>> {
   claim result.size == steps.size
-  claim every index in 0..steps.size { result[index] == is_needed_for_blocks(steps, index, rules) }
+  claim every index, step in steps { result[index].size == step.targets.size }
+  claim every index, step in steps {
+    every target, its_rules in step.targets {
+      result[index][target]
+        == (is_paired(steps, index)
+          or any rule in rules { its_rules.value.has(rule) and ends_block(steps, index, rule) })
+    }
+  }
 
-  var is_used = List.filled(steps.size, false)
-  mark_saves_and_restores(edit is_used, steps)
+  var needed = needed_for_saves(steps)
   if steps.any(step => step.action is :enable) {
-    spec before = is_used
     for rule in rules {
-      invariant is_used.size == steps.size
-      invariant every index, was_used in before { is_used[index] or not was_used }
-      invariant every index in 0..steps.size {
-        is_used[index] == before[index] or is_needed_for_blocks(steps, index, rules)
-      }
-
+      invariant needed.size == steps.size
+      invariant every index, step in steps { needed[index].size == step.targets.size }
       invariant every index, step in steps {
-        if step.action is :enable and not is_used[index] {
-          every done in rules { _rest.has(done) or is_idle(steps, index, done) }
+        every target, its_rules in step.targets {
+          needed[index][target]
+            == (is_paired(steps, index) or any done in rules {
+              not _rest.has(done) and its_rules.value.has(done) and ends_block(steps, index, done)
+            })
         }
       }
 
-      mark_enables(edit is_used, steps, rule)
+      mark_enables(edit needed, steps, rule)
     }
   }
 
-  is_used
+  needed
 }
 
-fn mark_saves_and_restores(edit is_used: [Bool], steps: [Step]) {
-  require is_used.size == steps.size
+fn needed_for_saves(steps: [Step]) -> List<List<Bool>> {
+  claim result.size == steps.size
   claim every index, step in steps {
-    is_used[index]
-      == ((old is_used)[index]
-        or step.action is :save
-        or (step.action is :restore and depth_after(steps, index) > 0))
+    result[index].size == step.targets.size
+      and every is_needed in result[index] { is_needed == is_paired(steps, index) }
   }
 
-  var depth = 0
+  var needed = List<List<Bool>>(), depth = 0
   for index, step in steps {
     invariant depth == depth_after(steps, index)
 
-    if step.action is :save {
-      is_used[index] = true
-      depth += 1
-    } else if step.action is :restore and depth > 0 {
-      is_used[index] = true
-      depth -= 1
+    is_needed = step.action is :save or (step.action is :restore and depth > 0)
+    if is_needed {
+      depth += if step.action is :save { 1 } else { -1 }
     }
+
+    needed.push(List.filled(step.targets.size, is_needed))
   }
+
+  needed
 }
 
-fn mark_enables(edit is_used: [Bool], steps: [Step], rule: Str) {
-  require is_used.size == steps.size
+fn mark_enables(edit needed: [List<Bool>], steps: [Step], rule: Str) {
+  proved require needed.size == steps.size
+  proved require every index, step in steps { needed[index].size == step.targets.size }
+  claim every index, step in steps { needed[index].size == step.targets.size }
   claim every index, step in steps {
-    is_used[index]
-      == ((old is_used)[index] or (step.action is :enable and not is_idle(steps, index, rule)))
+    every target, rules in step.targets {
+      needed[index][target]
+        == ((old needed)[index][target]
+          or (rules.value.has(rule) and ends_block(steps, index, rule)))
+    }
   }
 
   owners = block_owners(steps, rule)
   for index, step in steps {
-    if step.action is :enable and owners[index] != owners[index + 1] { is_used[index] = true }
+    if step.action is not :enable or owners[index] == owners[index + 1] { continue }
+    for target, rules in step.targets {
+      if rules.value.has(rule) { needed[index][target] = true }
+    }
   }
 }
 

@@ -68,3 +68,62 @@ test "edits are in the order of the directives, and give the indexes of their co
     Edit { comment: 1, change: :rewrite("\tlint:disable-file b ") },
   ]
 }
+
+test "both ends of a block lose names" {
+  expect edits(["# disable a, b, c until=2027-06-30 -- see a, c", "b", "# enable c,b,a"])
+    == ["1 [lint: disable b until=2027-06-30 -- see a, c]", "3 [lint: enable b]"]
+}
+
+test "an enable keeps each name that stands for a rule whose block it ends" {
+  expect edits(["# disable ab", "a", "# enable c, b, ab, empty, a"])
+    == ["3 [lint: enable b, ab, a]"]
+}
+
+test "an enable that another block still needs stays, and an open block stays open" {
+  expect edits(["# disable a", "a", "# disable a", "x", "# enable", "# disable b, c", "c"])
+    == ["3 deleted", "6 [lint: disable c]"]
+}
+
+test "an enable that ends no block goes, and so does a restore with nothing saved" {
+  expect edits(["# restore", "# disable-file a", "a", "# enable"]) == ["1 deleted", "4 deleted"]
+}
+
+test "a misspelled opener keeps its closers" {
+  lines = [
+    "# enable c", "# save", "# disable aa", "a", "# enable a", "# restore", "x # disable-line b",
+  ]
+  expect edits(lines) == ["1 deleted", "7 deleted"]
+}
+
+test "an expired block keeps its closer, but an expired line directive keeps none" {
+  lines = [
+    "x # {each("disable-line", "disable-next-line", "disable-file")} a until=2027-01-07",
+    "# enable b",
+    "# disable a until=2027-01-07",
+    "a",
+    "# enable a",
+  ]
+
+  expect edits(lines) == ["2 deleted"]
+}
+
+test "any malformed or misspelled directive keeps all later closers just as they are" {
+  ignored = each("# svae", "# save a", "# disable-line aa", "#")
+  expect edits([ignored, "# disable a, b", "a", "# enable a, b, empty", "# restore"])
+    == ["2 [lint: disable a]"]
+}
+
+test "what a rule that didn't run may need stays" {
+  lines = [
+    "# disable a, b",
+    "x",
+    "# enable a, b",
+    "x # disable-line",
+    "x # disable-line ab",
+    "x # disable-line a",
+  ]
+
+  expect edits(lines, ["a", "zz"]) == ["1 [lint: disable b]", "3 [lint: enable b]", "6 deleted"]
+  expect edits(lines, []) == []
+  expect edits(lines) == ["1 deleted", "3 deleted", "4 deleted", "5 deleted", "6 deleted"]
+}
