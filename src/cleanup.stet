@@ -38,7 +38,26 @@ internal fn plan_cleanup(
     if steps[index].action is :enable | :restore { plan[index] = needed[index] }
   }
 
+  delete_idle_pairs(edit plan, steps, end)
   plan
+}
+
+// Deletes each save and its restore, among the steps before `end`, if no disable or enable is left
+// between them.
+fn delete_idle_pairs(edit plan: Plan, steps: [Step], end: Size) {
+  var idle_saves = List<Size>()
+  for index in 0..end {
+    if not plan[index].has(true) { continue }
+    match steps[index].action {
+      :save => idle_saves.push(index)
+      :disable | :enable => idle_saves.clear()
+      :restore => if idle_saves.pop() is some(save) {
+        plan[save] = [false]
+        plan[index] = [false]
+      }
+      :nothing | :silence_line(_) | :silence_file => {}
+    }
+  }
 }
 
 // Whether a directive is ignored, but might open a block or a save once it's mended or renewed.

@@ -127,3 +127,41 @@ test "what a rule that didn't run may need stays" {
   expect edits(lines, []) == []
   expect edits(lines) == ["1 deleted", "3 deleted", "4 deleted", "5 deleted", "6 deleted"]
 }
+
+test "a stale block goes in one pass, with the saves around it" {
+  lines = [
+    "# save",
+    "# save",
+    "# disable a -- old",
+    "x",
+    "# enable a",
+    "# restore",
+    "# restore",
+    "# restore",
+  ]
+
+  expect edits(lines) == [1, 2, 3, 5, 6, 7, 8].map(line => "{line} deleted")
+  expect problems(lines) == [3, 8].map(line => "{line}: did nothing, and can be removed")
+}
+
+test "a disable or an enable that's left keeps each pair around it, and no other" {
+  block = each("# disable b", "# enable a")
+  expect edits(["# disable a", "a", "# save", "# save", block, "b", "# restore", "# restore"]) == []
+  expect edits(["# disable a", "a", "# save", block, "# save", "b", "# restore", "# restore"])
+    == ["5 deleted", "7 deleted"]
+}
+
+test "a directive for a line or the file doesn't keep a pair" {
+  between = each("a # disable-line a", "a # disable-file a", "a # disable-line until=2027-01-07")
+  expect edits(["# save", between, "# restore"]) == ["1 deleted", "3 deleted"]
+}
+
+test "a save that's never restored stays" {
+  expect edits(["# save", "# save", "# restore"]) == ["2 deleted", "3 deleted"]
+}
+
+test "a restore after an ignored directive keeps its save" {
+  expect edits(["# save", "# save", "# restore", "# disable until=2027-01-07", "# restore"])
+    == ["2 deleted", "3 deleted"]
+  expect edits(["# svae", "# save", "# restore"]) == []
+}
