@@ -1,7 +1,9 @@
 // Compares the package with a slow model that shares none of its code, and tries the rules in
 // NOTES.md on the same files.
 import random
-import suppressions { Comment, Finding, Line, Position, ProblemKind, Silenced }
+import suppressions {
+  Change, Comment, Edit, Finding, Line, Position, ProblemKind, Scopes, Silenced,
+}
 import ./helpers { Checked, at, parser, today }
 
 type Kind =
@@ -16,13 +18,12 @@ type Kind =
 
 type Flaw = sound | last_day | expired | misspelled | malformed
 
-table Names | written: Str | rules: Str {
-  unnamed   | ""           | "abc"
-  a         | "a"          | "a"
-  b         | "b"          | "b"
-  group     | "ab"         | "ab"
-  pair      | "a, c"       | "ac"
-  empty     | "empty"      | ""
+table Name | rules: Str {
+  a        | "a"
+  b        | "b"
+  c        | "c"
+  ab       | "ab"
+  empty    | ""
 }
 
 // The parser isn't told of `other`.
@@ -38,7 +39,7 @@ type SmallColumn = Int where 1 <= it <= max_column
 type ExtraLines = Int where 0 <= it <= max_extra_lines
 
 data Spot { line: SmallLine, column: SmallColumn }
-data Note { spot: Spot, extra_lines: ExtraLines, kind: Kind, names: Names, flaw: Flaw }
+data Note { spot: Spot, extra_lines: ExtraLines, kind: Kind, names: List<Name>, flaw: Flaw }
 
 // Each list may be in any order, and may have repeats.
 data File {
@@ -57,7 +58,7 @@ fn File.not_run(self) -> List<Text> {
 fn Spot.position(self) -> Position { at(@line, @column) }
 
 fn Note.comment(self) -> Comment {
-  names = if @kind is :save | :restore { "" } else { @names.written }
+  names = if @kind is :save | :restore { "" } else { @names.map(name => name.name).join(", ") }
   flaw = match @flaw {
     :sound => "-- a reason"
     :last_day => "until=2027-01-08"
@@ -91,7 +92,15 @@ fn Note.disables(self) -> Bool {
 }
 
 fn Note.is_a(self, kind: Kind) -> Bool { @kind == kind and @is_sound() }
-fn Note.does(self, kind: Kind, rule: Str) -> Bool { @is_a(kind) and @names.rules.contains(rule) }
+fn Note.does(self, kind: Kind, rule: Str) -> Bool { @is_a(kind) and @is_about(rule) }
+
+fn Note.is_about(self, rule: Str) -> Bool {
+  if @names.is_empty() { rules.has(rule) } else { @names.any(name => name.rules.contains(rule)) }
+}
+
+fn Name.stands_for_any(self, some_rules: [Text]) -> Bool {
+  some_rules.any(rule => @rules.contains(rule))
+}
 
 // The notes in the order that they act. `passed_as` has each one's index in the file's own list.
 data Model { notes: List<Note>, passed_as: List<Int>, content: List<SmallLine> }
@@ -153,8 +162,12 @@ fn Model.responsible(self, finding: Finding) -> Int? {
 
 const rules: List<Text> = ["a", "b", "c"]
 
-// `needed` has the rules of the findings that the note is responsible for, and those of its rules
-// that didn't run.
+// Returns the rules of the findings that a note is responsible for, and its rules that didn't run.
+fn Model.needed_rules(self, index: Int, findings: [Finding], not_run: [Text]) -> List<Text> {
+  findings.filter(finding => @responsible(finding) == index).map(finding => finding.rule)
+    + not_run.filter(rule => @notes[index].is_about(rule))
+}
+
 fn Model.is_unused(self, index: Int, needed: [Text]) -> Bool {
   note = @notes[index]
   match note.kind {
@@ -163,13 +176,6 @@ fn Model.is_unused(self, index: Int, needed: [Text]) -> Bool {
     :enable => rules.all(r => not note.does(:enable, r) or @open_blocks(index, r).is_empty())
     else => needed.is_empty()
   }
-}
-
-// Only a pair of names can be partly used.
-fn unused_names(note: Note, needed: [Text]) -> List<Text> {
-  pair: List<Text> = ["a", "c"]
-  unused = pair.filter(rule => not needed.has(rule))
-  if note.disables() and note.names == :pair and unused.size == 1 { unused } else { [] }
 }
 
 fn Model.is_never_closed(self, index: Int) -> Bool {
@@ -214,15 +220,15 @@ fn expect_model(file: File) {
       continue
     }
 
-    var its_rules = file.not_run().filter(rule => note.names.rules.contains(rule))
+    needed = model.needed_rules(index, checked.findings, file.not_run())
+    names = note.names.filter(name => not name.stands_for_any(needed)).map(name => Text(name.name))
     var expected = List<ProblemKind>()
-    for finding, owner in owners {
-      if owner == index { its_rules.push(checked.findings[finding].rule) }
+    if model.is_unused(index, needed) {
+      expected.push(:unused)
+    } else if note.disables() and not names.is_empty() {
+      expected.push(:unused_names(names))
     }
 
-    names = unused_names(note, its_rules)
-    if model.is_unused(index, its_rules) { expected.push(:unused) }
-    if not names.is_empty() { expected.push(:unused_names(names)) }
     if model.is_never_closed(index) { expected.push(:never_closed) }
     expect kinds == expected
   }
@@ -280,10 +286,113 @@ fn expect_safe_removals(file: File) {
   expect file.verdicts_without(needless) == checked.verdicts()
 }
 
+// A deleted note becomes prose, so that the others keep their indexes.
+fn Note.keeping(self, needed: [Text]) -> Note {
+  if needed.is_empty() { return Note { ..self, kind: :prose } }
+  Note { ..self, names: @names.filter(name => name.stands_for_any(needed)) }
+}
+
+fn Model.follows_ignored(self, index: Int) -> Bool {
+  @notes[..index].any(note => {
+    is_just_expired = note.flaw == :expired and note.kind is not :enable | :save | :restore
+    note.kind != :prose and not note.is_sound() and (note.kind == :disable or not is_just_expired)
+  })
+}
+
+// Takes the three steps of a cleanup in turn, and returns what they leave of each note.
+fn Model.cleaned(self, findings: [Finding], not_run: [Text]) -> List<Note> {
+  var first = copy self
+  for index, note in @notes {
+    if not note.disables() { continue }
+    first.notes[index] = note.keeping(@needed_rules(index, findings, not_run))
+  }
+
+  var second = copy first
+  for index, note in first.notes {
+    if @follows_ignored(index) { continue }
+    if note.is_a(:restore) and first.partner(index) is none { second.notes[index].kind = :prose }
+    if note.is_a(:enable) {
+      ended = rules.filter(r => note.is_about(r) and not first.open_blocks(index, r).is_empty())
+      second.notes[index] = note.keeping(ended)
+    }
+  }
+
+  var third = copy second.notes
+  for index, note in second.notes {
+    if not note.is_a(:restore) or @follows_ignored(index) { continue }
+    save = second.partner(index) else continue
+    if second.notes[save..index].any(other => other.is_a(:disable) or other.is_a(:enable)) {
+      continue
+    }
+
+    third[save].kind = :prose
+    third[index].kind = :prose
+  }
+
+  third
+}
+
+fn expect_model_cleanup(file: File) {
+  (checked, model) = (file.check(), Model.of(file))
+  var expected = List<Edit>()
+  for index, left in model.cleaned(checked.findings, file.not_run()) {
+    if left == model.notes[index] { continue }
+    change: Change = if left.kind == :prose { :delete } else { :rewrite(left.comment().text) }
+    expected.push(Edit { comment: model.passed_as[index], change })
+  }
+
+  expect checked.scopes.cleanup(checked.findings, file.rules_run()) == expected
+}
+
+// Really applies the edits, and parses the file again. The model has no part in this.
+fn expect_safe_cleanup(file: File) {
+  before = file.check()
+  edits = before.scopes.cleanup(before.findings, file.rules_run())
+  var comments = List<Comment>(), origins = List<Int>()
+  for index, note in file.notes {
+    match edits.first_where(entry => entry.comment == index)?.change {
+      some(:delete) => continue
+      some(:rewrite(text)) => comments.push(Comment { ..note.comment(), text })
+      none => comments.push(note.comment())
+    }
+
+    origins.push(index)
+  }
+
+  scopes = parser().parse(comments, file.content.map(line => Line(line)), today)
+  after = Checked { scopes, findings: before.findings, report: scopes.report(before.findings) }
+  expect after.verdicts().map(verdict => verdict.map(index => origins[index])) == before.verdicts()
+  expect scopes.cleanup(before.findings, file.rules_run()) == []
+  for rule in file.not_run() {
+    expect stretches(scopes, rule).map(((start, end, comment)) => (start, end, origins[comment]))
+      == stretches(before.scopes, rule)
+  }
+
+  // No cleanup leaves a block or a save open that was closed.
+  for index, origin in origins {
+    if after.problems_of(index).has(:never_closed) {
+      expect before.problems_of(origin).has(:never_closed)
+    }
+  }
+}
+
+// Returns a rule's regions, each with the index of its comment.
+fn stretches(scopes: Scopes, rule: Str) -> List<(Position, Position?, Int)> {
+  (scopes.regions(rule) else panic("that's a rule")).map(
+    region => (region.start, region.end, Int(scopes.directives[region.directive].comment))
+  )
+}
+
+fn expect_cleanup(file: File) {
+  expect_model_cleanup(file)
+  expect_safe_cleanup(file)
+}
+
 fn expect_all(file: File) {
   expect_model(file)
   expect_exact_regions(file)
   expect_safe_removals(file)
+  expect_cleanup(file)
 }
 
 fn random_spot(edit rng: random.Rng, lines: Int) -> Spot {
@@ -296,7 +405,7 @@ fn random_file(edit rng: random.Rng) -> File {
     spot: random_spot(edit rng, lines),
     extra_lines: if rng.below(2) == 0 { 0 } else { rng.below(max_extra_lines + 1) },
     kind: Kind.all[if rng.below(3) == 0 { rng.below(8) } else { 4 + rng.below(4) }],
-    names: Names.all[rng.below(Names.all.size)],
+    names: List.filled_by(rng.below(4), _ => Name.all[rng.below(Name.all.size)]),
     flaw: if rng.below(5) == 0 { Flaw.all[rng.below(Flaw.all.size)] } else { :sound },
   })
 
@@ -319,7 +428,20 @@ test "random files agree with the model, and keep the rules" {
 test "random files agree with the model when only some rules ran" {
   var rng = random.new(2028)
   for _ in 0..400 {
-    expect_model(File { ..random_file(edit rng), ran: Rule.all.filter(_ => rng.below(3) > 0) })
+    file = File { ..random_file(edit rng), ran: Rule.all.filter(_ => rng.below(3) > 0) }
+    expect_model(file)
+    expect_cleanup(file)
+  }
+}
+
+// One ignored directive keeps all later closers, so these files have none.
+test "sound random files are cleaned up as the model says, and keep the rules" {
+  var rng = random.new(2029)
+  for _ in 0..400 {
+    var file = random_file(edit rng)
+    for edit note in file.notes { note.flaw = :sound }
+    if rng.below(2) == 0 { file.ran = Rule.all.filter(_ => rng.below(3) > 0) }
+    expect_cleanup(file)
   }
 }
 
