@@ -37,10 +37,17 @@ fn main() -> u8 {
     "{report.silenced.size} silenced, {report.shown.size} shown, {regions.size} regions"
   )
 
+  // With no findings every directive is stale. With them, none is.
+  edits = scopes.cleanup([])
+  Console.print("{edits.size} edits with no findings")
+
   is_right = report.silenced.size == 3 * section_count
     and report.problems.is_empty()
     and report.shown.size == (section_lines - 3) * section_count
     and regions.size == section_count + section_count / rule_count
+    and scopes.cleanup(findings).is_empty()
+    and edits.size == 5 * section_count
+    and edits.all(entry => entry.change is :delete)
 
   if is_right { 0 } else { 1 }
 }
