@@ -1,5 +1,5 @@
 // A tiny style checker that uses the package. It has two rules, and its comments begin with "#".
-import suppressions { Comment, Finding, Group, Line, Parser, Position }
+import suppressions { Change, Comment, Edit, Finding, Group, Line, Parser, Position }
 import time
 
 const sample = """
@@ -44,6 +44,23 @@ fn scan(source: Str) -> Scan {
   found
 }
 
+// Applies all of a cleanup's edits together. A line goes only if it held nothing but its comment.
+fn cleaned_up(source: Str, comments: [Comment], edits: [Edit]) -> List<Text> {
+  changes =
+    Map<Int, Change>.of(edits, entry => (Int(comments[entry.comment].start.line), entry.change))
+  var lines = List<Text>()
+  for index, text in source.lines() {
+    (code, _) = text.cut('#')
+    match changes.get(index + 1) {
+      none => lines.push(text)
+      some(:rewrite(words)) => lines.push("{code}#{words}")
+      some(:delete) => if not code.is_blank() { lines.push(code.trim_end()) }
+    }
+  }
+
+  lines
+}
+
 fn main() {
   rules: List<Text> = ["no-print", "no-goto"]
   parser = Parser.new("style:", rules, [Group { name: "hygiene", rules }])
@@ -66,5 +83,10 @@ fn main() {
 
   for problem in report.problems {
     Console.print("line {scopes.directives[problem.directive].start.line}: {problem.kind}")
+  }
+
+  Console.print("\ncleaned up:")
+  for line in cleaned_up(sample, file.comments, scopes.cleanup(file.findings)) {
+    Console.print(line)
   }
 }
