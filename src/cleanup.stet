@@ -5,6 +5,7 @@ import ./directives { Directive, has_expired }
 import ./syntax { with_only_names }
 import ./timeline { Step }
 import ./usage { names_flagged, needed_for_blocks, needed_targets }
+import ./wording { has_shape_of }
 
 // `rewrite` has a comment's whole new text, without its markers.
 pub type Change = delete | rewrite(Text)
@@ -16,6 +17,10 @@ pub data Edit { comment: Size, change: Change }
 // name, or just one if it has no names, and goes when they all do. An ignored one has none to lose.
 pub type Plan = List<List<Bool>>
 
+pub spec fn is_plan_for(plan: Plan, steps: [Step]) -> Bool {
+  plan.size == steps.size and every index, step in steps { plan[index].size == step.targets.size }
+}
+
 // `silenced` has, for each step, the rules of the findings that it's responsible for.
 internal fn plan_cleanup(
   directives: [Directive],
@@ -25,6 +30,10 @@ internal fn plan_cleanup(
   silenced: [Set<Text>],
   not_run: Set<Text>,
 ) -> Plan {
+  proved require directives.size == steps.size and silenced.size == steps.size
+  proved require every index, step in steps { has_shape_of(step, directives[index], today) }
+  claim is_plan_for(result, steps)
+
   var plan = steps.map(step => List.filled(step.targets.size, true))
   for index, directive in directives {
     if directive.disables() {
@@ -45,6 +54,13 @@ internal fn plan_cleanup(
 // Deletes each save and its restore, among the steps before `end`, if no disable or enable is left
 // between them.
 fn delete_idle_pairs(edit plan: Plan, steps: [Step], end: Size) {
+  proved require is_plan_for(plan, steps) and end <= steps.size
+  proved require every step in steps {
+    step.action is not :save | :restore or step.targets.size == 1
+  }
+
+  claim is_plan_for(plan, steps)
+
   var idle_saves = List<Size>()
   for index in 0..end {
     if not plan[index].has(true) { continue }
@@ -70,10 +86,14 @@ fn may_need_closers(directive: Directive, today: Date) -> Bool {
 
 // A step that goes is left as one that does nothing, so that the others keep their indexes.
 fn steps_left(steps: [Step], plan: Plan) -> List<Step> {
+  proved require is_plan_for(plan, steps)
+
   List.filled_by(steps.size, index => step_left(steps[index], plan[index]))
 }
 
 fn step_left(step: Step, stays: [Bool]) -> Step {
+  proved require stays.size == step.targets.size
+
   if not stays.has(false) { return step }
 
   var targets = List<RuleSet>()

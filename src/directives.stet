@@ -3,7 +3,7 @@ import time { Date }
 import ./catalog { Catalog, RuleSet }
 import ./syntax { Instruction, Reading, read_comment }
 import ./timeline { Action, Line, Position, Step }
-import ./wording { is_step_for, silences_next_line }
+import ./wording { are_targets_for, is_step_for, silences_next_line }
 
 // The text leaves out markers such as "//". Only a comment of several lines needs a last line.
 pub data Comment { text: Text, start: Position, last_line: Line? = none }
@@ -137,6 +137,7 @@ fn silence_line_after(last_line: Line, content: [Line]) -> Action {
 
 // Returns one set for each name, or the set of all rules if there are no names.
 fn targets_of(names: [Text], catalog: Catalog) -> List<RuleSet> {
+  claim are_targets_for(result, names, catalog)
   claim every rules in result { catalog.all_rules.value.has_all(rules.value) }
   claim every rule: Text {
     (any rules in result { rules.value.has(rule) })

@@ -4,13 +4,15 @@ import unicode
 import ./catalog { Catalog, Group, RuleSet, SetupError, is_valid_setup }
 import ./cleanup { Edit, change_for, plan_cleanup }
 import ./directives { Comment, Directive, are_in_order, are_read_from, find_directives, step_for }
-import ./meaning { is_idle, is_in_order, is_needed_for_blocks, reaches, responsible, state_after }
+import ./meaning {
+  is_about, is_idle, is_in_order, is_needed_for_blocks, reaches, responsible, state_after,
+}
 import ./problems { Problem, defect_of, is_defect_of }
 import ./regions { Region, are_tidy, assigns, regions_of }
 import ./timeline { Line, Position, Step, Timeline }
 import ./unclosed { unclosed_steps }
 import ./usage { names_flagged, needed_for_blocks, needed_targets }
-import ./wording { is_step_for }
+import ./wording { has_shape_of, is_step_for }
 
 // Make one for a tool, and use it on each file.
 pub type Parser { internal readonly prefix: Text, internal readonly catalog: Catalog }
@@ -50,6 +52,8 @@ pub type Scopes {
   today: Date,
 }
   claim @steps.size == @directives.size and is_in_order(@steps)
+  claim @texts.size == @directives.size
+  claim every index, directive in @directives { has_shape_of(@steps[index], directive, @today) }
   claim every index, directive in @directives { @steps[index].start == directive.start }
   claim every step in @steps {
     every rules in step.targets { @rules.value.has_all(rules.value) }
@@ -112,7 +116,14 @@ pub fn Scopes.report(self, findings: [Finding], rules_run: [Text]? = none) -> Re
   }
 
   claim every problem in result.problems { @is_fair(problem) }
-  claim every index in 0..@directives.size { @is_accounted_for(index, findings, result.problems) }
+  claim every index in 0..@directives.size {
+    @awaits_a_run(index, rules_run) or @is_accounted_for(index, findings, result.problems)
+  }
+
+  // A directive that might silence a rule that didn't run is never called unused.
+  claim every problem in result.problems {
+    if problem.kind is :unused { not @awaits_a_run(problem.directive, rules_run) }
+  }
 
   // No block hides a rule to the end of the file without a word.
   claim every rule: Text {
@@ -140,7 +151,7 @@ pub fn Scopes.report(self, findings: [Finding], rules_run: [Text]? = none) -> Re
     }
   }
 
-  Report { shown, silenced, problems: @problems(findings, owners, @rules_not_run(rules_run)) }
+  Report { shown, silenced, problems: @problems(findings, owners, rules_run) }
 }
 
 // Returns the edits that remove a file's stale directives and names, in the order of the
@@ -163,6 +174,18 @@ pub fn Scopes.cleanup(self, findings: [Finding], rules_run: [Text]? = none) -> L
 
 pub spec fn Scopes.blame(self, finding: Finding) -> Int? {
   responsible(@steps, finding.rule, finding.position)
+}
+
+// Whether the tool has a rule, and left it out of a list of those that ran.
+pub spec fn Scopes.didnt_run(self, rule: Str, rules_run: [Text]?) -> Bool {
+  @rules.value.has(rule) and rules_run is some(listed) and not listed.has(rule)
+}
+
+// Whether a directive is in force, disables, and is about a rule that didn't run.
+pub spec fn Scopes.awaits_a_run(self, index: Int, rules_run: [Text]?) -> Bool {
+  @steps.get(index) is some(step)
+    and step.action is not :enable | :save | :restore
+    and any rule in @rules.value { is_about(step, rule) and @didnt_run(rule, rules_run) }
 }
 
 // What removal_law.stet needs to know of a directive, to show that it can be removed.
@@ -206,7 +229,7 @@ fn Scopes.problems(
   self,
   findings: [Finding],
   owners: [Size?],
-  not_run: Set<Text>,
+  rules_run: [Text]?,
 ) -> List<Problem> {
   proved require owners.size == findings.size
   proved require every index, finding in findings { owners[index] == @blame(finding) }
@@ -215,7 +238,14 @@ fn Scopes.problems(
   }
 
   claim every problem in result { @is_fair(problem) }
-  claim every index in 0..@directives.size { @is_accounted_for(index, findings, result) }
+  claim every index in 0..@directives.size {
+    @awaits_a_run(index, rules_run) or @is_accounted_for(index, findings, result)
+  }
+
+  claim every problem in result {
+    if problem.kind is :unused { not @awaits_a_run(problem.directive, rules_run) }
+  }
+
   claim every rule: Text {
     if state_after(@steps, @steps.size, rule).owner is some(index) {
       any problem in result { problem.directive == index and problem.kind is :never_closed }
@@ -224,14 +254,25 @@ fn Scopes.problems(
 
   for_blocks = needed_for_blocks(@steps, @rules.value)
   silenced_rules = rules_by_owner(findings, owners, @steps.size)
+  not_run = @rules_not_run(rules_run)
   unclosed = unclosed_steps(@steps)
   var problems = List<Problem>()
   for index, directive in @directives {
     // Nothing that's been said so far is unfair.
     invariant every problem in problems { @is_fair(problem) }
 
+    invariant every problem in problems {
+      if problem.kind is :unused {
+        @is_needless(problem.directive, findings)
+          and not @awaits_a_run(problem.directive, rules_run)
+      }
+    }
+
     // Each earlier directive has the problems that it's due.
-    invariant every done in 0..index { @is_accounted_for(done, findings, problems) }
+    invariant every done in 0..index {
+      @awaits_a_run(done, rules_run) or @is_accounted_for(done, findings, problems)
+    }
+
     invariant every done in unclosed {
       done >= index
         or any problem in problems { problem.directive == done and problem.kind is :never_closed }
@@ -241,6 +282,9 @@ fn Scopes.problems(
       problems.push(Problem { directive: index, kind })
     } else if directive.disables() {
       needed = needed_targets(@steps[index], silenced_rules[index], not_run)
+      prove needed.has(true)
+        == (@awaits_a_run(index, rules_run) or any finding in findings { @blame(finding) == index })
+      prove every rule: Text { is_idle(@steps, index, rule) }
       if not needed.has(true) {
         problems.push(Problem { directive: index, kind: :unused })
       } else if needed.has(false) {
@@ -248,6 +292,8 @@ fn Scopes.problems(
         problems.push(Problem { directive: index, kind: :unused_names(names) })
       }
     } else if not for_blocks[index].has(true) {
+      prove not is_needed_for_blocks(@steps, index, @rules.value)
+      prove @is_needless(index, findings)
       problems.push(Problem { directive: index, kind: :unused })
     }
 
@@ -260,6 +306,8 @@ fn Scopes.problems(
 }
 
 fn Scopes.rules_not_run(self, rules_run: [Text]?) -> Set<Text> {
+  claim every rule: Text { result.has(rule) == @didnt_run(rule, rules_run) }
+
   if rules_run is some(listed) { @rules.value.difference(Set.of(listed)) } else { Set() }
 }
 
@@ -306,7 +354,21 @@ fn indexes_by_rule(findings: [Finding]) -> Map<Text, List<Size>> {
 
 // Returns, for each step, the rules of the findings that it's responsible for.
 fn rules_by_owner(findings: [Finding], owners: [Size?], step_count: Size) -> List<Set<Text>> {
-  require owners.size == findings.size
+  proved require owners.size == findings.size
+  proved require every owner in owners {
+    if owner is some(index) { index < step_count }
+  }
+
+  claim result.size == step_count
+  claim every index, finding in findings {
+    if owners[index] is some(owner) { result[owner].has(finding.rule) }
+  }
+
+  claim every owner, rules in result {
+    every rule in rules {
+      any index, finding in findings { owners[index] == owner and finding.rule == rule }
+    }
+  }
 
   var rules = List.filled(step_count, Set<Text>())
   for index, finding in findings {

@@ -74,23 +74,47 @@ fn mark_enables(edit needed: [List<Bool>], steps: [Step], rule: Str) {
 
   owners = block_owners(steps, rule)
   for index, step in steps {
-    if step.action is not :enable or owners[index] == owners[index + 1] { continue }
-    for target, rules in step.targets {
-      if rules.value.has(rule) { needed[index][target] = true }
+    invariant every other, its_step in steps { needed[other].size == its_step.targets.size }
+    invariant every other, its_step in steps {
+      every target, rules in its_step.targets {
+        needed[other][target]
+          == ((old needed)[other][target]
+            or (other < index and rules.value.has(rule) and ends_block(steps, other, rule)))
+      }
     }
+
+    if step.action is not :enable or owners[index] == owners[index + 1] { continue }
+    mark_targets(edit needed[index], step, rule)
+  }
+}
+
+fn mark_targets(edit needed: [Bool], step: Step, rule: Str) {
+  proved require needed.size == step.targets.size
+  claim every target, rules in step.targets {
+    needed[target] == ((old needed)[target] or rules.value.has(rule))
+  }
+
+  for target, rules in step.targets {
+    if rules.value.has(rule) { needed[target] = true }
   }
 }
 
 // Returns whether a step that disables needs each of its targets. `silenced` has the rules of the
 // findings that it's responsible for. A rule that didn't run might have had some too.
 internal fn needed_targets(step: Step, silenced: Set<Text>, not_run: Set<Text>) -> List<Bool> {
+  claim result.size == step.targets.size
+  claim every target, rules in step.targets {
+    result[target] == any rule in rules.value { silenced.has(rule) or not_run.has(rule) }
+  }
+
   step.targets.map(rules => rules.value.has_any(silenced) or rules.value.has_any(not_run))
 }
 
-// Returns a directive's names that have the wanted flag, given a flag for each of its targets.
+// Returns the names that have the wanted flag, given a flag for each of a directive's targets.
 internal fn names_flagged(directive: Directive, flags: [Bool], wanted: Bool) -> List<Text> {
   :understood(instruction) =
     directive.reading else panic("only an understood directive has targets")
+
   var names = List<Text>()
   for index, name in instruction.names {
     flag = flags.get(index) else panic("a step has a target for each name")

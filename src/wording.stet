@@ -1,7 +1,7 @@
 // What a directive's words ask for, in the slow and plain terms that the claims use. None of it is
 // compiled, and it shares nothing with the code that turns a directive into a step.
 import time { Date }
-import ./catalog { Catalog }
+import ./catalog { Catalog, RuleSet }
 import ./directives { Directive }
 import ./meaning { is_about }
 import ./timeline { Action, Line, Step }
@@ -18,6 +18,8 @@ pub spec fn is_step_for(
     and if directive.is_in_force(today) {
       asks_for(directive, step.action, content)
         and every rule: Text { is_about(step, rule) == names_rule(directive, catalog, rule) }
+        and directive.reading is :understood(instruction)
+        and are_targets_for(step.targets, instruction.names, catalog)
     } else {
       step.action is :nothing and step.targets.is_empty()
     }
@@ -54,4 +56,29 @@ pub spec fn names_rule(directive: Directive, catalog: Catalog, rule: Str) -> Boo
     } else {
       any name in instruction.names { catalog.stands_for(name, rule) }
     }
+}
+
+// There's a target for each name, with that name's rules, or just one if there are no names.
+pub spec fn are_targets_for(targets: [RuleSet], names: [Text], catalog: Catalog) -> Bool {
+  targets.size == max(names.size, 1) and every index, name in names {
+    every rule: Text {
+      targets[index].value.has(rule) == catalog.stands_for(name, rule)
+    }
+  }
+}
+
+// What can be said of a directive's step without the catalog or the content lines.
+pub spec fn has_shape_of(step: Step, directive: Directive, today: Date) -> Bool {
+  if directive.is_in_force(today) and directive.reading is :understood(instruction) {
+    step.targets.size == max(instruction.names.size, 1) and match instruction.verb {
+      :disable_line | :disable_next_line | :disable_file =>
+        step.action is :silence_line(_) | :silence_file | :nothing
+      :disable => step.action is :disable
+      :enable => step.action is :enable
+      :save => step.action is :save and step.targets.size == 1
+      :restore => step.action is :restore and step.targets.size == 1
+    }
+  } else {
+    step.action is :nothing and step.targets.is_empty()
+  }
 }
