@@ -2,6 +2,11 @@
 import time { Date }
 import ./catalog { RuleSet }
 import ./directives { Directive, has_expired }
+import ./plans {
+  are_idle_saves, are_within, deleting_pair_keeps_owners, follows_ignored, have_same_owners,
+  is_deleted, is_left_of, is_plan_for, spares_owners, trimming_disables_spares_owners,
+  trimming_closers_keeps_owners, trims_disables,
+}
 import ./syntax { with_only_names }
 import ./timeline { Step }
 import ./usage { names_flagged, needed_for_blocks, needed_targets }
@@ -17,10 +22,6 @@ pub data Edit { comment: Size, change: Change }
 // name, or just one if it has no names, and goes when they all do. An ignored one has none to lose.
 pub type Plan = List<List<Bool>>
 
-pub spec fn is_plan_for(plan: Plan, steps: [Step]) -> Bool {
-  plan.size == steps.size and every index, step in steps { plan[index].size == step.targets.size }
-}
-
 // `silenced` has, for each step, the rules of the findings that it's responsible for.
 internal fn plan_cleanup(
   directives: [Directive],
@@ -32,48 +33,22 @@ internal fn plan_cleanup(
 ) -> Plan {
   proved require directives.size == steps.size and silenced.size == steps.size
   proved require every index, step in steps { has_shape_of(step, directives[index], today) }
+  proved require are_within(steps, rules)
   claim is_plan_for(result, steps)
-
-  var plan = steps.map(step => List.filled(step.targets.size, true))
-  for index, directive in directives {
-    if directive.disables() {
-      plan[index] = needed_targets(steps[index], silenced[index], not_run)
+  claim trims_disables(result, directives, steps, silenced, not_run)
+  claim spares_owners(result, steps, silenced, not_run)
+  claim every index, directive in directives {
+    if follows_ignored(directives, index, today) and not directive.disables() {
+      not result[index].has(false)
     }
   }
 
   end = directives.find_where(directive => may_need_closers(directive, today)) else steps.size
-  needed = needed_for_blocks(steps_left(steps, plan), rules)
-  for index in 0..end {
-    if steps[index].action is :enable | :restore { plan[index] = needed[index] }
-  }
-
+  var plan = trim_disables(directives, steps, silenced, not_run)
+  proof trimming_disables_spares_owners(plan, directives, steps, today, silenced, not_run)
+  trim_closers(edit plan, steps, rules, end)
   delete_idle_pairs(edit plan, steps, end)
   plan
-}
-
-// Deletes each save and its restore, among the steps before `end`, if no disable or enable is left
-// between them.
-fn delete_idle_pairs(edit plan: Plan, steps: [Step], end: Size) {
-  proved require is_plan_for(plan, steps) and end <= steps.size
-  proved require every step in steps {
-    step.action is not :save | :restore or step.targets.size == 1
-  }
-
-  claim is_plan_for(plan, steps)
-
-  var idle_saves = List<Size>()
-  for index in 0..end {
-    if not plan[index].has(true) { continue }
-    match steps[index].action {
-      :save => idle_saves.push(index)
-      :disable | :enable => idle_saves.clear()
-      :restore => if idle_saves.pop() is some(save) {
-        plan[save] = [false]
-        plan[index] = [false]
-      }
-      :nothing | :silence_line(_) | :silence_file => {}
-    }
-  }
 }
 
 // Whether a directive is ignored, but might open a block or a save once it's mended or renewed.
@@ -84,20 +59,126 @@ fn may_need_closers(directive: Directive, today: Date) -> Bool {
   }
 }
 
+// Leaves a directive that disables with the targets that it needs, and any other with all it has.
+fn trim_disables(
+  directives: [Directive],
+  steps: [Step],
+  silenced: [Set<Text>],
+  not_run: Set<Text>,
+) -> Plan {
+  proved require directives.size == steps.size and silenced.size == steps.size
+  claim is_plan_for(result, steps)
+  claim trims_disables(result, directives, steps, silenced, not_run)
+  claim every index, directive in directives {
+    directive.disables() or not result[index].has(false)
+  }
+
+  List.filled_by(steps.size, index => {
+    if directives[index].disables() {
+      needed_targets(steps[index], silenced[index], not_run)
+    } else {
+      List.filled(steps[index].targets.size, true)
+    }
+  })
+}
+
+// Leaves each enable and restore before `end` with the targets that the blocks still need.
+fn trim_closers(edit plan: Plan, steps: [Step], rules: Set<Text>, end: Size) {
+  proved require is_plan_for(plan, steps) and end <= steps.size and are_within(steps, rules)
+  proved require every index, step in steps {
+    if step.action is :enable | :restore { not plan[index].has(false) }
+  }
+
+  claim is_plan_for(plan, steps)
+  claim every index, step in steps {
+    (index < end and step.action is :enable | :restore) or plan[index] == (old plan)[index]
+  }
+
+  claim have_same_owners(old plan, plan, steps)
+
+  left = steps_left(steps, plan)
+  needed = needed_for_blocks(left, rules)
+  for index in 0..end {
+    invariant is_plan_for(plan, steps)
+    invariant every other, step in steps {
+      plan[other]
+        == if other < index and step.action is :enable | :restore {
+          needed[other]
+        } else {
+          (old plan)[other]
+        }
+    }
+
+    if steps[index].action is :enable | :restore { plan[index] = needed[index] }
+  }
+
+  proof trimming_closers_keeps_owners(old plan, plan, steps, left, rules)
+}
+
+// Deletes each save and its restore, among the steps before `end`, if no disable or enable is left
+// between them.
+fn delete_idle_pairs(edit plan: Plan, steps: [Step], end: Size) {
+  proved require is_plan_for(plan, steps) and end <= steps.size
+  proved require every step in steps {
+    step.action is :nothing
+      or (not step.targets.is_empty()
+        and (step.action is not :save | :restore or step.targets.size == 1))
+  }
+
+  claim is_plan_for(plan, steps)
+  claim every index, step in steps {
+    (index < end and step.action is :save | :restore) or plan[index] == (old plan)[index]
+  }
+
+  claim have_same_owners(old plan, plan, steps)
+
+  var idle_saves = List<Size>()
+  for index in 0..end {
+    invariant is_plan_for(plan, steps)
+    invariant every other, step in steps {
+      (other < index and step.action is :save | :restore) or plan[other] == (old plan)[other]
+    }
+
+    invariant are_idle_saves(idle_saves, plan, steps, index)
+    invariant have_same_owners(old plan, plan, steps)
+
+    if not plan[index].has(true) { continue }
+    match steps[index].action {
+      :save => idle_saves.push(index)
+      :disable | :enable => idle_saves.clear()
+      :restore => if idle_saves.pop() is some(save) {
+        spec before = plan
+        plan[save] = [false]
+        plan[index] = [false]
+        proof deleting_pair_keeps_owners(before, plan, steps, save, index)
+      }
+      :nothing | :silence_line(_) | :silence_file => {}
+    }
+  }
+}
+
 // A step that goes is left as one that does nothing, so that the others keep their indexes.
 fn steps_left(steps: [Step], plan: Plan) -> List<Step> {
   proved require is_plan_for(plan, steps)
+  claim result.size == steps.size
+  claim every index, step in steps { is_left_of(result[index], step, plan[index]) }
 
   List.filled_by(steps.size, index => step_left(steps[index], plan[index]))
 }
 
 fn step_left(step: Step, stays: [Bool]) -> Step {
   proved require stays.size == step.targets.size
+  claim is_left_of(result, step, stays)
 
   if not stays.has(false) { return step }
 
   var targets = List<RuleSet>()
   for index, rules in step.targets {
+    invariant every rule: Text {
+      (any kept in targets { kept.value.has(rule) })
+        == any done in 0..index { stays[done] and step.targets[done].value.has(rule) }
+    }
+
     if stays[index] { targets.push(rules) }
   }
 
@@ -106,6 +187,9 @@ fn step_left(step: Step, stays: [Bool]) -> Step {
 
 // Returns none if the directive's comment stays as it is.
 internal fn change_for(directive: Directive, stays: [Bool], text: Str, prefix: Str) -> Change? {
+  claim (result is not none) == stays.has(false)
+  claim (result is some(:delete)) == is_deleted(stays)
+
   if not stays.has(false) { return none }
   if not stays.has(true) { return :delete }
   :rewrite(with_only_names(text, prefix, names_flagged(directive, stays, true)))

@@ -4,7 +4,7 @@
 // `origins` has the index that each of the `remaining` comments had before the deletion.
 import time { Date }
 import ./catalog { Catalog }
-import ./directives { Comment, Directive, are_in_order, are_read_from }
+import ./directives { Comment, Directive, are_in_order, are_read_from, is_prose }
 import ./dropped_steps { are_alike, lacks_only_idle, owner_is_kept, picks_in_order }
 import ./meaning { is_idle }
 import ./scopes { Finding, Parser, Report, Scopes }
@@ -84,7 +84,7 @@ pub proof fn removing_unused_changes_no_finding(
 }
 
 // The index that each directive of `after` has in `before`.
-spec fn places_of(before: [Directive], after: [Directive], origins: [Int]) -> List<Int> {
+pub spec fn places_of(before: [Directive], after: [Directive], origins: [Int]) -> List<Int> {
   after.map(directive => place_of(before, origins.get(directive.comment) else -1))
 }
 
@@ -96,7 +96,24 @@ spec fn have_same_words(a: Directive, b: Directive) -> Bool {
   a.start == b.start and a.last_line == b.last_line and identical(a.reading, b.reading)
 }
 
-proof fn directives_are_kept(
+// Whether each remaining comment is where it was, and is a directive just if it was one.
+pub spec fn are_placed_as(
+  remaining: [Comment],
+  comments: [Comment],
+  origins: [Int],
+  prefix: Str,
+  catalog: Catalog,
+) -> Bool {
+  origins.size == remaining.size
+    and picks_in_order(origins, comments.size)
+    and every index, origin in origins {
+      remaining[index].start == comments[origin].start
+        and is_prose(remaining[index], prefix, catalog)
+          == is_prose(comments[origin], prefix, catalog)
+    }
+}
+
+pub proof fn directives_are_kept(
   before: [Directive],
   after: [Directive],
   comments: [Comment],
@@ -105,16 +122,13 @@ proof fn directives_are_kept(
   prefix: Str,
   catalog: Catalog,
 ) {
-  require are_kept_from(remaining, comments, origins)
+  require are_placed_as(remaining, comments, origins, prefix, catalog)
   require are_read_from(before, comments, prefix, catalog) and are_in_order(before)
   require are_read_from(after, remaining, prefix, catalog) and are_in_order(after)
 
   spec places = places_of(before, after, origins)
   claim places.size == after.size and picks_in_order(places, before.size)
-  claim every index, place in places {
-    have_same_words(after[index], before[place])
-      and origins.get(after[index].comment) == before[place].comment
-  }
+  claim every index, place in places { origins.get(after[index].comment) == before[place].comment }
 
   claim every index, directive in before { places.has(index) or not origins.has(directive.comment) }
 
@@ -123,7 +137,7 @@ proof fn directives_are_kept(
   }
 }
 
-proof fn same_words_give_alike_steps(
+pub proof fn same_words_give_alike_steps(
   a: Step,
   b: Step,
   for_a: Directive,

@@ -2,11 +2,12 @@
 import time { Date }
 import unicode
 import ./catalog { Catalog, Group, RuleSet, SetupError, is_valid_setup }
-import ./cleanup { Edit, change_for, plan_cleanup }
+import ./cleanup { Edit, Plan, change_for, plan_cleanup }
 import ./directives { Comment, Directive, are_in_order, are_read_from, find_directives, step_for }
 import ./meaning {
   is_about, is_idle, is_in_order, is_needed_for_blocks, reaches, responsible, state_after,
 }
+import ./plans { carries_out, follows_ignored, is_deleted, is_edit_for, is_plan_for, owner_after }
 import ./problems { Problem, defect_of, is_defect_of }
 import ./regions { Region, are_tidy, assigns, regions_of }
 import ./timeline { Line, Position, Step, Timeline }
@@ -160,16 +161,86 @@ pub fn Scopes.report(self, findings: [Finding], rules_run: [Text]? = none) -> Re
 // Apply the edits all together, since one alone may silence more or less, and never so as to join
 // two lines of content.
 pub fn Scopes.cleanup(self, findings: [Finding], rules_run: [Text]? = none) -> List<Edit> {
-  silenced_rules = rules_by_owner(findings, @owners_of(findings), @steps.size)
-  not_run = @rules_not_run(rules_run)
-  plan = plan_cleanup(@directives, @steps, @today, @rules.value, silenced_rules, not_run)
+  claim carries_out(result, @plan(findings, rules_run), @directives)
+
+  // An ignored directive is never edited, and nor is an enable, a save or a restore that follows
+  // one that may need it.
+  claim every entry in result {
+    any index, directive in @directives {
+      directive.comment == entry.comment
+        and directive.is_in_force(@today)
+        and (directive.disables() or not follows_ignored(@directives, index, @today))
+    }
+  }
+
+  plan = @plan(findings, rules_run)
   var edits = List<Edit>()
   for index, directive in @directives {
+    invariant every entry in edits {
+      any done in 0..index { is_edit_for(entry, @directives[done], plan[done]) }
+    }
+
+    invariant every done in 0..index {
+      not plan[done].has(false)
+        or any entry in edits { is_edit_for(entry, @directives[done], plan[done]) }
+    }
+
     change = change_for(directive, plan[index], @texts[index], @prefix) else continue
     edits.push(Edit { comment: directive.comment, change })
   }
 
   edits
+}
+
+internal fn Scopes.plan(self, findings: [Finding], rules_run: [Text]?) -> Plan {
+  claim is_plan_for(result, @steps)
+
+  // cleanup_law.stet carries this over to the file that's parsed again.
+  claim every finding: Finding {
+    if findings.has(finding) or @didnt_run(finding.rule, rules_run) {
+      owner_after(result, @steps, finding.rule, finding.position) == @blame(finding)
+    }
+  }
+
+  claim every index, directive in @directives {
+    if directive.disables() and directive.is_in_force(@today) {
+      is_deleted(result[index])
+        != (@awaits_a_run(index, rules_run) or any finding in findings { @blame(finding) == index })
+    }
+  }
+
+  claim every index, directive in @directives {
+    if follows_ignored(@directives, index, @today) and not directive.disables() {
+      not result[index].has(false)
+    }
+  }
+
+  silenced_rules = rules_by_owner(findings, @owners_of(findings), @steps.size)
+  not_run = @rules_not_run(rules_run)
+  plan = plan_cleanup(@directives, @steps, @today, @rules.value, silenced_rules, not_run)
+  prove every index, directive in @directives {
+    if directive.disables() and directive.is_in_force(@today) {
+      is_deleted(plan[index])
+        != (@awaits_a_run(index, rules_run) or any finding in findings { @blame(finding) == index })
+    }
+  } by {
+    prove not plan[index].is_empty()
+    prove plan[index].has(true) == any rule in @rules.value {
+      is_about(@steps[index], rule) and (silenced_rules[index].has(rule) or not_run.has(rule))
+    }
+
+    prove every rule in silenced_rules[index] {
+      any finding in findings { @blame(finding) == index and finding.rule == rule }
+    }
+
+    prove every finding in findings {
+      if @blame(finding) == index {
+        silenced_rules[index].has(finding.rule) and is_about(@steps[index], finding.rule)
+      }
+    }
+  }
+
+  plan
 }
 
 pub spec fn Scopes.blame(self, finding: Finding) -> Int? {

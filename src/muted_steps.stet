@@ -1,0 +1,122 @@
+// Proves that muting some of a file's steps changes no owner, unless that owner was muted. A muted
+// step keeps its index, but no longer does anything to the rule.
+import ./dropped_steps { are_alike }
+import ./meaning {
+  depth_after, file_owner, is_about, is_idle, line_owner, responsible, state_after, steps_taken,
+}
+import ./timeline { Position, Step }
+
+pub spec fn is_mute(step: Step, rule: Str) -> Bool {
+  step.action is :nothing or (step.action is not :save | :restore and not is_about(step, rule))
+}
+
+pub spec fn only_mutes(before: [Step], after: [Step], rule: Str) -> Bool {
+  after.size == before.size and every index, step in after {
+    step.start == before[index].start
+      and (are_alike(step, before[index], rule) or is_mute(step, rule))
+  }
+}
+
+pub spec fn only_mutes_idle(before: [Step], after: [Step], rule: Str) -> Bool {
+  only_mutes(before, after, rule) and every index, step in after {
+    are_alike(step, before[index], rule) or is_idle(before, index, rule)
+  }
+}
+
+// An owner can change only if it was itself muted.
+pub spec fn agree(after: [Step], rule: Str, was: Int?, now: Int?) -> Bool {
+  now == was or (was is some(index) and after.get(index) is some(step) and is_mute(step, rule))
+}
+
+pub proof fn muting_idle_keeps_owner(before: [Step], after: [Step], rule: Str, at: Position) {
+  require only_mutes_idle(before, after, rule)
+  claim agree(after, rule, responsible(before, rule, at), responsible(after, rule, at))
+
+  prove steps_taken(after, at) == steps_taken(before, at)
+
+  lines_and_file_agree(before, after, before.size, at.line, rule)
+  blocks_agree(before, after, steps_taken(before, at), rule)
+}
+
+proof fn lines_and_file_agree(before: [Step], after: [Step], count: Int, line: Int, rule: Str) {
+  require only_mutes(before, after, rule) and 0 <= count <= before.size
+  decreases count
+  claim agree(
+    after,
+    rule,
+    line_owner(before, count, line, rule),
+    line_owner(after, count, line, rule),
+  )
+  claim agree(after, rule, file_owner(before, count, rule), file_owner(after, count, rule))
+
+  if count > 0 { lines_and_file_agree(before, after, count - 1, line, rule) }
+}
+
+proof fn blocks_agree(before: [Step], after: [Step], count: Int, rule: Str) {
+  require only_mutes_idle(before, after, rule) and 0 <= count <= before.size
+  decreases count
+
+  spec was = state_after(before, count, rule)
+  spec now = state_after(after, count, rule)
+  claim was.saved.size == depth_after(before, count) and now.saved.size == was.saved.size
+  claim agree(after, rule, was.owner, now.owner)
+  claim every depth in 0..was.saved.size { agree(after, rule, was.saved[depth], now.saved[depth]) }
+
+  if count > 0 { blocks_agree(before, after, count - 1, rule) }
+}
+
+// Whether just a save and a later restore were muted, and nothing between them touches the blocks.
+pub spec fn mutes_pair(before: [Step], after: [Step], save: Int, restore: Int, rule: Str) -> Bool {
+  only_mutes(before, after, rule)
+    and 0 <= save < restore < before.size
+    and before[save].action is :save
+    and before[restore].action is :restore
+    and (every index, step in after {
+      if index == save or index == restore {
+        step.action is :nothing
+      } else {
+        are_alike(step, before[index], rule)
+      }
+    })
+    and every index in save + 1..restore {
+      before[index].action is :nothing | :silence_line(_) | :silence_file
+    }
+}
+
+pub proof fn muting_pair_keeps_owner(
+  before: [Step],
+  after: [Step],
+  save: Int,
+  restore: Int,
+  rule: Str,
+  at: Position,
+) {
+  require mutes_pair(before, after, save, restore, rule)
+  claim responsible(after, rule, at) == responsible(before, rule, at)
+
+  prove steps_taken(after, at) == steps_taken(before, at)
+
+  lines_and_file_agree(before, after, before.size, at.line, rule)
+  pair_is_idle(before, after, save, restore, steps_taken(before, at), rule)
+}
+
+// Between the two, the only difference is that the current owner is also on top of the saved ones.
+proof fn pair_is_idle(
+  before: [Step],
+  after: [Step],
+  save: Int,
+  restore: Int,
+  count: Int,
+  rule: Str,
+) {
+  require mutes_pair(before, after, save, restore, rule) and 0 <= count <= before.size
+  decreases count
+
+  spec was = state_after(before, count, rule)
+  spec now = state_after(after, count, rule)
+  claim was.owner == now.owner
+  claim was.saved.size == now.saved.size + if save < count <= restore { 1 } else { 0 }
+  claim every depth, owner in was.saved { owner == (now.saved + [now.owner])[depth] }
+
+  if count > 0 { pair_is_idle(before, after, save, restore, count - 1, rule) }
+}

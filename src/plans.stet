@@ -1,0 +1,281 @@
+// What a cleanup's plan leaves of a file's steps, in the slow and plain terms that the claims use.
+// None of it is compiled.
+import time { Date }
+import ./cleanup { Edit, Plan }
+import ./directives { Directive }
+import ./dropped_steps { are_alike }
+import ./meaning { ends_block, is_about, is_idle, is_paired, responsible }
+import ./muted_steps { is_mute, muting_idle_keeps_owner, muting_pair_keeps_owner, only_mutes_idle }
+import ./timeline { Position, Step }
+import ./wording { has_shape_of }
+
+pub spec fn is_plan_for(plan: Plan, steps: [Step]) -> Bool {
+  plan.size == steps.size and every index, step in steps { plan[index].size == step.targets.size }
+}
+
+pub spec fn is_deleted(stays: [Bool]) -> Bool { stays.has(false) and not stays.has(true) }
+
+// Whether there are edits for just the directives that lose a target, and deletions for just those
+// that lose them all.
+pub spec fn carries_out(edits: [Edit], plan: Plan, directives: [Directive]) -> Bool {
+  plan.size == directives.size
+    and (every entry in edits {
+      any index, directive in directives { is_edit_for(entry, directive, plan[index]) }
+    })
+    and every index, directive in directives {
+      not plan[index].has(false)
+        or any entry in edits { is_edit_for(entry, directive, plan[index]) }
+    }
+}
+
+pub spec fn is_edit_for(entry: Edit, directive: Directive, stays: [Bool]) -> Bool {
+  entry.comment == directive.comment
+    and stays.has(false)
+    and (entry.change is :delete) == is_deleted(stays)
+}
+
+pub spec fn keeps_rule(step: Step, stays: [Bool], rule: Str) -> Bool {
+  any target, rules in step.targets { stays.get(target) == true and rules.value.has(rule) }
+}
+
+// What's left of a step, as far as one rule can tell.
+pub spec fn left_of(step: Step, stays: [Bool], rule: Str) -> Step {
+  Step {
+    start: step.start,
+    action: if is_deleted(stays) { :nothing } else { step.action },
+    targets: if keeps_rule(step, stays, rule) { step.targets } else { [] },
+  }
+}
+
+pub spec fn left_by(plan: Plan, steps: [Step], rule: Str) -> List<Step> {
+  claim result.size == steps.size
+  claim every index in 0..min(steps.size, plan.size) {
+    identical(result[index], left_of(steps[index], plan[index], rule))
+  }
+
+  range_list(0, steps.size).map(index => {
+    if index < plan.size { left_of(steps[index], plan[index], rule) } else { steps[index] }
+  })
+}
+
+// The step that's responsible for silencing a rule at a position, once a plan is carried out.
+pub spec fn owner_after(plan: Plan, steps: [Step], rule: Str, at: Position) -> Int? {
+  responsible(left_by(plan, steps, rule), rule, at)
+}
+
+pub spec fn have_same_owners(before: Plan, after: Plan, steps: [Step]) -> Bool {
+  every rule: Text {
+    every at: Position {
+      owner_after(after, steps, rule, at) == owner_after(before, steps, rule, at)
+    }
+  }
+}
+
+pub spec fn is_left_of(left: Step, step: Step, stays: [Bool]) -> Bool {
+  (stays.has(false) or identical(left, step))
+    and every rule: Text { are_alike(left, left_of(step, stays, rule), rule) }
+}
+
+pub spec fn are_within(steps: [Step], rules: Set<Text>) -> Bool {
+  every step in steps {
+    every its_rules in step.targets { rules.has_all(its_rules.value) }
+  }
+}
+
+// Whether a malformed or misspelled directive, or an expired disable, comes before this one.
+pub spec fn follows_ignored(directives: [Directive], index: Int, today: Date) -> Bool {
+  any earlier, directive in directives {
+    earlier < index
+      and not directive.is_in_force(today)
+      and not (directive.reading is :understood(instruction) and instruction.verb != :disable)
+  }
+}
+
+// A directive that disables keeps just its targets that have a rule it silenced or that didn't run.
+pub spec fn trims_disables(
+  plan: Plan,
+  directives: [Directive],
+  steps: [Step],
+  silenced: [Set<Text>],
+  not_run: Set<Text>,
+) -> Bool {
+  is_plan_for(plan, steps)
+    and directives.size == steps.size
+    and silenced.size == steps.size
+    and every index, step in steps {
+      if directives[index].disables() {
+        every target, rules in step.targets {
+          plan[index][target]
+            == any rule in rules.value { silenced[index].has(rule) or not_run.has(rule) }
+        }
+      }
+    }
+}
+
+// Where a rule was on, it still is. Where it was off, it's still off by the same step, if that step
+// silenced any of its findings or it didn't run.
+pub spec fn spares_owners(
+  plan: Plan,
+  steps: [Step],
+  silenced: [Set<Text>],
+  not_run: Set<Text>,
+) -> Bool {
+  silenced.size == steps.size and every rule: Text {
+    every at: Position {
+      owner_after(plan, steps, rule, at) == responsible(steps, rule, at)
+        or (responsible(steps, rule, at) is some(owner)
+          and not silenced[owner].has(rule)
+          and not not_run.has(rule))
+    }
+  }
+}
+
+pub proof fn trimming_disables_spares_owners(
+  plan: Plan,
+  directives: [Directive],
+  steps: [Step],
+  today: Date,
+  silenced: [Set<Text>],
+  not_run: Set<Text>,
+) {
+  require trims_disables(plan, directives, steps, silenced, not_run)
+  require every index, step in steps { has_shape_of(step, directives[index], today) }
+  require every index, directive in directives {
+    directive.disables() or not plan[index].has(false)
+  }
+
+  claim spares_owners(plan, steps, silenced, not_run)
+
+  prove every rule: Text {
+    every at: Position {
+      owner_after(plan, steps, rule, at) == responsible(steps, rule, at)
+        or (responsible(steps, rule, at) is some(owner)
+          and not silenced[owner].has(rule)
+          and not not_run.has(rule))
+    }
+  } by {
+    prove only_mutes_idle(steps, left_by(plan, steps, rule), rule)
+    muting_idle_keeps_owner(steps, left_by(plan, steps, rule), rule, at)
+  }
+}
+
+// Whether an enable or a restore keeps just the targets that the blocks need.
+spec fn keeps_needed(stays: [Bool], steps: [Step], index: Int, rules: Set<Text>) -> Bool {
+  steps.get(index) is some(step)
+    and step.action is :enable | :restore
+    and stays.size == step.targets.size
+    and every target, its_rules in step.targets {
+      stays[target]
+        == (is_paired(steps, index)
+          or any rule in rules { its_rules.value.has(rule) and ends_block(steps, index, rule) })
+    }
+}
+
+pub proof fn trimming_closers_keeps_owners(
+  before: Plan,
+  after: Plan,
+  steps: [Step],
+  left: [Step],
+  rules: Set<Text>,
+) {
+  require is_plan_for(before, steps) and is_plan_for(after, steps) and are_within(steps, rules)
+  require left.size == steps.size
+  require every index, step in steps { is_left_of(left[index], step, before[index]) }
+  require every index, step in steps {
+    after[index] == before[index]
+      or (identical(left[index], step) and keeps_needed(after[index], left, index, rules))
+  }
+
+  claim have_same_owners(before, after, steps)
+
+  prove every rule: Text {
+    every at: Position {
+      owner_after(after, steps, rule, at) == owner_after(before, steps, rule, at)
+    }
+  } by {
+    prove every index in 0..steps.size {
+      spec now = left_of(steps[index], after[index], rule)
+      are_alike(now, left[index], rule) or (is_mute(now, rule) and is_idle(left, index, rule))
+    } by {
+      if after[index] != before[index] {
+        only_idle_closer_is_muted(after[index], left, index, rules, rule)
+      }
+    }
+
+    prove only_mutes_idle(left_by(before, steps, rule), left, rule)
+    prove only_mutes_idle(left, left_by(after, steps, rule), rule)
+    muting_idle_keeps_owner(left_by(before, steps, rule), left, rule, at)
+    muting_idle_keeps_owner(left, left_by(after, steps, rule), rule, at)
+  }
+}
+
+proof fn only_idle_closer_is_muted(
+  stays: [Bool],
+  steps: [Step],
+  index: Int,
+  rules: Set<Text>,
+  rule: Str,
+) {
+  require keeps_needed(stays, steps, index, rules)
+  require every its_rules in steps[index].targets { rules.has_all(its_rules.value) }
+
+  spec now = left_of(steps[index], stays, rule)
+  claim are_alike(now, steps[index], rule) or (is_mute(now, rule) and is_idle(steps, index, rule))
+}
+
+// Whether a step is gone, or has nothing to do with blocks.
+spec fn leaves_blocks_alone(step: Step, stays: [Bool]) -> Bool {
+  is_deleted(stays) or step.action is :nothing | :silence_line(_) | :silence_file
+}
+
+// Whether these are saves that are left, in order, with no other step for the blocks from the first
+// of them up to `end`.
+pub spec fn are_idle_saves(saves: [Size], plan: Plan, steps: [Step], end: Int) -> Bool {
+  is_plan_for(plan, steps) and end <= steps.size and every depth, save in saves {
+    save < end
+      and steps[save].action is :save
+      and not is_deleted(plan[save])
+      and (every outer in 0..depth { saves[outer] < save })
+      and every index in save + 1..end {
+        leaves_blocks_alone(steps[index], plan[index])
+          or (saves.get(depth + 1) is some(next) and next <= index)
+      }
+  }
+}
+
+pub proof fn deleting_pair_keeps_owners(
+  before: Plan,
+  after: Plan,
+  steps: [Step],
+  save: Int,
+  restore: Int,
+) {
+  require is_plan_for(before, steps) and is_plan_for(after, steps)
+  require 0 <= save < restore < steps.size
+  require steps[save].action is :save and steps[restore].action is :restore
+  require every index in save + 1..restore { leaves_blocks_alone(steps[index], before[index]) }
+  require every index in 0..steps.size {
+    if index == save or index == restore {
+      is_deleted(after[index]) and not is_deleted(before[index])
+    } else {
+      identical(after[index], before[index])
+    }
+  }
+
+  claim have_same_owners(before, after, steps)
+
+  prove every rule: Text {
+    every at: Position {
+      owner_after(after, steps, rule, at) == owner_after(before, steps, rule, at)
+    }
+  } by {
+    muting_pair_keeps_owner(
+      left_by(before, steps, rule),
+      left_by(after, steps, rule),
+      save,
+      restore,
+      rule,
+      at,
+    )
+  }
+}
