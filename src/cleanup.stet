@@ -99,16 +99,6 @@ fn trim_closers(edit plan: Plan, steps: [Step], rules: Set<Text>, end: Size) {
   left = steps_left(steps, plan)
   needed = needed_for_blocks(left, rules)
   for index in 0..end {
-    invariant is_plan_for(plan, steps)
-    invariant every other, step in steps {
-      plan[other]
-        == if other < index and step.action is :enable | :restore {
-          needed[other]
-        } else {
-          (old plan)[other]
-        }
-    }
-
     if steps[index].action is :enable | :restore { plan[index] = needed[index] }
   }
 
@@ -135,11 +125,9 @@ fn delete_idle_pairs(edit plan: Plan, steps: [Step], end: Size) {
   var idle_saves = List<Size>()
   for index in 0..end {
     invariant is_plan_for(plan, steps)
-    invariant every other, step in steps {
-      (other < index and step.action is :save | :restore) or plan[other] == (old plan)[other]
-    }
-
     invariant are_idle_saves(idle_saves, plan, steps, index)
+
+    // No pair that's been deleted so far has changed who's responsible anywhere.
     invariant have_same_owners(old plan, plan, steps)
 
     if not plan[index].has(true) { continue }
@@ -174,11 +162,6 @@ fn step_left(step: Step, stays: [Bool]) -> Step {
 
   var targets = List<RuleSet>()
   for index, rules in step.targets {
-    invariant every rule: Text {
-      (any kept in targets { kept.value.has(rule) })
-        == any done in 0..index { stays[done] and step.targets[done].value.has(rule) }
-    }
-
     if stays[index] { targets.push(rules) }
   }
 

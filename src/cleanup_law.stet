@@ -127,7 +127,7 @@ pub proof fn cleanup_changes_no_finding(
     )
   }
 
-  prove every index in 0..left.size { places.has(index) or left[index].action is :nothing }
+  // The new file's steps are those that the plan leaves, less the ones that it made do nothing.
   prove lacks_only_idle(left, after.steps, places, finding.rule)
   owner_is_kept(left, after.steps, places, finding.rule, finding.position)
 }

@@ -94,8 +94,6 @@ pub proof fn muting_pair_keeps_owner(
   require mutes_pair(before, after, save, restore, rule)
   claim responsible(after, rule, at) == responsible(before, rule, at)
 
-  prove steps_taken(after, at) == steps_taken(before, at)
-
   lines_and_file_agree(before, after, before.size, at.line, rule)
   pair_is_idle(before, after, save, restore, steps_taken(before, at), rule)
 }

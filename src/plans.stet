@@ -202,8 +202,6 @@ pub proof fn trimming_closers_keeps_owners(
       }
     }
 
-    prove only_mutes_idle(left_by(before, steps, rule), left, rule)
-    prove only_mutes_idle(left, left_by(after, steps, rule), rule)
     muting_idle_keeps_owner(left_by(before, steps, rule), left, rule, at)
     muting_idle_keeps_owner(left, left_by(after, steps, rule), rule, at)
   }

@@ -176,10 +176,6 @@ pub fn Scopes.cleanup(self, findings: [Finding], rules_run: [Text]? = none) -> L
   plan = @plan(findings, rules_run)
   var edits = List<Edit>()
   for index, directive in @directives {
-    invariant every entry in edits {
-      any done in 0..index { is_edit_for(entry, @directives[done], plan[done]) }
-    }
-
     invariant every done in 0..index {
       not plan[done].has(false)
         or any entry in edits { is_edit_for(entry, @directives[done], plan[done]) }

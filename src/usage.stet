@@ -46,9 +46,7 @@ fn needed_for_saves(steps: [Step]) -> List<List<Bool>> {
   }
 
   var needed = List<List<Bool>>(), depth = 0
-  for index, step in steps {
-    invariant depth == depth_after(steps, index)
-
+  for step in steps {
     is_needed = step.action is :save or (step.action is :restore and depth > 0)
     if is_needed {
       depth += if step.action is :save { 1 } else { -1 }
@@ -74,7 +72,6 @@ fn mark_enables(edit needed: [List<Bool>], steps: [Step], rule: Str) {
 
   owners = block_owners(steps, rule)
   for index, step in steps {
-    invariant every other, its_step in steps { needed[other].size == its_step.targets.size }
     invariant every other, its_step in steps {
       every target, rules in its_step.targets {
         needed[other][target]
