@@ -2,7 +2,8 @@
 A package for spell checkers, style checkers and coverage tools whose users silence them with
 comments like `disable-next-line` and `enable rule-a`. It works out the exact regions where each
 check is off, sorts your findings into shown and silenced, and lists the directives that are unused,
-expired, misspelled or never closed. It reads no files and no clock.
+expired, misspelled or never closed. It can also give you the edits that clean up the stale ones, for
+a `--fix`. It reads no files and no clock.
 
 Add it with `stet add DIR scope/suppressions`, where DIR is this folder.
 
@@ -72,17 +73,76 @@ Among those of one kind, it's the latest.
 |-|-|
 | `malformed`, `misspelled`, `expired` | The whole directive is ignored. A misspelling comes with a suggestion, if one is close. |
 | `unused` | It's responsible for no finding, or is an `enable` that ends no block, or a `restore` with nothing saved. |
-| `unused_names` | It silenced something, but these names in it didn't. |
+| `unused_names` | It disables and isn't unused, but these names in it silenced nothing. |
 | `never_closed` | A `disable` or a `save` is still open at the end of the file. Such a block does silence to the end. |
 
 "Unused" is about the findings that you pass, so pass all of a file's findings in one call.
 Messages and reasons hold a comment's words as they were written, control characters included, so
 escape them as you would a line of the source.
 
+If you ran only some of your rules, list them, as in `scopes.report(findings, ["no-tabs"])`. A name
+that stands for a rule that didn't run then isn't called unused, and nor is the directive that
+disables it. Other words in the list, groups included, are ignored. A finding that you pass counts
+whether or not its rule is listed.
+
+## Cleaning up
+`scopes.cleanup(findings)` returns edits, in the order of the directives. Each gives a comment's
+index, and says to delete it or gives its whole new text. A comment gets one edit at most, and none
+if it wouldn't change. It takes the same list of the rules that ran as a report does.
+
+```stet
+import time
+import scope/suppressions { Comment, Finding, Parser, Position }
+
+fn main() {
+  parser = Parser.new("lint:", ["no-tabs", "no-goto"])
+  comments = [
+    Comment { text: " lint: disable no-tabs, no-goto -- old", start: Position { line: 1, column: 1 } },
+    Comment { text: " lint: disable-line no-tabs", start: Position { line: 2, column: 12 } },
+    Comment { text: " lint: enable no-tabs, no-goto", start: Position { line: 3, column: 1 } },
+  ]
+
+  findings = [Finding { rule: "no-goto", position: Position { line: 2, column: 1 } }]
+  scopes = parser.parse(comments, [2], time.date(Clock.now()))
+  for entry in scopes.cleanup(findings) {
+    line = comments[entry.comment].start.line
+    match entry.change {
+      :delete => Console.print("line {line}: delete the comment")
+      :rewrite(text) => Console.print("line {line}: #{text}")
+    }
+  }
+}
+```
+```text
+line 1: # lint: disable no-goto -- old
+line 2: delete the comment
+line 3: # lint: enable no-goto
+```
+
+Your tool applies the edits, as demo/main.stet does.
+- **Apply a file's edits all together.** Deleting a block's `enable` without its `disable` would
+  silence the rest of the file.
+- **Never apply them so as to join two lines of content,** since a directive for one would then
+  silence both. Deleting a comment of several lines could do that, and so could a new text, which
+  loses any line break that went with a dropped name.
+
+Each of these steps works on what the earlier ones left. Nothing is added, no group is split, and a
+directive that loses all its names is deleted.
+1. A directive that disables loses the names that a report calls unused, and is deleted if it's
+   unused itself.
+2. An `enable` loses each name that stands for no rule whose block it ends, and is deleted if it
+   ends no block. A `restore` with nothing saved is deleted.
+3. A `save` and its `restore` are deleted if no `disable` or `enable` is left between them. A `save`
+   that's never restored stays.
+
+An ignored directive is never edited, and will need its closers once it's mended or renewed. So an
+`enable` or a `restore` stays as it is if a malformed or misspelled directive, or an expired
+`disable`, comes anywhere before it. So does that `restore`'s `save`.
+
 ## What's proved
-The proofs go from the rules, groups, comments and content lines that you pass in to the regions and
-the report. **They stop at the text of a single comment:** they hold whatever verb, names and date
-it's read as, but that it's read rightly is only tested.
+The proofs go from the rules, groups, comments and content lines that you pass in to the regions,
+the report and the cleanup. **They stop at the text of a single comment:** they hold whatever verb,
+names and date it's read as, but that it's read rightly is only tested.
 - Setup succeeds just when each name is allowed, each group's name is its own, and groups list only
   rules. Then a rule's name stands for that rule, a group's for its members, and no other name is
   known.
@@ -100,22 +160,32 @@ it's read as, but that it's read rightly is only tested.
 - Every name that an understood directive ends up with is known. An understood `enable`, `save` or
   `restore` has no expiry date, and the last two have no names.
 - A `restore` brings back exactly the blocks that were in force at its matching `save`.
-- A directive in force that disables, and is responsible for no finding, is reported as unused. So
-  is an `enable` that ends no block, and a `restore` with nothing saved.
+- A directive in force that disables, and is responsible for no finding, is reported as unused,
+  unless it's about a rule that didn't run, and then it never is. An `enable` that ends no block is
+  reported as unused, and so is a `restore` with nothing saved.
 - For each rule whose block is still in force at the end of the file, the latest `disable` of that
   block is reported as never closed.
 - Deleting any number of the comments that are reported as unused, and parsing again, leaves each
   finding shown as it was, or silenced by the same comment. So does deleting prose and ignored
   directives. This takes the date, the findings, the content lines and the other comments' positions
   to stay as they are.
+- Applying all of a cleanup's edits, and parsing again, leaves each finding shown as it was, or
+  silenced by the same comment. A rule that didn't run is off in the same places, by the same
+  comments. This too takes the date, the content lines and the positions to stay as they are. It
+  also takes a rewritten comment to read as the same verb and date, with just the names that the
+  cleanup chose to keep, which is only tested.
+- A cleanup deletes a directive in force that disables just when it's responsible for no finding,
+  and isn't about a rule that didn't run.
+- A cleanup edits only directives in force. It edits no `enable`, `save` or `restore` that comes
+  after a malformed or misspelled directive, or an expired `disable`.
 - No index or sum in the package's own code can go out of range.
 
 The proofs are about calls that return. They don't show that a call ends, or how long it takes.
 
 ## What's checked at run time
-Three assumptions about the package's own bookkeeping would panic if they were false: that an
-understood directive's names exist, that only an understood directive silences, and that it has a
-set of rules for each name.
+Four assumptions about the package's own bookkeeping would panic if they were false: that an
+understood directive's names exist, that only an understood directive has sets of rules, that it has
+one for each name, and that a comment that's rewritten begins with the prefix.
 
 ## What's only tested
 - Reading a comment's text: the prefix, the verb, the names, the date, the reason, and what counts as
@@ -129,8 +199,15 @@ set of rules for each name.
   checked against a plain model on random files. Those files have comments in any order, several to
   a line and of several lines, and findings in any column. The same tests compare the verdicts and
   the regions, and really delete the unused directives.
+- A rewritten comment's text: just which characters go, and that it reads as the same verb, date and
+  reason with its kept names. Both are checked on random comments.
+- The rest of a cleanup: that one pass is enough, which names go, that steps 2 and 3 remove all that
+  they should, that a `save` stays with a `restore` that has to, and the edits' order and number. On
+  the same random files, the edits are compared with a model's, and are really applied.
 
 A report's time grows with the number of rules times the number of directives. test/large.stet has
-500 rules, 100,000 directives and a million findings, and takes about 2 seconds and 110 MB.
+500 rules, 100,000 directives and a million findings, and its report takes under 2 seconds and about
+120 MB. A cleanup takes about as long as a report, even with 100,000 nested saves or as many names in
+one comment, as test/odd_cleanups.stet shows.
 Each unknown name is compared with every known one, for a suggestion. With 500 rules, 40,000 of them
 take about 3 seconds, as test/odd_files.stet shows.
