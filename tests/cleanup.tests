@@ -23,7 +23,7 @@ test "a directive that disables, and is responsible for no finding, is deleted" 
 
 test "spacing stays, and a group needs one finding" {
   expect edits(["a # disable-line  c,ab , b until=2027-06-30 c", "a b # disable-line"])
-    == ["1 [lint: disable-line  ab until=2027-06-30]"]
+    == ["1 [ lint: disable-line  ab until=2027-06-30]"]
 }
 
 test "only the responsible directive keeps a name" {
@@ -37,12 +37,12 @@ test "only the responsible directive keeps a name" {
     "# save",
   ]
 
-  expect edits(lines) == ["1 deleted", "3 [lint: disable b]"]
+  expect edits(lines) == ["1 deleted", "3 [ lint: disable b]"]
   expect problems(lines).has("7: is never closed")
 }
 
 test "a name that's written twice stays or goes twice" {
-  expect edits(["a # disable-line b a b a b"]) == ["1 [lint: disable-line a a]"]
+  expect edits(["a # disable-line b a b a b"]) == ["1 [ lint: disable-line a a]"]
 }
 
 test "an ignored directive is never edited" {
@@ -52,8 +52,8 @@ test "an ignored directive is never edited" {
 
 test "a name stays if it stands for a rule that didn't run, or for a finding that was passed" {
   expect edits(["# disable-next-line c, ab, a"], ["a", "c", "ab"])
-    == ["1 [lint: disable-next-line ab]"]
-  expect edits(["a # disable-line a, b"], ["b"]) == ["1 [lint: disable-line a]"]
+    == ["1 [ lint: disable-next-line ab]"]
+  expect edits(["a # disable-line a, b"], ["b"]) == ["1 [ lint: disable-line a]"]
 }
 
 test "edits are in the order of the directives, and give the indexes of their comments" {
@@ -71,17 +71,17 @@ test "edits are in the order of the directives, and give the indexes of their co
 
 test "both ends of a block lose names" {
   expect edits(["# disable a, b, c until=2027-06-30 -- see a, c", "b", "# enable c,b,a"])
-    == ["1 [lint: disable b until=2027-06-30 -- see a, c]", "3 [lint: enable b]"]
+    == ["1 [ lint: disable b until=2027-06-30 -- see a, c]", "3 [ lint: enable b]"]
 }
 
 test "an enable keeps each name that stands for a rule whose block it ends" {
   expect edits(["# disable ab", "a", "# enable c, b, ab, empty, a"])
-    == ["3 [lint: enable b, ab, a]"]
+    == ["3 [ lint: enable b, ab, a]"]
 }
 
 test "an enable that another block still needs stays, and an open block stays open" {
   expect edits(["# disable a", "a", "# disable a", "x", "# enable", "# disable b, c", "c"])
-    == ["3 deleted", "6 [lint: disable c]"]
+    == ["3 deleted", "6 [ lint: disable c]"]
 }
 
 test "an enable that ends no block goes, and so does a restore with nothing saved" {
@@ -110,7 +110,7 @@ test "an expired block keeps its closer, but an expired line directive keeps non
 test "any malformed or misspelled directive keeps all later closers just as they are" {
   ignored = each("# svae", "# save a", "# disable-line aa", "#")
   expect edits([ignored, "# disable a, b", "a", "# enable a, b, empty", "# restore"])
-    == ["2 [lint: disable a]"]
+    == ["2 [ lint: disable a]"]
 }
 
 test "what a rule that didn't run may need stays" {
@@ -123,7 +123,7 @@ test "what a rule that didn't run may need stays" {
     "x # disable-line a",
   ]
 
-  expect edits(lines, ["a", "zz"]) == ["1 [lint: disable b]", "3 [lint: enable b]", "6 deleted"]
+  expect edits(lines, ["a", "zz"]) == ["1 [ lint: disable b]", "3 [ lint: enable b]", "6 deleted"]
   expect edits(lines, []) == []
   expect edits(lines) == ["1 deleted", "3 deleted", "4 deleted", "5 deleted", "6 deleted"]
 }

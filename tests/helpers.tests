@@ -21,7 +21,7 @@ pub fn checked(lines: [Str], rules_run: [Text]? = none) -> Checked {
     if not code.is_blank() { content.push(index + 1) }
     for rule in code.words() { findings.push(Finding { rule, position: at(index + 1, 1) }) }
     if comment is some(text) {
-      comments.push(Comment { text: "lint:{text}", start: at(index + 1, code.size + 1) })
+      comments.push(Comment { text: " lint:{text}", start: at(index + 1, code.size + 1) })
     }
   }
 
