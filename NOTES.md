@@ -14,9 +14,11 @@ None.
 7. After a cleanup, with positions, content lines and the date kept, each finding is shown as before,
    or silenced by the same comment. A rule that didn't run is off in the same places, by the same
    comments.
-8. One pass is enough: a second cleanup, with the same findings and list of rules, has no edits.
+8. One pass is enough: a second cleanup, with the same findings, rules and lines, has no edits.
 9. A rewritten comment reads as the same verb, date and reason, with just its kept names.
 10. A cleanup never edits an ignored directive, nor a closer that one may need once it's mended.
+11. A cleanup that's given a list of lines never edits a comment that the list doesn't cover.
+12. A list of lines that covers every comment gives the same edits as no list.
 
 ## Other rules that a user would notice
 - White space is any of Unicode's, such as a no-break space. Around the prefix that a tool gives,
@@ -45,7 +47,7 @@ None.
   both.
 - The `enable` of an unused block is only reported once the `disable` is gone, since removing it
   alone could silence more. A `save` and its `restore` are never reported as unused. A cleanup
-  deletes all of these in one pass.
+  deletes all of these in one pass, if it covers them all.
 - A directive that's ignored has just that one problem. An unused block can also be never closed.
 - A cleanup leaves an `enable` or a `restore` that follows a malformed or misspelled directive, or an
   expired `disable`, though a report may still call it unused.
@@ -55,3 +57,8 @@ None.
   date is responsible for all its findings, and they're shown once that date has passed.
 - A directive that disables, and is about a rule that didn't run, is neither deleted nor called
   unused, even a `disable-next-line` with no line after it.
+- If a list of lines covers just one end of a stale block, a covered `disable` goes and leaves its
+  `enable` behind. A covered `enable` stays, since it still ends a block.
+- A `save` and its `restore` go only if the list covers both. A `disable` or an `enable` that's left
+  between them keeps them, even a stale one that isn't covered. Another pair that's left doesn't.
+- An ignored directive keeps the closers after it whether or not the list covers it.
