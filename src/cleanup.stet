@@ -22,7 +22,8 @@ pub data Edit { comment: Size, change: Change }
 // name, or just one if it has no names, and goes when they all do. An ignored one has none to lose.
 pub type Plan = List<List<Bool>>
 
-// `silenced` has, for each step, the rules of the findings that it's responsible for.
+// `silenced` has, for each step, the rules of the findings that it's responsible for. A step that
+// isn't `covered` keeps all its targets, and the others are judged with it still in place.
 internal fn plan_cleanup(
   directives: [Directive],
   steps: [Step],
@@ -30,8 +31,10 @@ internal fn plan_cleanup(
   rules: Set<Text>,
   silenced: [Set<Text>],
   not_run: Set<Text>,
+  covered: [Bool],
 ) -> Plan {
   proved require directives.size == steps.size and silenced.size == steps.size
+  proved require covered.size == steps.size
   proved require every index, step in steps { has_shape_of(step, directives[index], today) }
   proved require are_within(steps, rules)
   claim is_plan_for(result, steps)
@@ -44,10 +47,10 @@ internal fn plan_cleanup(
   }
 
   end = directives.find_where(directive => may_need_closers(directive, today)) else steps.size
-  var plan = trim_disables(directives, steps, silenced, not_run)
+  var plan = trim_disables(directives, steps, silenced, not_run, covered)
   proof trimming_disables_spares_owners(plan, directives, steps, today, silenced, not_run)
-  trim_closers(edit plan, steps, rules, end)
-  delete_idle_pairs(edit plan, steps, end)
+  trim_closers(edit plan, steps, rules, covered, end)
+  delete_idle_pairs(edit plan, steps, covered, end)
   plan
 }
 
@@ -59,14 +62,17 @@ fn may_need_closers(directive: Directive, today: Date) -> Bool {
   }
 }
 
-// Leaves a directive that disables with the targets that it needs, and any other with all it has.
+// Leaves a covered directive that disables with the targets that it needs, and any other with all
+// it has.
 fn trim_disables(
   directives: [Directive],
   steps: [Step],
   silenced: [Set<Text>],
   not_run: Set<Text>,
+  covered: [Bool],
 ) -> Plan {
   proved require directives.size == steps.size and silenced.size == steps.size
+  proved require covered.size == steps.size
   claim is_plan_for(result, steps)
   claim trims_disables(result, directives, steps, silenced, not_run)
   claim every index, directive in directives {
@@ -74,7 +80,7 @@ fn trim_disables(
   }
 
   List.filled_by(steps.size, index => {
-    if directives[index].disables() {
+    if covered[index] and directives[index].disables() {
       needed_targets(steps[index], silenced[index], not_run)
     } else {
       List.filled(steps[index].targets.size, true)
@@ -82,9 +88,10 @@ fn trim_disables(
   })
 }
 
-// Leaves each enable and restore before `end` with the targets that the blocks still need.
-fn trim_closers(edit plan: Plan, steps: [Step], rules: Set<Text>, end: Size) {
+// Leaves each covered enable and restore before `end` with the targets that the blocks still need.
+fn trim_closers(edit plan: Plan, steps: [Step], rules: Set<Text>, covered: [Bool], end: Size) {
   proved require is_plan_for(plan, steps) and end <= steps.size and are_within(steps, rules)
+  proved require covered.size == steps.size
   proved require every index, step in steps {
     if step.action is :enable | :restore { not plan[index].has(false) }
   }
@@ -99,16 +106,16 @@ fn trim_closers(edit plan: Plan, steps: [Step], rules: Set<Text>, end: Size) {
   left = steps_left(steps, plan)
   needed = needed_for_blocks(left, rules)
   for index in 0..end {
-    if steps[index].action is :enable | :restore { plan[index] = needed[index] }
+    if covered[index] and steps[index].action is :enable | :restore { plan[index] = needed[index] }
   }
 
   proof trimming_closers_keeps_owners(old plan, plan, steps, left, rules)
 }
 
-// Deletes each save and its restore, among the steps before `end`, if no disable or enable is left
-// between them.
-fn delete_idle_pairs(edit plan: Plan, steps: [Step], end: Size) {
-  proved require is_plan_for(plan, steps) and end <= steps.size
+// Deletes each save and its restore, among the steps before `end`, if both are covered and no
+// disable or enable is left between them. Deleting just one would give the other a new partner.
+fn delete_idle_pairs(edit plan: Plan, steps: [Step], covered: [Bool], end: Size) {
+  proved require is_plan_for(plan, steps) and end <= steps.size and covered.size == steps.size
   proved require every step in steps {
     step.action is :nothing
       or (not step.targets.is_empty()
@@ -134,7 +141,7 @@ fn delete_idle_pairs(edit plan: Plan, steps: [Step], end: Size) {
     match steps[index].action {
       :save => idle_saves.push(index)
       :disable | :enable => idle_saves.clear()
-      :restore => if idle_saves.pop() is some(save) {
+      :restore => if idle_saves.pop() is some(save) and covered[save] and covered[index] {
         spec before = plan
         plan[save] = [false]
         plan[index] = [false]

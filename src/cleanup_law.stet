@@ -83,6 +83,7 @@ pub proof fn cleanup_changes_no_finding(
   today: Date,
   findings: [Finding],
   rules_run: [Text]?,
+  lines: [Line]?,
   before: Scopes,
   after: Scopes,
   edits: [Edit],
@@ -91,8 +92,8 @@ pub proof fn cleanup_changes_no_finding(
 ) {
   require identical(before, parser.parse(comments, content, today))
   require identical(after, parser.parse(remaining, content, today))
-  require identical(edits, before.cleanup(findings, rules_run))
-  require identical(plan, before.plan(findings, rules_run))
+  require identical(edits, before.cleanup(findings, rules_run, lines))
+  require identical(plan, before.plan(findings, rules_run, lines))
   require are_edited_from(remaining, comments, origins, edits)
   require are_read_back(edits, plan, before.directives, parser.prefix, parser.catalog)
   require findings.has(finding) or before.didnt_run(finding.rule, rules_run)

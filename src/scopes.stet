@@ -3,6 +3,7 @@ import time { Date }
 import unicode
 import ./catalog { Catalog, Group, RuleSet, SetupError, is_valid_setup }
 import ./cleanup { Edit, Plan, change_for, plan_cleanup }
+import ./coverage { covered_by }
 import ./directives { Comment, Directive, are_in_order, are_read_from, find_directives, step_for }
 import ./meaning {
   is_about, is_idle, is_in_order, is_needed_for_blocks, reaches, responsible, state_after,
@@ -158,10 +159,17 @@ pub fn Scopes.report(self, findings: [Finding], rules_run: [Text]? = none) -> Re
 // Returns the edits that remove a file's stale directives and names, in the order of the
 // directives. Pass all of the file's findings, and `rules_run` as for a report.
 //
+// If you give `lines`, in any order, only the comments that have one of them are edited.
+//
 // Apply the edits all together, since one alone may silence more or less, and never so as to join
 // two lines of content.
-pub fn Scopes.cleanup(self, findings: [Finding], rules_run: [Text]? = none) -> List<Edit> {
-  claim carries_out(result, @plan(findings, rules_run), @directives)
+pub fn Scopes.cleanup(
+  self,
+  findings: [Finding],
+  rules_run: [Text]? = none,
+  lines: [Line]? = none,
+) -> List<Edit> {
+  claim carries_out(result, @plan(findings, rules_run, lines), @directives)
 
   // An ignored directive is never edited, and nor is an enable, a save or a restore that follows
   // one that may need it.
@@ -173,7 +181,7 @@ pub fn Scopes.cleanup(self, findings: [Finding], rules_run: [Text]? = none) -> L
     }
   }
 
-  plan = @plan(findings, rules_run)
+  plan = @plan(findings, rules_run, lines)
   var edits = List<Edit>()
   for index, directive in @directives {
     invariant every done in 0..index {
@@ -188,7 +196,7 @@ pub fn Scopes.cleanup(self, findings: [Finding], rules_run: [Text]? = none) -> L
   edits
 }
 
-internal fn Scopes.plan(self, findings: [Finding], rules_run: [Text]?) -> Plan {
+internal fn Scopes.plan(self, findings: [Finding], rules_run: [Text]?, lines: [Line]?) -> Plan {
   claim is_plan_for(result, @steps)
 
   // cleanup_law.stet carries this over to the file that's parsed again.
@@ -213,7 +221,8 @@ internal fn Scopes.plan(self, findings: [Finding], rules_run: [Text]?) -> Plan {
 
   silenced_rules = rules_by_owner(findings, @owners_of(findings), @steps.size)
   not_run = @rules_not_run(rules_run)
-  plan = plan_cleanup(@directives, @steps, @today, @rules.value, silenced_rules, not_run)
+  covered = covered_by(lines, @directives)
+  plan = plan_cleanup(@directives, @steps, @today, @rules.value, silenced_rules, not_run, covered)
   prove every index, directive in @directives {
     if directive.disables() and directive.is_in_force(@today) {
       is_deleted(plan[index])

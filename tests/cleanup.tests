@@ -1,19 +1,5 @@
 import suppressions { Comment, Edit }
-import ./helpers { at, checked, parser, problems, today }
-
-// Lists a cleanup's edits, each after its comment's line. A new text is shown in brackets.
-fn edits(lines: [Str], rules_run: [Text]? = none) -> List<Text> {
-  file = checked(lines)
-  file.scopes.cleanup(file.findings, rules_run).map(entry => {
-    directive = file.scopes.directives.first_where(directive => directive.comment == entry.comment)
-      else panic("only a directive is edited")
-
-    match entry.change {
-      :delete => "{directive.start.line} deleted"
-      :rewrite(text) => "{directive.start.line} [{text}]"
-    }
-  })
-}
+import ./helpers { at, edits, parser, problems, today }
 
 test "a directive that disables, and is responsible for no finding, is deleted" {
   verb = each("disable-line", "disable-next-line", "disable-file", "disable")

@@ -48,3 +48,17 @@ pub fn problems(lines: [Str], rules_run: [Text]? = none) -> List<Text> {
     "{file.scopes.directives[problem.directive].start.line}: {problem.kind}"
   })
 }
+
+// Lists a cleanup's edits, each after its comment's line. A new text is shown in brackets.
+pub fn edits(lines: [Str], rules_run: [Text]? = none, listed: [Line]? = none) -> List<Text> {
+  file = checked(lines)
+  file.scopes.cleanup(file.findings, rules_run, listed).map(entry => {
+    directive = file.scopes.directives.first_where(directive => directive.comment == entry.comment)
+      else panic("only a directive is edited")
+
+    match entry.change {
+      :delete => "{directive.start.line} deleted"
+      :rewrite(text) => "{directive.start.line} [{text}]"
+    }
+  })
+}
