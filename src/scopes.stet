@@ -159,7 +159,8 @@ pub fn Scopes.report(self, findings: [Finding], rules_run: [Text]? = none) -> Re
 // Returns the edits that remove a file's stale directives and names, in the order of the
 // directives. Pass all of the file's findings, and `rules_run` as for a report.
 //
-// If you give `lines`, in any order, only the comments that have one of them are edited.
+// If you give `lines`, in any order, a comment is edited only if it has one of them, or is a
+// disable-next-line that silences one.
 //
 // Apply the edits all together, since one alone may silence more or less, and never so as to join
 // two lines of content.
@@ -221,7 +222,7 @@ internal fn Scopes.plan(self, findings: [Finding], rules_run: [Text]?, lines: [L
 
   silenced_rules = rules_by_owner(findings, @owners_of(findings), @steps.size)
   not_run = @rules_not_run(rules_run)
-  covered = covered_by(lines, @directives)
+  covered = covered_by(lines, @directives, @steps)
   plan = plan_cleanup(@directives, @steps, @today, @rules.value, silenced_rules, not_run, covered)
   prove every index, directive in @directives {
     if directive.disables() and directive.is_in_force(@today) {

@@ -17,6 +17,23 @@ test "a block is covered only by its own comments' lines" {
   expect edits(lines, listed: [2, 6]) == []
 }
 
+test "a disable-next-line is also covered by the line that it silences" {
+  comments = [
+    Comment { text: " lint: disable-next-line a", start: at(1, 1) },
+    Comment { text: " just prose", start: at(2, 1) },
+  ]
+
+  scopes = parser().parse(comments, [3, 4], today)
+  expect scopes.cleanup([], lines: [each(1, 3)]) == [Edit { comment: 0, change: :delete }]
+  expect scopes.cleanup([], lines: [2, 4]) == []
+}
+
+test "a disable-next-line with no content after it is covered only by its own lines" {
+  lines = ["x", "# disable-next-line a", ""]
+  expect edits(lines, listed: [2]) == ["2 deleted"]
+  expect edits(lines, listed: [1, 3, 4]) == []
+}
+
 test "a comment of several lines is covered by any of them" {
   text = " lint: disable-file a\n -- from the\n old parser"
   scopes = parser().parse([Comment { text, start: at(2, 1), last_line: 4 }], [], today)
