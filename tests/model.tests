@@ -33,8 +33,10 @@ type Rule = a | b | c | other
 const max_line = 12
 const max_column = 4
 const max_extra_lines = 2
+const max_listed_line = max_line + max_extra_lines + 1  // This is past the end of any file.
 
 type SmallLine = Int where 1 <= it <= max_line
+type ListedLine = Int where 1 <= it <= max_listed_line
 type SmallColumn = Int where 1 <= it <= max_column
 type ExtraLines = Int where 0 <= it <= max_extra_lines
 
@@ -47,9 +49,12 @@ data File {
   content: List<SmallLine>,
   findings: List<(Rule, Spot)>,
   ran: List<Rule>?,
+  listed: List<ListedLine>?,
 }
 
 fn File.rules_run(self) -> List<Text>? { @ran.map(ran => ran.map(rule => Text(rule.name))) }
+
+fn File.lines(self) -> List<Line>? { @listed.map(listed => listed.map(line => Line(line))) }
 
 fn File.not_run(self) -> List<Text> {
   rules.filter(rule => @rules_run() is some(ran) and not ran.has(rule))
@@ -299,17 +304,27 @@ fn Model.follows_ignored(self, index: Int) -> Bool {
   })
 }
 
+fn Model.is_covered(self, index: Int, lines: [Line]?) -> Bool {
+  listed = lines else return true
+  note = @notes[index]
+  last_line = note.spot.line + note.extra_lines
+  silenced = @content.filter(n => n > last_line).min()
+  listed.any(line => {
+    note.spot.line <= line <= last_line or (note.is_a(:disable_next_line) and silenced == line)
+  })
+}
+
 // Takes the three steps of a cleanup in turn, and returns what they leave of each note.
-fn Model.cleaned(self, findings: [Finding], not_run: [Text]) -> List<Note> {
+fn Model.cleaned(self, findings: [Finding], not_run: [Text], lines: [Line]?) -> List<Note> {
   var first = copy self
   for index, note in @notes {
-    if not note.disables() { continue }
+    if not note.disables() or not @is_covered(index, lines) { continue }
     first.notes[index] = note.keeping(@needed_rules(index, findings, not_run))
   }
 
   var second = copy first
   for index, note in first.notes {
-    if @follows_ignored(index) { continue }
+    if @follows_ignored(index) or not @is_covered(index, lines) { continue }
     if note.is_a(:restore) and first.partner(index) is none { second.notes[index].kind = :prose }
     if note.is_a(:enable) {
       ended = rules.filter(r => note.is_about(r) and not first.open_blocks(index, r).is_empty())
@@ -321,6 +336,7 @@ fn Model.cleaned(self, findings: [Finding], not_run: [Text]) -> List<Note> {
   for index, note in second.notes {
     if not note.is_a(:restore) or @follows_ignored(index) { continue }
     save = second.partner(index) else continue
+    if not @is_covered(save, lines) or not @is_covered(index, lines) { continue }
     if second.notes[save..index].any(other => other.is_a(:disable) or other.is_a(:enable)) {
       continue
     }
@@ -335,19 +351,19 @@ fn Model.cleaned(self, findings: [Finding], not_run: [Text]) -> List<Note> {
 fn expect_model_cleanup(file: File) {
   (checked, model) = (file.check(), Model.of(file))
   var expected = List<Edit>()
-  for index, left in model.cleaned(checked.findings, file.not_run()) {
+  for index, left in model.cleaned(checked.findings, file.not_run(), file.lines()) {
     if left == model.notes[index] { continue }
     change: Change = if left.kind == :prose { :delete } else { :rewrite(left.comment().text) }
     expected.push(Edit { comment: model.passed_as[index], change })
   }
 
-  expect checked.scopes.cleanup(checked.findings, file.rules_run()) == expected
+  expect checked.scopes.cleanup(checked.findings, file.rules_run(), file.lines()) == expected
 }
 
 // Really applies the edits, and parses the file again. The model has no part in this.
 fn expect_safe_cleanup(file: File) {
   before = file.check()
-  edits = before.scopes.cleanup(before.findings, file.rules_run())
+  edits = before.scopes.cleanup(before.findings, file.rules_run(), file.lines())
   var comments = List<Comment>(), origins = List<Int>()
   for index, note in file.notes {
     match edits.first_where(entry => entry.comment == index)?.change {
@@ -362,7 +378,7 @@ fn expect_safe_cleanup(file: File) {
   scopes = parser().parse(comments, file.content.map(line => Line(line)), today)
   after = Checked { scopes, findings: before.findings, report: scopes.report(before.findings) }
   expect after.verdicts().map(verdict => verdict.map(index => origins[index])) == before.verdicts()
-  expect scopes.cleanup(before.findings, file.rules_run()) == []
+  expect scopes.cleanup(before.findings, file.rules_run(), file.lines()) == []
   for rule in file.not_run() {
     expect stretches(scopes, rule).map(((start, end, comment)) => (start, end, origins[comment]))
       == stretches(before.scopes, rule)
@@ -383,9 +399,17 @@ fn stretches(scopes: Scopes, rule: Str) -> List<(Position, Position?, Int)> {
   )
 }
 
+fn expect_same_with_every_comment_listed(file: File) {
+  checked = file.check()
+  lines = file.notes.map(note => Line(note.spot.line + note.extra_lines))
+  expect checked.scopes.cleanup(checked.findings, file.rules_run(), lines)
+    == checked.scopes.cleanup(checked.findings, file.rules_run())
+}
+
 fn expect_cleanup(file: File) {
   expect_model_cleanup(file)
   expect_safe_cleanup(file)
+  expect_same_with_every_comment_listed(file)
 }
 
 fn expect_all(file: File) {
@@ -416,6 +440,7 @@ fn random_file(edit rng: random.Rng) -> File {
       (Rule.all[rng.below(Rule.all.size)], random_spot(edit rng, lines))
     }),
     ran: none,
+    listed: none,
   }
 }
 
@@ -443,6 +468,40 @@ test "sound random files are cleaned up as the model says, and keep the rules" {
     if rng.below(2) == 0 { file.ran = Rule.all.filter(_ => rng.below(3) > 0) }
     expect_cleanup(file)
   }
+}
+
+test "random files are cleaned up as the model says on just some lines, and keep the rules" {
+  var rng = random.new(2030)
+  for _ in 0..600 {
+    var file = random_file(edit rng)
+    if rng.below(3) > 0 {
+      for edit note in file.notes { note.flaw = :sound }
+    }
+
+    if rng.below(3) == 0 { file.ran = Rule.all.filter(_ => rng.below(3) > 0) }
+    file.listed = List<ListedLine>.filled_by(rng.below(20), _ => 1 + rng.below(max_listed_line))
+    expect_cleanup(file)
+  }
+}
+
+// Random files seldom have one idle pair inside another.
+test "each short run of saves, restores and a block is cleaned up rightly on any of its lines" {
+  var file = File { notes: [], content: [], findings: [], ran: none, listed: none }
+  var listed = List<ListedLine>()
+  for line in 1..=5 {
+    spot = Spot { line, column: 1 }
+    kind = if line == 2 {
+      each(Kind.save, Kind.restore, Kind.disable)
+    } else {
+      each(Kind.save, Kind.restore)
+    }
+
+    file.notes.push(Note { spot, extra_lines: 0, kind, names: [], flaw: :sound })
+    file.findings.push((:a, spot))
+    if each(false, true) { listed.push(line) }
+  }
+
+  expect_cleanup(File { ..file, listed })
 }
 
 test "generated files agree with the model, and keep the rules" (file: File) { expect_all(file) }
