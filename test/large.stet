@@ -48,6 +48,7 @@ fn main() -> u8 {
     and scopes.cleanup(findings).is_empty()
     and edits.size == 5 * section_count
     and edits.all(entry => entry.change is :delete)
+    and scopes.cleanup([], lines: content) == edits
 
   if is_right { 0 } else { 1 }
 }
