@@ -3,9 +3,9 @@ import time { Date }
 import ./catalog { RuleSet }
 import ./directives { Directive, has_expired }
 import ./plans {
-  are_idle_saves, are_within, deleting_pair_keeps_owners, follows_ignored, have_same_owners,
-  is_deleted, is_left_of, is_plan_for, spares_owners, trimming_disables_spares_owners,
-  trimming_closers_keeps_owners, trims_disables,
+  are_idle_saves, are_within, deleting_pair_keeps_outer_saves, deleting_pair_keeps_owners,
+  follows_ignored, have_same_owners, is_deleted, is_left_of, is_plan_for, spares_owners,
+  trimming_disables_spares_owners, trimming_closers_keeps_owners, trims_disables,
 }
 import ./syntax { with_only_names }
 import ./timeline { Step }
@@ -38,8 +38,9 @@ internal fn plan_cleanup(
   proved require every index, step in steps { has_shape_of(step, directives[index], today) }
   proved require are_within(steps, rules)
   claim is_plan_for(result, steps)
-  claim trims_disables(result, directives, steps, silenced, not_run)
+  claim trims_disables(result, directives, steps, silenced, not_run, covered)
   claim spares_owners(result, steps, silenced, not_run)
+  claim every index, stays in result { covered[index] or not stays.has(false) }
   claim every index, directive in directives {
     if follows_ignored(directives, index, today) and not directive.disables() {
       not result[index].has(false)
@@ -48,7 +49,7 @@ internal fn plan_cleanup(
 
   end = directives.find_where(directive => may_need_closers(directive, today)) else steps.size
   var plan = trim_disables(directives, steps, silenced, not_run, covered)
-  proof trimming_disables_spares_owners(plan, directives, steps, today, silenced, not_run)
+  proof trimming_disables_spares_owners(plan, directives, steps, today, silenced, not_run, covered)
   trim_closers(edit plan, steps, rules, covered, end)
   delete_idle_pairs(edit plan, steps, covered, end)
   plan
@@ -74,9 +75,9 @@ fn trim_disables(
   proved require directives.size == steps.size and silenced.size == steps.size
   proved require covered.size == steps.size
   claim is_plan_for(result, steps)
-  claim trims_disables(result, directives, steps, silenced, not_run)
+  claim trims_disables(result, directives, steps, silenced, not_run, covered)
   claim every index, directive in directives {
-    directive.disables() or not result[index].has(false)
+    (covered[index] and directive.disables()) or not result[index].has(false)
   }
 
   List.filled_by(steps.size, index => {
@@ -98,7 +99,8 @@ fn trim_closers(edit plan: Plan, steps: [Step], rules: Set<Text>, covered: [Bool
 
   claim is_plan_for(plan, steps)
   claim every index, step in steps {
-    (index < end and step.action is :enable | :restore) or plan[index] == (old plan)[index]
+    (index < end and covered[index] and step.action is :enable | :restore)
+      or plan[index] == (old plan)[index]
   }
 
   claim have_same_owners(old plan, plan, steps)
@@ -124,7 +126,8 @@ fn delete_idle_pairs(edit plan: Plan, steps: [Step], covered: [Bool], end: Size)
 
   claim is_plan_for(plan, steps)
   claim every index, step in steps {
-    (index < end and step.action is :save | :restore) or plan[index] == (old plan)[index]
+    (index < end and covered[index] and step.action is :save | :restore)
+      or plan[index] == (old plan)[index]
   }
 
   claim have_same_owners(old plan, plan, steps)
@@ -146,6 +149,7 @@ fn delete_idle_pairs(edit plan: Plan, steps: [Step], covered: [Bool], end: Size)
         plan[save] = [false]
         plan[index] = [false]
         proof deleting_pair_keeps_owners(before, plan, steps, save, index)
+        proof deleting_pair_keeps_outer_saves(before, plan, steps, idle_saves, save, index)
       }
       :nothing | :silence_line(_) | :silence_file => {}
     }

@@ -65,7 +65,7 @@ proof fn blocks_agree(before: [Step], after: [Step], count: Int, rule: Str) {
   if count > 0 { blocks_agree(before, after, count - 1, rule) }
 }
 
-// Whether just a save and a later restore were muted, and nothing between them touches the blocks.
+// Whether just a save and its own restore were muted, and no disable or enable is between them.
 pub spec fn mutes_pair(before: [Step], after: [Step], save: Int, restore: Int, rule: Str) -> Bool {
   only_mutes(before, after, rule)
     and 0 <= save < restore < before.size
@@ -78,9 +78,9 @@ pub spec fn mutes_pair(before: [Step], after: [Step], save: Int, restore: Int, r
         are_alike(step, before[index], rule)
       }
     })
-    and every index in save + 1..restore {
-      before[index].action is :nothing | :silence_line(_) | :silence_file
-    }
+    and (every index in save + 1..restore { before[index].action is not :disable | :enable })
+    and depth_after(before, restore) == depth_after(before, save) + 1
+    and every count in save + 1..=restore { depth_after(before, count) > depth_after(before, save) }
 }
 
 pub proof fn muting_pair_keeps_owner(
@@ -98,7 +98,7 @@ pub proof fn muting_pair_keeps_owner(
   pair_is_idle(before, after, save, restore, steps_taken(before, at), rule)
 }
 
-// Between the two, the only difference is that the current owner is also on top of the saved ones.
+// Between the two, the only difference is that the current owner is saved one more time.
 proof fn pair_is_idle(
   before: [Step],
   after: [Step],
@@ -112,9 +112,12 @@ proof fn pair_is_idle(
 
   spec was = state_after(before, count, rule)
   spec now = state_after(after, count, rule)
-  claim was.owner == now.owner
+  claim was.owner == now.owner and was.saved.size == depth_after(before, count)
   claim was.saved.size == now.saved.size + if save < count <= restore { 1 } else { 0 }
   claim every depth, owner in was.saved { owner == (now.saved + [now.owner])[depth] }
+  claim if save < count <= restore {
+    every depth in depth_after(before, save)..was.saved.size { was.saved[depth] == was.owner }
+  }
 
   if count > 0 { pair_is_idle(before, after, save, restore, count - 1, rule) }
 }

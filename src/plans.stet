@@ -4,7 +4,7 @@ import time { Date }
 import ./cleanup { Edit, Plan }
 import ./directives { Directive }
 import ./dropped_steps { are_alike }
-import ./meaning { ends_block, is_about, is_idle, is_paired, responsible }
+import ./meaning { depth_after, ends_block, is_about, is_idle, is_paired, responsible }
 import ./muted_steps { is_mute, muting_idle_keeps_owner, muting_pair_keeps_owner, only_mutes_idle }
 import ./timeline { Position, Step }
 import ./wording { has_shape_of }
@@ -91,19 +91,22 @@ pub spec fn follows_ignored(directives: [Directive], index: Int, today: Date) ->
   }
 }
 
-// A directive that disables keeps just its targets that have a rule it silenced or that didn't run.
+// A covered directive that disables keeps just its targets that have a rule it silenced or that
+// didn't run.
 pub spec fn trims_disables(
   plan: Plan,
   directives: [Directive],
   steps: [Step],
   silenced: [Set<Text>],
   not_run: Set<Text>,
+  covered: [Bool],
 ) -> Bool {
   is_plan_for(plan, steps)
+    and covered.size == steps.size
     and directives.size == steps.size
     and silenced.size == steps.size
     and every index, step in steps {
-      if directives[index].disables() {
+      if covered[index] and directives[index].disables() {
         every target, rules in step.targets {
           plan[index][target]
             == any rule in rules.value { silenced[index].has(rule) or not_run.has(rule) }
@@ -137,11 +140,12 @@ pub proof fn trimming_disables_spares_owners(
   today: Date,
   silenced: [Set<Text>],
   not_run: Set<Text>,
+  covered: [Bool],
 ) {
-  require trims_disables(plan, directives, steps, silenced, not_run)
+  require trims_disables(plan, directives, steps, silenced, not_run, covered)
   require every index, step in steps { has_shape_of(step, directives[index], today) }
   require every index, directive in directives {
-    directive.disables() or not plan[index].has(false)
+    (covered[index] and directive.disables()) or not plan[index].has(false)
   }
 
   claim spares_owners(plan, steps, silenced, not_run)
@@ -221,23 +225,103 @@ proof fn only_idle_closer_is_muted(
   claim are_alike(now, steps[index], rule) or (is_mute(now, rule) and is_idle(steps, index, rule))
 }
 
-// Whether a step is gone, or has nothing to do with blocks.
-spec fn leaves_blocks_alone(step: Step, stays: [Bool]) -> Bool {
-  is_deleted(stays) or step.action is :nothing | :silence_line(_) | :silence_file
+// How many saves are waiting for a restore after the first `count` steps, of those that are left.
+pub spec fn depth_left(plan: Plan, steps: [Step], count: Int) -> Int {
+  decreases count
+  claim result >= 0
+
+  if count <= 0 or count > steps.size or count > plan.size { return 0 }
+  depth = depth_left(plan, steps, count - 1)
+  if is_deleted(plan[count - 1]) { return depth }
+  match steps[count - 1].action {
+    :save => depth + 1
+    :restore if depth > 0 => depth - 1
+    else => depth
+  }
 }
 
-// Whether these are saves that are left, in order, with no other step for the blocks from the first
-// of them up to `end`.
+proof fn depth_is_of_steps_left(plan: Plan, steps: [Step], count: Int, rule: Str) {
+  require is_plan_for(plan, steps) and 0 <= count <= steps.size
+  decreases count
+  claim depth_left(plan, steps, count) == depth_after(left_by(plan, steps, rule), count)
+
+  if count > 0 { depth_is_of_steps_left(plan, steps, count - 1, rule) }
+}
+
+// Whether a save is left, and up to `end` it's still open, with no disable or enable left after it.
+spec fn is_idle_save(save: Int, plan: Plan, steps: [Step], end: Int) -> Bool {
+  is_plan_for(plan, steps)
+    and 0 <= save < end <= steps.size
+    and steps[save].action is :save
+    and not is_deleted(plan[save])
+    and (every index in save + 1..end {
+      is_deleted(plan[index]) or steps[index].action is not :disable | :enable
+    })
+    and every count in save + 1..=end {
+      depth_left(plan, steps, count) > depth_left(plan, steps, save)
+    }
+}
+
+// Whether these are the innermost saves that are open at `end`, in order, and each is idle.
 pub spec fn are_idle_saves(saves: [Size], plan: Plan, steps: [Step], end: Int) -> Bool {
-  is_plan_for(plan, steps) and end <= steps.size and every depth, save in saves {
-    save < end
-      and steps[save].action is :save
-      and not is_deleted(plan[save])
+  every depth, save in saves {
+    is_idle_save(save, plan, steps, end)
       and (every outer in 0..depth { saves[outer] < save })
-      and every index in save + 1..end {
-        leaves_blocks_alone(steps[index], plan[index])
-          or (saves.get(depth + 1) is some(next) and next <= index)
+      and depth_left(plan, steps, end) == depth_left(plan, steps, save) + saves.size - depth
+  }
+}
+
+// Whether just an idle save and its own restore were deleted.
+spec fn deletes_pair(before: Plan, after: Plan, steps: [Step], save: Int, restore: Int) -> Bool {
+  is_idle_save(save, before, steps, restore)
+    and is_plan_for(after, steps)
+    and restore < steps.size
+    and steps[restore].action is :restore
+    and depth_left(before, steps, restore) == depth_left(before, steps, save) + 1
+    and every index in 0..steps.size {
+      if index == save or index == restore {
+        is_deleted(after[index]) and not is_deleted(before[index])
+      } else {
+        identical(after[index], before[index])
       }
+    }
+}
+
+proof fn deleting_pair_lowers_depth(
+  before: Plan,
+  after: Plan,
+  steps: [Step],
+  save: Int,
+  restore: Int,
+  count: Int,
+) {
+  require deletes_pair(before, after, steps, save, restore) and 0 <= count <= steps.size
+  decreases count
+  claim depth_left(after, steps, count)
+    == depth_left(before, steps, count) - if save < count <= restore { 1 } else { 0 }
+
+  if count > 0 {
+    deleting_pair_lowers_depth(before, after, steps, save, restore, count - 1)
+  }
+}
+
+pub proof fn deleting_pair_keeps_outer_saves(
+  before: Plan,
+  after: Plan,
+  steps: [Step],
+  outer: [Size],
+  save: Size,
+  restore: Int,
+) {
+  require deletes_pair(before, after, steps, save, restore)
+  require are_idle_saves(outer + [save], before, steps, restore)
+  claim are_idle_saves(outer, after, steps, restore + 1)
+
+  prove every count in 0..=restore + 1 {
+    depth_left(after, steps, count)
+      == depth_left(before, steps, count) - if save < count <= restore { 1 } else { 0 }
+  } by {
+    deleting_pair_lowers_depth(before, after, steps, save, restore, count)
   }
 }
 
@@ -248,18 +332,7 @@ pub proof fn deleting_pair_keeps_owners(
   save: Int,
   restore: Int,
 ) {
-  require is_plan_for(before, steps) and is_plan_for(after, steps)
-  require 0 <= save < restore < steps.size
-  require steps[save].action is :save and steps[restore].action is :restore
-  require every index in save + 1..restore { leaves_blocks_alone(steps[index], before[index]) }
-  require every index in 0..steps.size {
-    if index == save or index == restore {
-      is_deleted(after[index]) and not is_deleted(before[index])
-    } else {
-      identical(after[index], before[index])
-    }
-  }
-
+  require deletes_pair(before, after, steps, save, restore)
   claim have_same_owners(before, after, steps)
 
   prove every rule: Text {
@@ -267,6 +340,12 @@ pub proof fn deleting_pair_keeps_owners(
       owner_after(after, steps, rule, at) == owner_after(before, steps, rule, at)
     }
   } by {
+    prove every count in save..=restore {
+      depth_left(before, steps, count) == depth_after(left_by(before, steps, rule), count)
+    } by {
+      depth_is_of_steps_left(before, steps, count, rule)
+    }
+
     muting_pair_keeps_owner(
       left_by(before, steps, rule),
       left_by(after, steps, rule),

@@ -3,7 +3,7 @@ import time { Date }
 import unicode
 import ./catalog { Catalog, Group, RuleSet, SetupError, is_valid_setup }
 import ./cleanup { Edit, Plan, change_for, plan_cleanup }
-import ./coverage { covered_by }
+import ./coverage { covered_by, is_covered }
 import ./directives { Comment, Directive, are_in_order, are_read_from, find_directives, step_for }
 import ./meaning {
   is_about, is_idle, is_in_order, is_needed_for_blocks, reaches, responsible, state_after,
@@ -172,12 +172,13 @@ pub fn Scopes.cleanup(
 ) -> List<Edit> {
   claim carries_out(result, @plan(findings, rules_run, lines), @directives)
 
-  // An ignored directive is never edited, and nor is an enable, a save or a restore that follows
-  // one that may need it.
+  // An ignored or uncovered directive is never edited, and nor is an enable, a save or a restore
+  // that follows an ignored one that may need it.
   claim every entry in result {
     any index, directive in @directives {
       directive.comment == entry.comment
         and directive.is_in_force(@today)
+        and @is_covered(index, lines)
         and (directive.disables() or not follows_ignored(@directives, index, @today))
     }
   }
@@ -199,6 +200,7 @@ pub fn Scopes.cleanup(
 
 internal fn Scopes.plan(self, findings: [Finding], rules_run: [Text]?, lines: [Line]?) -> Plan {
   claim is_plan_for(result, @steps)
+  claim every index, stays in result { @is_covered(index, lines) or not stays.has(false) }
 
   // cleanup_law.stet carries this over to the file that's parsed again.
   claim every finding: Finding {
@@ -208,7 +210,7 @@ internal fn Scopes.plan(self, findings: [Finding], rules_run: [Text]?, lines: [L
   }
 
   claim every index, directive in @directives {
-    if directive.disables() and directive.is_in_force(@today) {
+    if directive.disables() and directive.is_in_force(@today) and @is_covered(index, lines) {
       is_deleted(result[index])
         != (@awaits_a_run(index, rules_run) or any finding in findings { @blame(finding) == index })
     }
@@ -225,7 +227,7 @@ internal fn Scopes.plan(self, findings: [Finding], rules_run: [Text]?, lines: [L
   covered = covered_by(lines, @directives, @steps)
   plan = plan_cleanup(@directives, @steps, @today, @rules.value, silenced_rules, not_run, covered)
   prove every index, directive in @directives {
-    if directive.disables() and directive.is_in_force(@today) {
+    if directive.disables() and directive.is_in_force(@today) and covered[index] {
       is_deleted(plan[index])
         != (@awaits_a_run(index, rules_run) or any finding in findings { @blame(finding) == index })
     }
@@ -251,6 +253,10 @@ internal fn Scopes.plan(self, findings: [Finding], rules_run: [Text]?, lines: [L
 
 pub spec fn Scopes.blame(self, finding: Finding) -> Int? {
   responsible(@steps, finding.rule, finding.position)
+}
+
+pub spec fn Scopes.is_covered(self, index: Int, lines: [Line]?) -> Bool {
+  0 <= index < @directives.size and is_covered(@directives[index], @steps[index], lines)
 }
 
 // Whether the tool has a rule, and left it out of a list of those that ran.
