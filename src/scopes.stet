@@ -170,7 +170,8 @@ pub fn Scopes.cleanup(
   rules_run: [Text]? = none,
   lines: [Line]? = none,
 ) -> List<Edit> {
-  claim carries_out(result, @plan(findings, rules_run, lines), @directives)
+  claim identical(result, @edits_for(@plan(findings, rules_run, @covered(lines))))
+  claim carries_out(result, @plan(findings, rules_run, @covered(lines)), @directives)
 
   // An ignored or uncovered directive is never edited, and nor is an enable, a save or a restore
   // that follows an ignored one that may need it.
@@ -178,12 +179,22 @@ pub fn Scopes.cleanup(
     any index, directive in @directives {
       directive.comment == entry.comment
         and directive.is_in_force(@today)
-        and @is_covered(index, lines)
+        and is_covered(directive, @steps[index], lines)
         and (directive.disables() or not follows_ignored(@directives, index, @today))
     }
   }
 
-  plan = @plan(findings, rules_run, lines)
+  @edits_for(@plan(findings, rules_run, @covered(lines)))
+}
+
+internal fn Scopes.covered(self, lines: [Line]?) -> List<Bool> {
+  covered_by(lines, @directives, @steps)
+}
+
+internal fn Scopes.edits_for(self, plan: Plan) -> List<Edit> {
+  proved require plan.size == @directives.size
+  claim carries_out(result, plan, @directives)
+
   var edits = List<Edit>()
   for index, directive in @directives {
     invariant every done in 0..index {
@@ -198,9 +209,10 @@ pub fn Scopes.cleanup(
   edits
 }
 
-internal fn Scopes.plan(self, findings: [Finding], rules_run: [Text]?, lines: [Line]?) -> Plan {
+internal fn Scopes.plan(self, findings: [Finding], rules_run: [Text]?, covered: [Bool]) -> Plan {
+  proved require covered.size == @directives.size
   claim is_plan_for(result, @steps)
-  claim every index, stays in result { @is_covered(index, lines) or not stays.has(false) }
+  claim every index, stays in result { covered[index] or not stays.has(false) }
 
   // cleanup_law.stet carries this over to the file that's parsed again.
   claim every finding: Finding {
@@ -210,7 +222,7 @@ internal fn Scopes.plan(self, findings: [Finding], rules_run: [Text]?, lines: [L
   }
 
   claim every index, directive in @directives {
-    if directive.disables() and directive.is_in_force(@today) and @is_covered(index, lines) {
+    if directive.disables() and directive.is_in_force(@today) and covered[index] {
       is_deleted(result[index])
         != (@awaits_a_run(index, rules_run) or any finding in findings { @blame(finding) == index })
     }
@@ -224,7 +236,6 @@ internal fn Scopes.plan(self, findings: [Finding], rules_run: [Text]?, lines: [L
 
   silenced_rules = rules_by_owner(findings, @owners_of(findings), @steps.size)
   not_run = @rules_not_run(rules_run)
-  covered = covered_by(lines, @directives, @steps)
   plan = plan_cleanup(@directives, @steps, @today, @rules.value, silenced_rules, not_run, covered)
   prove every index, directive in @directives {
     if directive.disables() and directive.is_in_force(@today) and covered[index] {
@@ -253,10 +264,6 @@ internal fn Scopes.plan(self, findings: [Finding], rules_run: [Text]?, lines: [L
 
 pub spec fn Scopes.blame(self, finding: Finding) -> Int? {
   responsible(@steps, finding.rule, finding.position)
-}
-
-pub spec fn Scopes.is_covered(self, index: Int, lines: [Line]?) -> Bool {
-  0 <= index < @directives.size and is_covered(@directives[index], @steps[index], lines)
 }
 
 // Whether the tool has a rule, and left it out of a list of those that ran.
