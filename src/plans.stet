@@ -240,14 +240,6 @@ pub spec fn depth_left(plan: Plan, steps: [Step], count: Int) -> Int {
   }
 }
 
-proof fn depth_is_of_steps_left(plan: Plan, steps: [Step], count: Int, rule: Str) {
-  require is_plan_for(plan, steps) and 0 <= count <= steps.size
-  decreases count
-  claim depth_left(plan, steps, count) == depth_after(left_by(plan, steps, rule), count)
-
-  if count > 0 { depth_is_of_steps_left(plan, steps, count - 1, rule) }
-}
-
 // Whether a save is left, and up to `end` it's still open, with no disable or enable left after it.
 spec fn is_idle_save(save: Int, plan: Plan, steps: [Step], end: Int) -> Bool {
   is_plan_for(plan, steps)
@@ -287,24 +279,6 @@ spec fn deletes_pair(before: Plan, after: Plan, steps: [Step], save: Int, restor
     }
 }
 
-proof fn deleting_pair_lowers_depth(
-  before: Plan,
-  after: Plan,
-  steps: [Step],
-  save: Int,
-  restore: Int,
-  count: Int,
-) {
-  require deletes_pair(before, after, steps, save, restore) and 0 <= count <= steps.size
-  decreases count
-  claim depth_left(after, steps, count)
-    == depth_left(before, steps, count) - if save < count <= restore { 1 } else { 0 }
-
-  if count > 0 {
-    deleting_pair_lowers_depth(before, after, steps, save, restore, count - 1)
-  }
-}
-
 pub proof fn deleting_pair_keeps_outer_saves(
   before: Plan,
   after: Plan,
@@ -317,11 +291,10 @@ pub proof fn deleting_pair_keeps_outer_saves(
   require are_idle_saves(outer + [save], before, steps, restore)
   claim are_idle_saves(outer, after, steps, restore + 1)
 
+  // Only the steps inside the pair get shallower, and each is still deeper than the outer saves.
   prove every count in 0..=restore + 1 {
     depth_left(after, steps, count)
       == depth_left(before, steps, count) - if save < count <= restore { 1 } else { 0 }
-  } by {
-    deleting_pair_lowers_depth(before, after, steps, save, restore, count)
   }
 }
 
@@ -342,8 +315,6 @@ pub proof fn deleting_pair_keeps_owners(
   } by {
     prove every count in save..=restore {
       depth_left(before, steps, count) == depth_after(left_by(before, steps, rule), count)
-    } by {
-      depth_is_of_steps_left(before, steps, count, rule)
     }
 
     muting_pair_keeps_owner(

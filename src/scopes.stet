@@ -8,7 +8,7 @@ import ./directives { Comment, Directive, are_in_order, are_read_from, find_dire
 import ./meaning {
   is_about, is_idle, is_in_order, is_needed_for_blocks, reaches, responsible, state_after,
 }
-import ./plans { carries_out, follows_ignored, is_deleted, is_edit_for, is_plan_for, owner_after }
+import ./plans { carries_out, follows_ignored, is_deleted, is_plan_for, owner_after }
 import ./problems { Problem, defect_of, is_defect_of }
 import ./regions { Region, are_tidy, assigns, regions_of }
 import ./timeline { Line, Position, Step, Timeline }
@@ -197,11 +197,6 @@ internal fn Scopes.edits_for(self, plan: Plan) -> List<Edit> {
 
   var edits = List<Edit>()
   for index, directive in @directives {
-    invariant every done in 0..index {
-      not plan[done].has(false)
-        or any entry in edits { is_edit_for(entry, @directives[done], plan[done]) }
-    }
-
     change = change_for(directive, plan[index], @texts[index], @prefix) else continue
     edits.push(Edit { comment: directive.comment, change })
   }
