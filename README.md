@@ -139,6 +139,22 @@ An ignored directive is never edited, and will need its closers once it's mended
 `enable` or a `restore` stays as it is if a malformed or misspelled directive, or an expired
 `disable`, comes anywhere before it. So does that `restore`'s `save`.
 
+### Only some lines
+To clean up just what a commit touched, or a selection, give a list of lines, as in
+`scopes.cleanup(findings, lines: [3, 4])`. With the rules that ran too, that's
+`scopes.cleanup(findings, ["no-tabs"], [3, 4])`. **Still pass all of the file's comments and
+findings.** Only the comments that the list covers are edited.
+- It covers a comment if it has any of that comment's lines, from its first to its last.
+- It also covers a `disable-next-line` if it has the line that the directive silences. A block or a
+  whole-file directive is covered only by its own comment's lines.
+- Lines count from 1, may come in any order, and may repeat. One that covers nothing is ignored, even
+  past the end of the file. An empty list gives no edits.
+
+The three steps are the same, but an uncovered comment is left in place for the later ones to see.
+So a covered `enable` stays while it ends the block of an uncovered `disable`, even a stale one, and
+a `save` and its `restore` go only if both are covered. A stale `disable` can go without its
+`enable`, which a report calls unused once it ends no block.
+
 ## What's proved
 The proofs go from the rules, groups, comments and content lines that you pass in to the regions,
 the report and the cleanup. **They stop at the text of a single comment:** they hold whatever verb,
@@ -169,13 +185,15 @@ names and date it's read as, but that it's read rightly is only tested.
   finding shown as it was, or silenced by the same comment. So does deleting prose and ignored
   directives. This takes the date, the findings, the content lines and the other comments' positions
   to stay as they are.
-- Applying all of a cleanup's edits, and parsing again, leaves each finding shown as it was, or
-  silenced by the same comment. A rule that didn't run is off in the same places, by the same
-  comments. This too takes the date, the content lines and the positions to stay as they are. It
-  also takes a rewritten comment to read as the same verb and date, with just the names that the
-  cleanup chose to keep, which is only tested.
+- Applying all of a cleanup's edits, with any list of lines or none, and parsing again, leaves each
+  finding shown as it was, or silenced by the same comment. A rule that didn't run is off in the
+  same places, by the same comments. This too takes the date, the content lines and the positions to
+  stay as they are. It also takes a rewritten comment to read as the same verb and date, with just
+  the names that the cleanup chose to keep, which is only tested.
 - A cleanup deletes a directive in force that disables just when it's responsible for no finding,
-  and isn't about a rule that didn't run.
+  isn't about a rule that didn't run, and is covered by the list of lines, if there is one.
+- A comment that a list of lines doesn't cover is never edited. A list that covers every comment
+  gives the same edits as no list.
 - A cleanup edits only directives in force. It edits no `enable`, `save` or `restore` that comes
   after a malformed or misspelled directive, or an expired `disable`.
 - No index or sum in the package's own code can go out of range.
@@ -203,11 +221,13 @@ one for each name, and that a comment that's rewritten begins with the prefix.
   reason with its kept names. Both are checked on random comments.
 - The rest of a cleanup: that one pass is enough, which names go, that steps 2 and 3 remove all that
   they should, that a `save` stays with a `restore` that has to, and the edits' order and number. On
-  the same random files, the edits are compared with a model's, and are really applied.
+  the same random files, the edits are compared with a model's, and are really applied, with and
+  without a list of lines.
 
 A report's time grows with the number of rules times the number of directives. test/large.stet has
 500 rules, 100,000 directives and a million findings, and its report takes under 2 seconds and about
 120 MB. A cleanup takes about as long as a report, even with 100,000 nested saves or as many names in
-one comment, as test/odd_cleanups.stet shows.
+one comment, as test/odd_cleanups.stet shows. A list of 100,000 lines adds little, even if each
+comment spans as many, as test/listed_lines.stet shows.
 Each unknown name is compared with every known one, for a suggestion. With 500 rules, 40,000 of them
 take about 3 seconds, as test/odd_files.stet shows.
