@@ -158,47 +158,61 @@ a `save` and its `restore` go only if both are covered. A stale `disable` can go
 ## What's proved
 The proofs go from the rules, groups, comments and content lines that you pass in to the regions,
 the report and the cleanup. **They stop at the text of a single comment:** they hold whatever verb,
-names and date it's read as, but that it's read rightly is only tested.
-- Setup succeeds just when each name is allowed, each group's name is its own, and groups list only
-  rules. Then a rule's name stands for that rule, a group's for its members, and no other name is
-  known.
-- Each comment that's read as a directive becomes exactly one, at its own position. A directive in
-  force gets the action, the rules and the line that the table above gives for its verb and names.
+names and date it's read as, but that it's read rightly is only tested. Nor do they show that a call
+ends, or how long it takes.
+
+Below, a directive is *ignored* if it's malformed, misspelled or past its last day. Otherwise it's
+*in force*.
+
+Setting up and parsing:
+- Setup succeeds just when each name is allowed, no group's name is already taken, and groups list
+  only rules. Then a rule's name stands for that rule, a group's for its members, and no other name
+  is known.
+- Each comment that's read as a directive becomes exactly one, at its own position. One in force does
+  what the table above says for its verb, to the rules that it names.
+- A directive in force has only known names. An `enable`, `save` or `restore` in force has no expiry
+  date, and the last two have no names.
+
+Findings and regions:
 - Every finding is either shown or silenced, exactly once. It's silenced just when the rules above
   for lines, blocks, saved states and files say so, and it names the directive that they make
   responsible. That directive is about the finding's rule, and is a whole-file one, one for its line,
   or a block that starts at or before it.
 - A finding is silenced exactly when it lies in one of its rule's regions, and by that region's
   directive. The regions are in order, none is empty, none overlap, and no two could be joined.
-- A directive that was read as malformed or misspelled, or whose last day has passed, silences
-  nothing, has no effect on any other, and is reported with that reason and no other problem. No
-  other directive is said to be ignored, and each problem's index is that of a directive.
-- Every name that an understood directive ends up with is known. An understood `enable`, `save` or
-  `restore` has no expiry date, and the last two have no names.
+- An ignored directive silences nothing, ends no block, and saves or restores nothing.
 - A `restore` brings back exactly the blocks that were in force at its matching `save`.
-- A directive in force that disables, and is responsible for no finding, is reported as unused,
-  unless it's about a rule that didn't run, and then it never is. An `enable` that ends no block is
-  reported as unused, and so is a `restore` with nothing saved.
-- For each rule whose block is still in force at the end of the file, the latest `disable` of that
-  block is reported as never closed.
-- Deleting any number of the comments that are reported as unused, and parsing again, leaves each
-  finding shown as it was, or silenced by the same comment. So does deleting prose and ignored
-  directives. This takes the date, the findings, the content lines and the other comments' positions
-  to stay as they are.
-- Applying all of a cleanup's edits, with any list of lines or none, and parsing again, leaves each
-  finding shown as it was, or silenced by the same comment. A rule that didn't run is off in the
-  same places, by the same comments. This too takes the date, the content lines and the positions to
-  stay as they are. It also takes a rewritten comment to read as the same verb and date, with just
-  the names that the cleanup chose to keep, which is only tested.
-- A cleanup deletes a directive in force that disables just when it's responsible for no finding,
-  isn't about a rule that didn't run, and is covered by the list of lines, if there is one.
-- A comment that a list of lines doesn't cover is never edited. A list that covers every comment
-  gives the same edits as no list.
-- A cleanup edits only directives in force. It edits no `enable`, `save` or `restore` that comes
-  after a malformed or misspelled directive, or an expired `disable`.
-- No index or sum in the package's own code can go out of range.
 
-The proofs are about calls that return. They don't show that a call ends, or how long it takes.
+Problems:
+- Each problem is about one of the file's directives. An ignored directive is reported with the
+  reason that it's ignored, and no other problem. No other directive is said to be ignored.
+- A directive in force that disables, and is responsible for no finding, is reported as unused. But
+  one that's about a rule that didn't run never is.
+- An `enable` that ends no block is reported as unused, and so is a `restore` with nothing saved.
+- If a rule's block is still open at the end of the file, its latest `disable` is reported as never
+  closed.
+
+What a cleanup edits:
+- It never edits an ignored directive. Nor does it edit an `enable`, `save` or `restore` that comes
+  after a malformed or misspelled directive, or an expired `disable`.
+- It deletes a directive in force that disables just when that directive is responsible for no
+  finding, isn't about a rule that didn't run, and is covered by the list of lines, if there is one.
+- It never edits a comment that a list of lines doesn't cover. A list that covers every comment gives
+  the same edits as no list.
+
+Editing a file and parsing it again:
+- If you delete any of the comments that are reported as unused, each finding that you passed is
+  shown as before, or silenced by the same comment. You may delete prose and ignored directives too.
+- The same holds if you apply all of a cleanup's edits, with any list of lines or none. A rule that
+  didn't run is then off in the same places, by the same comments. This assumes that a rewritten
+  comment reads as the same verb and date, with just the names that were kept, which is only tested.
+
+**These last two assume that nothing else changes:** not the date, the content lines, or where the
+findings and the remaining comments are. So they don't cover an edit that joins two lines, or what
+happens later. A directive with no date is deleted if one with a date is responsible for all its
+findings, and those are shown once that date has passed.
+
+It's also proved that no index or sum in the package's own code can go out of range.
 
 ## What's checked at run time
 Four assumptions about the package's own bookkeeping would panic if they were false: that an
@@ -213,10 +227,12 @@ one for each name, and that a comment that's rewritten begins with the prefix.
 - Suggestions, the wording of messages, and which names setup allows, namely those that a directive
   can spell.
 - The rest of the problems: `unused_names`, and `never_closed` beyond the rule above, which includes
-  an open `save` and that nothing closed is reported. These, and the order of a report's lists, are
-  checked against a plain model on random files. Those files have comments in any order, several to
-  a line and of several lines, and findings in any column. The same tests compare the verdicts and
-  the regions, and really delete the unused directives.
+  an open `save` and that nothing closed is reported. Also that an `enable`, `save` or `restore` isn't
+  called unused when it matters only to rules with no findings, such as those that didn't run.
+  These, and the order of a report's lists, are checked against a plain model on random files. Those
+  files have comments in any order, several to a line and of several lines, and findings in any
+  column. The same tests compare the verdicts and the regions, and really delete the unused
+  directives.
 - A rewritten comment's text: just which characters go, and that it reads as the same verb, date and
   reason with its kept names. Both are checked on random comments.
 - The rest of a cleanup: that one pass is enough, which names go, that steps 2 and 3 remove all that
