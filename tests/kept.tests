@@ -1,0 +1,31 @@
+// Comments that a cleanup keeps, since they may hold more than a directive.
+import suppressions { Comment, Edit, Problem }
+import ./helpers { at, parser, today }
+
+test "a comment with a line break between its dashes and the end of its reason is kept" {
+  text: Text = each(
+    " lint: disable-file a -- generated\n Copyright 2027 Acme. ",
+    " lint: disable-file a --\n Copyright 2027 Acme. ",
+    " lint: disable-file a\n -- from the\n old parser",
+  )
+
+  comment = Comment { text, start: at(1, 1), last_line: 1 + text.count("\n") }
+  scopes = parser().parse([comment], [], today)
+  expect scopes.cleanup([]) == []
+  expect scopes.report([]).problems == [Problem { directive: 0, kind: :unused }]
+}
+
+test "a line break before the dashes or after the reason doesn't keep a comment" {
+  text = " lint: disable-file a\n -- generated\n "
+  scopes = parser().parse([Comment { text, start: at(1, 1), last_line: 3 }], [], today)
+  expect scopes.cleanup([]) == [Edit { comment: 0, change: :delete }]
+}
+
+test "a stale disable that's kept for its reason keeps its enable" {
+  comments = [
+    Comment { text: " lint: disable a -- old\n notes", start: at(1, 1), last_line: 2 },
+    Comment { text: " lint: enable a", start: at(4, 1) },
+  ]
+
+  expect parser().parse(comments, [3], today).cleanup([]) == []
+}
