@@ -5,6 +5,13 @@ import time { Date }
 
 pub const today = Date.of(2027, 1, 8) else panic("that's a date")
 
+// Every character that has Unicode's White_Space property.
+pub const spaces =
+  "\t\n\u{b}\u{c}\r \u{85}\u{a0}\u{1680}\u{2000}\u{2001}\u{2002}\u{2003}\u{2004}\u{2005}"
+    + "\u{2006}\u{2007}\u{2008}\u{2009}\u{200a}\u{2028}\u{2029}\u{202f}\u{205f}\u{3000}"
+
+pub const line_breaks = "\n\u{b}\u{c}\r\u{85}\u{2028}\u{2029}"
+
 pub fn parser() -> Parser {
   groups = [Group { name: "ab", rules: ["a", "b"] }, Group { name: "empty", rules: [] }]
   Parser.new("lint:", ["a", "b", "c"], groups) catch _ { panic("those names are valid") }

@@ -18,6 +18,9 @@ type Kind =
 
 type Flaw = sound | last_day | expired | misspelled | malformed
 
+// Where a comment of several lines has its line breaks.
+type Gap = after_verb | after_dashes | in_reason | after_reason
+
 table Name | rules: Str {
   a        | "a"
   b        | "b"
@@ -41,7 +44,15 @@ type SmallColumn = Int where 1 <= it <= max_column
 type ExtraLines = Int where 0 <= it <= max_extra_lines
 
 data Spot { line: SmallLine, column: SmallColumn }
-data Note { spot: Spot, extra_lines: ExtraLines, kind: Kind, names: List<Name>, flaw: Flaw }
+
+data Note {
+  spot: Spot,
+  extra_lines: ExtraLines,
+  broken: Gap = :after_verb,
+  kind: Kind,
+  names: List<Name>,
+  flaw: Flaw,
+}
 
 // Each list may be in any order, and may have repeats.
 data File {
@@ -65,16 +76,24 @@ fn Spot.position(self) -> Position { at(@line, @column) }
 fn Note.comment(self) -> Comment {
   names = if @kind is :save | :restore { "" } else { @names.map(name => name.name).join(", ") }
   flaw = match @flaw {
-    :sound => "-- a reason"
+    :sound => ""
     :last_day => "until=2027-01-08"
     :expired => "until=2027-01-07"
     :misspelled => "nonsense"
     :malformed => "until=never"
   }
 
-  verb = @kind.name.replace("_", "-") + "\n".repeat(@extra_lines)
+  verb = @kind.name.replace("_", "-")
+  breaks = "\n".repeat(@extra_lines)
+  directive = match @broken {
+    :after_verb => "{verb}{breaks} {names} {flaw}"
+    :after_dashes => "{verb} {names} {flaw} --{breaks} a reason"
+    :in_reason => "{verb} {names} {flaw} -- a{breaks} reason"
+    :after_reason => "{verb} {names} {flaw} -- a reason{breaks}"
+  }
+
   Comment {
-    text: if @kind == :prose { "some prose" } else { "lint: {verb} {names} {flaw}" },
+    text: if @kind == :prose { "some prose" } else { "lint: {directive}" },
     start: @spot.position(),
     last_line: if @extra_lines == 0 { none } else { @spot.line + @extra_lines },
   }
@@ -314,17 +333,23 @@ fn Model.is_covered(self, index: Int, lines: [Line]?) -> Bool {
   })
 }
 
+fn Note.is_kept(self) -> Bool { @extra_lines > 0 and @broken is :after_dashes | :in_reason }
+
+fn Model.may_edit(self, index: Int, lines: [Line]?) -> Bool {
+  @is_covered(index, lines) and not @notes[index].is_kept()
+}
+
 // Takes the three steps of a cleanup in turn, and returns what they leave of each note.
 fn Model.cleaned(self, findings: [Finding], not_run: [Text], lines: [Line]?) -> List<Note> {
   var first = copy self
   for index, note in @notes {
-    if not note.disables() or not @is_covered(index, lines) { continue }
+    if not note.disables() or not @may_edit(index, lines) { continue }
     first.notes[index] = note.keeping(@needed_rules(index, findings, not_run))
   }
 
   var second = copy first
   for index, note in first.notes {
-    if @follows_ignored(index) or not @is_covered(index, lines) { continue }
+    if @follows_ignored(index) or not @may_edit(index, lines) { continue }
     if note.is_a(:restore) and first.partner(index) is none { second.notes[index].kind = :prose }
     if note.is_a(:enable) {
       ended = rules.filter(r => note.is_about(r) and not first.open_blocks(index, r).is_empty())
@@ -336,7 +361,7 @@ fn Model.cleaned(self, findings: [Finding], not_run: [Text], lines: [Line]?) -> 
   for index, note in second.notes {
     if not note.is_a(:restore) or @follows_ignored(index) { continue }
     save = second.partner(index) else continue
-    if not @is_covered(save, lines) or not @is_covered(index, lines) { continue }
+    if not @may_edit(save, lines) or not @may_edit(index, lines) { continue }
     if second.notes[save..index].any(other => other.is_a(:disable) or other.is_a(:enable)) {
       continue
     }
@@ -428,6 +453,7 @@ fn random_file(edit rng: random.Rng) -> File {
   notes = List.filled_by(rng.below(24), _ => Note {
     spot: random_spot(edit rng, lines),
     extra_lines: if rng.below(2) == 0 { 0 } else { rng.below(max_extra_lines + 1) },
+    broken: if rng.below(2) == 0 { :after_verb } else { Gap.all[rng.below(Gap.all.size)] },
     kind: Kind.all[if rng.below(3) == 0 { rng.below(8) } else { 4 + rng.below(4) }],
     names: List.filled_by(rng.below(4), _ => Name.all[rng.below(Name.all.size)]),
     flaw: if rng.below(5) == 0 { Flaw.all[rng.below(Flaw.all.size)] } else { :sound },

@@ -1,6 +1,6 @@
 // White space is whatever Unicode says it is, since an author can't see which kind was typed.
 import suppressions { Comment, Finding, Group, Parser, Reading, SetupError }
-import ./helpers { at, parser, today }
+import ./helpers { at, parser, spaces, today }
 
 test "an enable after a no-break space ends its block" {
   comments = [
@@ -15,11 +15,6 @@ test "an enable after a no-break space ends its block" {
   expect report.problems == []
   expect report.shown == [1]
 }
-
-// Every character that has Unicode's White_Space property.
-const spaces =
-  "\t\n\u{b}\u{c}\r \u{85}\u{a0}\u{1680}\u{2000}\u{2001}\u{2002}\u{2003}\u{2004}\u{2005}"
-    + "\u{2006}\u{2007}\u{2008}\u{2009}\u{200a}\u{2028}\u{2029}\u{202f}\u{205f}\u{3000}"
 
 fn readings(prefix: Str, text: Str) -> List<Reading> {
   Parser.new(prefix, ["a", "b"])
