@@ -19,6 +19,8 @@ None.
 10. A cleanup never edits an ignored directive, nor a closer that one may need once it's mended.
 11. A cleanup that's given a list of lines never edits a comment that the list doesn't cover.
 12. A list of lines that covers every comment gives the same edits as no list.
+13. A cleanup never edits a comment that has a line break between its `--` and the last word of its
+    reason.
 
 ## Other rules that a user would notice
 - White space is any of Unicode's, such as a no-break space. Around the prefix that a tool gives,

@@ -139,6 +139,15 @@ An ignored directive is never edited, and will need its closers once it's mended
 `enable` or a `restore` stays as it is if a malformed or misspelled directive, or an expired
 `disable`, comes anywhere before it. So does that `restore`'s `save`.
 
+### Comments that are kept
+A cleanup never edits a comment that has a line break between its `--` and the last word of its
+reason, since nobody can tell a long reason from other text, such as a copyright notice. A line break
+is any of U+000A to U+000D, U+0085, U+2028 and U+2029. One before the `--` or after the last word
+doesn't count, so text on the same line as the `--` still goes with its directive.
+
+A kept comment is left in place for the later steps to see, so a stale `disable` keeps its `enable`.
+A report may still call it unused, and then it's for a person to remove.
+
 ### Only some lines
 To clean up just what a commit touched, or a selection, give a list of lines, as in
 `scopes.cleanup(findings, lines: [3, 4])`. With the rules that ran too, that's

@@ -23,7 +23,7 @@ pub data Edit { comment: Size, change: Change }
 pub type Plan = List<List<Bool>>
 
 // `silenced` has, for each step, the rules of the findings that it's responsible for. A step that
-// isn't `covered` keeps all its targets, and the others are judged with it still in place.
+// isn't `editable` keeps all its targets, and the others are judged with it still in place.
 internal fn plan_cleanup(
   directives: [Directive],
   steps: [Step],
@@ -31,16 +31,16 @@ internal fn plan_cleanup(
   rules: Set<Text>,
   silenced: [Set<Text>],
   not_run: Set<Text>,
-  covered: [Bool],
+  editable: [Bool],
 ) -> Plan {
   proved require directives.size == steps.size and silenced.size == steps.size
-  proved require covered.size == steps.size
+  proved require editable.size == steps.size
   proved require every index, step in steps { has_shape_of(step, directives[index], today) }
   proved require are_within(steps, rules)
   claim is_plan_for(result, steps)
-  claim trims_disables(result, directives, steps, silenced, not_run, covered)
+  claim trims_disables(result, directives, steps, silenced, not_run, editable)
   claim spares_owners(result, steps, silenced, not_run)
-  claim every index, stays in result { covered[index] or not stays.has(false) }
+  claim every index, stays in result { editable[index] or not stays.has(false) }
   claim every index, directive in directives {
     if follows_ignored(directives, index, today) and not directive.disables() {
       not result[index].has(false)
@@ -48,10 +48,10 @@ internal fn plan_cleanup(
   }
 
   end = directives.find_where(directive => may_need_closers(directive, today)) else steps.size
-  var plan = trim_disables(directives, steps, silenced, not_run, covered)
-  proof trimming_disables_spares_owners(plan, directives, steps, today, silenced, not_run, covered)
-  trim_closers(edit plan, steps, rules, covered, end)
-  delete_idle_pairs(edit plan, steps, covered, end)
+  var plan = trim_disables(directives, steps, silenced, not_run, editable)
+  proof trimming_disables_spares_owners(plan, directives, steps, today, silenced, not_run, editable)
+  trim_closers(edit plan, steps, rules, editable, end)
+  delete_idle_pairs(edit plan, steps, editable, end)
   plan
 }
 
@@ -63,25 +63,25 @@ fn may_need_closers(directive: Directive, today: Date) -> Bool {
   }
 }
 
-// Leaves a covered directive that disables with the targets that it needs, and any other with all
+// Leaves an editable directive that disables with the targets that it needs, and any other with all
 // it has.
 fn trim_disables(
   directives: [Directive],
   steps: [Step],
   silenced: [Set<Text>],
   not_run: Set<Text>,
-  covered: [Bool],
+  editable: [Bool],
 ) -> Plan {
   proved require directives.size == steps.size and silenced.size == steps.size
-  proved require covered.size == steps.size
+  proved require editable.size == steps.size
   claim is_plan_for(result, steps)
-  claim trims_disables(result, directives, steps, silenced, not_run, covered)
+  claim trims_disables(result, directives, steps, silenced, not_run, editable)
   claim every index, directive in directives {
-    (covered[index] and directive.disables()) or not result[index].has(false)
+    (editable[index] and directive.disables()) or not result[index].has(false)
   }
 
   List.filled_by(steps.size, index => {
-    if covered[index] and directives[index].disables() {
+    if editable[index] and directives[index].disables() {
       needed_targets(steps[index], silenced[index], not_run)
     } else {
       List.filled(steps[index].targets.size, true)
@@ -89,17 +89,17 @@ fn trim_disables(
   })
 }
 
-// Leaves each covered enable and restore before `end` with the targets that the blocks still need.
-fn trim_closers(edit plan: Plan, steps: [Step], rules: Set<Text>, covered: [Bool], end: Size) {
+// Leaves each editable enable and restore before `end` with the targets that the blocks still need.
+fn trim_closers(edit plan: Plan, steps: [Step], rules: Set<Text>, editable: [Bool], end: Size) {
   proved require is_plan_for(plan, steps) and end <= steps.size and are_within(steps, rules)
-  proved require covered.size == steps.size
+  proved require editable.size == steps.size
   proved require every index, step in steps {
     if step.action is :enable | :restore { not plan[index].has(false) }
   }
 
   claim is_plan_for(plan, steps)
   claim every index, step in steps {
-    (index < end and covered[index] and step.action is :enable | :restore)
+    (index < end and editable[index] and step.action is :enable | :restore)
       or plan[index] == (old plan)[index]
   }
 
@@ -108,16 +108,16 @@ fn trim_closers(edit plan: Plan, steps: [Step], rules: Set<Text>, covered: [Bool
   left = steps_left(steps, plan)
   needed = needed_for_blocks(left, rules)
   for index in 0..end {
-    if covered[index] and steps[index].action is :enable | :restore { plan[index] = needed[index] }
+    if editable[index] and steps[index].action is :enable | :restore { plan[index] = needed[index] }
   }
 
   proof trimming_closers_keeps_owners(old plan, plan, steps, left, rules)
 }
 
-// Deletes each save and its restore, among the steps before `end`, if both are covered and no
+// Deletes each save and its restore, among the steps before `end`, if both are editable and no
 // disable or enable is left between them. Deleting just one would give the other a new partner.
-fn delete_idle_pairs(edit plan: Plan, steps: [Step], covered: [Bool], end: Size) {
-  proved require is_plan_for(plan, steps) and end <= steps.size and covered.size == steps.size
+fn delete_idle_pairs(edit plan: Plan, steps: [Step], editable: [Bool], end: Size) {
+  proved require is_plan_for(plan, steps) and end <= steps.size and editable.size == steps.size
   proved require every step in steps {
     step.action is :nothing
       or (not step.targets.is_empty()
@@ -126,7 +126,7 @@ fn delete_idle_pairs(edit plan: Plan, steps: [Step], covered: [Bool], end: Size)
 
   claim is_plan_for(plan, steps)
   claim every index, step in steps {
-    (index < end and covered[index] and step.action is :save | :restore)
+    (index < end and editable[index] and step.action is :save | :restore)
       or plan[index] == (old plan)[index]
   }
 
@@ -144,7 +144,7 @@ fn delete_idle_pairs(edit plan: Plan, steps: [Step], covered: [Bool], end: Size)
     match steps[index].action {
       :save => idle_saves.push(index)
       :disable | :enable => idle_saves.clear()
-      :restore => if idle_saves.pop() is some(save) and covered[save] and covered[index] {
+      :restore => if idle_saves.pop() is some(save) and editable[save] and editable[index] {
         spec before = plan
         plan[save] = [false]
         plan[index] = [false]

@@ -93,7 +93,7 @@ pub proof fn cleanup_changes_no_finding(
   require identical(before, parser.parse(comments, content, today))
   require identical(after, parser.parse(remaining, content, today))
   require identical(edits, before.cleanup(findings, rules_run, lines))
-  require identical(plan, before.plan(findings, rules_run, before.covered(lines)))
+  require identical(plan, before.plan(findings, rules_run, before.editable(lines)))
   require are_edited_from(remaining, comments, origins, edits)
   require are_read_back(edits, plan, before.directives, parser.prefix, parser.catalog)
   require findings.has(finding) or before.didnt_run(finding.rule, rules_run)

@@ -53,5 +53,5 @@ pub proof fn covering_every_comment_is_like_no_list(
 
   claim scopes.cleanup(findings, rules_run, lines) == scopes.cleanup(findings, rules_run)
 
-  prove scopes.covered(lines) == scopes.covered(none)
+  prove scopes.editable(lines) == scopes.editable(none)
 }

@@ -91,7 +91,7 @@ pub spec fn follows_ignored(directives: [Directive], index: Int, today: Date) ->
   }
 }
 
-// A covered directive that disables keeps just its targets that have a rule it silenced or that
+// An editable directive that disables keeps just its targets that have a rule it silenced or that
 // didn't run.
 pub spec fn trims_disables(
   plan: Plan,
@@ -99,14 +99,14 @@ pub spec fn trims_disables(
   steps: [Step],
   silenced: [Set<Text>],
   not_run: Set<Text>,
-  covered: [Bool],
+  editable: [Bool],
 ) -> Bool {
   is_plan_for(plan, steps)
-    and covered.size == steps.size
+    and editable.size == steps.size
     and directives.size == steps.size
     and silenced.size == steps.size
     and every index, step in steps {
-      if covered[index] and directives[index].disables() {
+      if editable[index] and directives[index].disables() {
         every target, rules in step.targets {
           plan[index][target]
             == any rule in rules.value { silenced[index].has(rule) or not_run.has(rule) }
@@ -140,12 +140,12 @@ pub proof fn trimming_disables_spares_owners(
   today: Date,
   silenced: [Set<Text>],
   not_run: Set<Text>,
-  covered: [Bool],
+  editable: [Bool],
 ) {
-  require trims_disables(plan, directives, steps, silenced, not_run, covered)
+  require trims_disables(plan, directives, steps, silenced, not_run, editable)
   require every index, step in steps { has_shape_of(step, directives[index], today) }
   require every index, directive in directives {
-    (covered[index] and directive.disables()) or not plan[index].has(false)
+    (editable[index] and directive.disables()) or not plan[index].has(false)
   }
 
   claim spares_owners(plan, steps, silenced, not_run)

@@ -11,6 +11,7 @@ import ./meaning {
 import ./plans { carries_out, follows_ignored, is_deleted, is_plan_for, owner_after }
 import ./problems { Problem, defect_of, is_defect_of }
 import ./regions { Region, are_tidy, assigns, regions_of }
+import ./syntax { has_break_in_reason }
 import ./timeline { Line, Position, Step, Timeline }
 import ./unclosed { unclosed_steps }
 import ./usage { names_flagged, needed_for_blocks, needed_targets }
@@ -170,25 +171,39 @@ pub fn Scopes.cleanup(
   rules_run: [Text]? = none,
   lines: [Line]? = none,
 ) -> List<Edit> {
-  claim identical(result, @edits_for(@plan(findings, rules_run, @covered(lines))))
-  claim carries_out(result, @plan(findings, rules_run, @covered(lines)), @directives)
+  claim identical(result, @edits_for(@plan(findings, rules_run, @editable(lines))))
+  claim carries_out(result, @plan(findings, rules_run, @editable(lines)), @directives)
 
-  // An ignored or uncovered directive is never edited, and nor is an enable, a save or a restore
-  // that follows an ignored one that may need it.
+  // A directive is never edited if it's ignored, uncovered or may hold prose, and nor is an enable,
+  // a save or a restore that follows an ignored one that may need it.
   claim every entry in result {
     any index, directive in @directives {
       directive.comment == entry.comment
         and directive.is_in_force(@today)
         and is_covered(directive, @steps[index], lines)
+        and not @may_hold_prose(index)
         and (directive.disables() or not follows_ignored(@directives, index, @today))
     }
   }
 
-  @edits_for(@plan(findings, rules_run, @covered(lines)))
+  @edits_for(@plan(findings, rules_run, @editable(lines)))
 }
 
-internal fn Scopes.covered(self, lines: [Line]?) -> List<Bool> {
-  covered_by(lines, @directives, @steps)
+internal fn Scopes.editable(self, lines: [Line]?) -> List<Bool> {
+  claim result.size == @directives.size
+  claim every index, directive in @directives {
+    result[index] == (is_covered(directive, @steps[index], lines) and not @may_hold_prose(index))
+  }
+
+  covered = covered_by(lines, @directives, @steps)
+  List.filled_by(covered.size, index => covered[index] and not @may_hold_prose(index))
+}
+
+// A cleanup keeps such a comment, since nobody can tell a long reason from a copyright notice.
+internal fn Scopes.may_hold_prose(self, index: Size) -> Bool {
+  proved require index < @directives.size
+
+  has_break_in_reason(@texts[index], @prefix)
 }
 
 internal fn Scopes.edits_for(self, plan: Plan) -> List<Edit> {
@@ -204,10 +219,10 @@ internal fn Scopes.edits_for(self, plan: Plan) -> List<Edit> {
   edits
 }
 
-internal fn Scopes.plan(self, findings: [Finding], rules_run: [Text]?, covered: [Bool]) -> Plan {
-  proved require covered.size == @directives.size
+internal fn Scopes.plan(self, findings: [Finding], rules_run: [Text]?, editable: [Bool]) -> Plan {
+  proved require editable.size == @directives.size
   claim is_plan_for(result, @steps)
-  claim every index, stays in result { covered[index] or not stays.has(false) }
+  claim every index, stays in result { editable[index] or not stays.has(false) }
 
   // cleanup_law.stet carries this over to the file that's parsed again.
   claim every finding: Finding {
@@ -217,7 +232,7 @@ internal fn Scopes.plan(self, findings: [Finding], rules_run: [Text]?, covered: 
   }
 
   claim every index, directive in @directives {
-    if directive.disables() and directive.is_in_force(@today) and covered[index] {
+    if directive.disables() and directive.is_in_force(@today) and editable[index] {
       is_deleted(result[index])
         != (@awaits_a_run(index, rules_run) or any finding in findings { @blame(finding) == index })
     }
@@ -231,9 +246,9 @@ internal fn Scopes.plan(self, findings: [Finding], rules_run: [Text]?, covered: 
 
   silenced_rules = rules_by_owner(findings, @owners_of(findings), @steps.size)
   not_run = @rules_not_run(rules_run)
-  plan = plan_cleanup(@directives, @steps, @today, @rules.value, silenced_rules, not_run, covered)
+  plan = plan_cleanup(@directives, @steps, @today, @rules.value, silenced_rules, not_run, editable)
   prove every index, directive in @directives {
-    if directive.disables() and directive.is_in_force(@today) and covered[index] {
+    if directive.disables() and directive.is_in_force(@today) and editable[index] {
       is_deleted(plan[index])
         != (@awaits_a_run(index, rules_run) or any finding in findings { @blame(finding) == index })
     }

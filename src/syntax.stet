@@ -101,6 +101,14 @@ fn keep_names(arguments: Str, kept: [Text]) -> Text {
   text
 }
 
+// Whether a directive has a line break between its "--" and the last word of its reason.
+internal fn has_break_in_reason(comment: Str, prefix: Str) -> Bool {
+  (_, rest) = cut_word(after_prefix(comment, prefix) else return false)
+  cut_reason(rest).1.chars.any(is_line_break)
+}
+
+fn is_line_break(c: Char) -> Bool { c is '\n'..='\r' | '\u{85}' | '\u{2028}' | '\u{2029}' }
+
 // A prefix such as "lint" has to be a whole word, or it would claim "linting is slow".
 fn after_prefix(comment: Str, prefix: Str) -> Str? {
   from comment
@@ -133,8 +141,9 @@ fn suggested_verb(typed: Str) -> Text? { likely_meant(typed, Verb.all.map(verb =
 fn read_arguments(verb: Verb, text: Str) -> Instruction fails Mistake {
   claim if succeeds { result.verb == verb and fits_its_verb(result) }
 
-  (arguments, reason) = cut_reason(text)
-  var instruction = Instruction { verb, reason }
+  (arguments, after_marker) = cut_reason(text)
+  reason = unicode.trim(after_marker)
+  var instruction = Instruction { verb, reason: if reason.is_empty() { none } else { reason } }
   for word in unicode.split_where(arguments, is_name_separator) {
     if word.strip_prefix(expiry_marker) is some(date) {
       if not verb.can_expire { fail :expiry_not_allowed }
@@ -150,7 +159,7 @@ fn read_arguments(verb: Verb, text: Str) -> Instruction fails Mistake {
   if instruction.names.is_empty() and arguments.has(',') { fail :comma_without_name }
 
   // A date that was read as part of the reason would never take effect.
-  if verb.can_expire and reason is some(why) and mentions_expiry(why) { fail :expiry_in_reason }
+  if verb.can_expire and mentions_expiry(reason) { fail :expiry_in_reason }
 
   instruction
 }
@@ -165,18 +174,16 @@ fn starts_with_date(text: Str) -> Bool {
   Date.parse(text.first_bytes("YYYY-MM-DD".size)) is not none
 }
 
+// Returns what's before the marker, and what's after it up to the end of the last word.
 // The marker has to be a word of its own, or "disable --no-tabs" would silence every rule.
-fn cut_reason(text: Str) -> (Str, Str?) {
+fn cut_reason(text: Str) -> (Str, Str) {
   for start, byte in text.bytes {
     if byte != '-' or (start > 0 and not ends_in_space(text[..start])) { continue }
     (word, rest) = cut_word(text[start..])
-    if is_reason_marker(word) {
-      reason = unicode.trim(rest)
-      return (text[..start], if reason.is_empty() { none } else { reason })
-    }
+    if is_reason_marker(word) { return (text[..start], rest) }
   }
 
-  (text, none)
+  (text, "")
 }
 
 // Returns the first word, which is empty if there's none, and all that follows it.

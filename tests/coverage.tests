@@ -35,7 +35,7 @@ test "a disable-next-line with no content after it is covered only by its own li
 }
 
 test "a comment of several lines is covered by any of them" {
-  text = " lint: disable-file a\n -- from the\n old parser"
+  text = " lint: disable-file\n a\n -- from the old parser"
   scopes = parser().parse([Comment { text, start: at(2, 1), last_line: 4 }], [], today)
   expect scopes.cleanup([], lines: [each(2, 3, 4)]) == [Edit { comment: 0, change: :delete }]
   expect scopes.cleanup([], lines: [1, 5]) == []
