@@ -190,7 +190,7 @@ test "a name that's also in the prefix, the verb or the reason is dropped only a
 }
 
 const arguments: List<Text> = ["rule-a", "règle", "style", "until=2030-01-01"]
-const gaps: List<Text> = [" ", ",", " ,\u{a0}\r\n", ",, "]
+const gaps: List<Text> = [" ", ",", " ,\u{a0}\r\n", ",, ", ",\u{2028},"]
 
 // Deletes whole pieces from a list of them, and so splits no text. Gap n comes before word n.
 fn expect_rewrite(words: [Text], all_gaps: [Text], ending: Str, dropped: [Text]) {
@@ -203,7 +203,8 @@ fn expect_rewrite(words: [Text], all_gaps: [Text], ending: Str, dropped: [Text])
   for index, word in words {
     if not dropped.has(word) { continue }
     pieces[2 * index + 1] = ""
-    pieces[if index < last_kept { 2 * index + 2 } else { 2 * index }] = ""
+    edit gap = pieces[if index < last_kept { 2 * index + 2 } else { 2 * index }]
+    gap = if gap.has('\n') or gap.contains("\u{2028}") { gap.replace(",", "") } else { "" }
   }
 
   some(:understood(before)) = reading(comment) else panic("that's a sound directive")
