@@ -21,6 +21,7 @@ None.
 12. A list of lines that covers every comment gives the same edits as no list.
 13. A cleanup never edits a comment that has a line break between its `--` and the last word of its
     reason.
+14. A new text has all the line breaks of the old one.
 
 ## Other rules that a user would notice
 - White space is any of Unicode's, such as a no-break space. Around the prefix that a tool gives,
@@ -54,7 +55,10 @@ None.
 - A cleanup leaves an `enable` or a `restore` that follows a malformed or misspelled directive, or an
   expired `disable`, though a report may still call it unused.
 - In a cleanup, a dropped name takes with it the commas and white space directly after it, or those
-  directly before it if no kept name comes later. A name that's written twice stays or goes twice.
+  directly before it if no kept name comes later. If they hold a line break, it takes only the
+  commas. A name that's written twice stays or goes twice.
+- A new text keeps each character that's a line break. If only a dropped name or commas were between
+  a lone CR and an LF, they end up side by side, and an editor may show them as one break.
 - A cleanup goes by who's responsible today. So a directive with no date is deleted if one with a
   date is responsible for all its findings, and they're shown once that date has passed.
 - A directive that disables, and is about a rule that didn't run, is neither deleted nor called

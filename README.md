@@ -122,9 +122,13 @@ line 3: # lint: enable no-goto
 Your tool applies the edits, as demo/main.stet does.
 - **Apply a file's edits all together.** Deleting a block's `enable` without its `disable` would
   silence the rest of the file.
-- **Never apply them so as to join two lines of content,** since a directive for one would then
-  silence both. Deleting a comment of several lines could do that, and so could a new text, which
-  loses any line break that went with a dropped name.
+- **If you delete a comment of several lines, leave a line break in its place.** Otherwise the code
+  that followed it moves up, maybe onto a line that another directive silences.
+
+A new text has all the line breaks of the old one, so write it back as it is. A dropped name takes
+the commas and white space beside it, but if those hold a line break, only the commas go. That can
+leave a blank line or trailing spaces. A line break is any of U+000A to U+000D, U+0085, U+2028 and
+U+2029.
 
 Each of these steps works on what the earlier ones left. Nothing is added, no group is split, and a
 directive that loses all its names is deleted.
@@ -141,9 +145,9 @@ An ignored directive is never edited, and will need its closers once it's mended
 
 ### Comments that are kept
 A cleanup never edits a comment that has a line break between its `--` and the last word of its
-reason, since nobody can tell a long reason from other text, such as a copyright notice. A line break
-is any of U+000A to U+000D, U+0085, U+2028 and U+2029. One before the `--` or after the last word
-doesn't count, so text on the same line as the `--` still goes with its directive.
+reason, since nobody can tell a long reason from other text, such as a copyright notice. A break
+before the `--` or after the last word doesn't count, so a reason that's all on the same line as its
+`--` still goes with its directive, whatever it says.
 
 A kept comment is left in place for the later steps to see, so a stale `disable` keeps its `enable`.
 A report may still call it unused, and then it's for a person to remove.

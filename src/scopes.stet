@@ -163,8 +163,8 @@ pub fn Scopes.report(self, findings: [Finding], rules_run: [Text]? = none) -> Re
 // If you give `lines`, in any order, a comment is edited only if it has one of them, or is a
 // disable-next-line that silences one.
 //
-// Apply the edits all together, since one alone may silence more or less, and never so as to join
-// two lines of content.
+// Apply the edits all together, since one alone may silence more or less. Leave a line break in
+// place of a deleted comment of several lines.
 pub fn Scopes.cleanup(
   self,
   findings: [Finding],

@@ -82,7 +82,8 @@ internal fn with_only_names(comment: Str, prefix: Str, kept: [Text]) -> Text {
 }
 
 // A dropped name takes the gap after it, or the gap before it if no kept name comes later. So
-// what's left is still apart from the verb, the date and the reason.
+// what's left is still apart from the verb, the date and the reason. Of a gap with a line break it
+// takes only the commas, or the code after the comment would move up, maybe onto a silenced line.
 fn keep_names(arguments: Str, kept: [Text]) -> Text {
   var text = "", rest = arguments, names_to_come = kept, is_gap_taken = false
   while not rest.is_empty() {
@@ -93,7 +94,12 @@ fn keep_names(arguments: Str, kept: [Text]) -> Text {
     is_kept_name = names_to_come.first() is some(name) and name == word
     if is_kept_name { names_to_come = names_to_come[1..] }
     stays = is_kept_name or word.is_empty() or word.starts_with(expiry_marker)
-    if not is_gap_taken and (stays or not names_to_come.is_empty()) { text.add(gap) }
+    if not is_gap_taken and (stays or not names_to_come.is_empty()) {
+      text.add(gap)
+    } else if gap.chars.any(is_line_break) {
+      text.add(gap.replace(",", ""))
+    }
+
     if stays { text.add(word) }
     is_gap_taken = not stays and not names_to_come.is_empty()
   }
