@@ -4,6 +4,7 @@ import random
 import suppressions {
   Change, Comment, Edit, Finding, Line, Position, ProblemKind, Scopes, Silenced,
 }
+import time { Date }
 import ./helpers { Checked, at, parser, today }
 
 type Kind =
@@ -16,7 +17,7 @@ type Kind =
   | save
   | restore
 
-type Flaw = sound | last_day | expired | misspelled | malformed
+type Flaw = sound | dated | expired | misspelled | malformed
 
 // Where a comment of several lines has its line breaks.
 type Gap = after_verb | after_dashes | in_reason | after_reason
@@ -36,12 +37,14 @@ type Rule = a | b | c | other
 const max_line = 12
 const max_column = 4
 const max_extra_lines = 2
+const max_days_left = 3
 const max_listed_line = max_line + max_extra_lines + 1  // This is past the end of any file.
 
 type SmallLine = Int where 1 <= it <= max_line
 type ListedLine = Int where 1 <= it <= max_listed_line
 type SmallColumn = Int where 1 <= it <= max_column
 type ExtraLines = Int where 0 <= it <= max_extra_lines
+type DaysLeft = Int where 0 <= it <= max_days_left
 
 data Spot { line: SmallLine, column: SmallColumn }
 
@@ -52,6 +55,7 @@ data Note {
   kind: Kind,
   names: List<Name>,
   flaw: Flaw,
+  days_left: DaysLeft = 0,  // If it's dated, how many days after today it still works.
 }
 
 // Each list may be in any order, and may have repeats.
@@ -73,11 +77,13 @@ fn File.not_run(self) -> List<Text> {
 
 fn Spot.position(self) -> Position { at(@line, @column) }
 
+fn after_days(days: Int) -> Date { today.plus_days(days) else panic("that's a date") }
+
 fn Note.comment(self) -> Comment {
   names = if @kind is :save | :restore { "" } else { @names.map(name => name.name).join(", ") }
   flaw = match @flaw {
     :sound => ""
-    :last_day => "until=2027-01-08"
+    :dated => "until={after_days(@days_left)}"
     :expired => "until=2027-01-07"
     :misspelled => "nonsense"
     :malformed => "until=never"
@@ -99,16 +105,18 @@ fn Note.comment(self) -> Comment {
   }
 }
 
-fn File.check(self) -> Checked {
-  comments = @notes.map(note => note.comment())
+fn File.comments(self) -> List<Comment> { @notes.map(note => note.comment()) }
+fn File.check(self) -> Checked { @check_with(@comments(), today) }
+
+fn File.check_with(self, comments: [Comment], day: Date) -> Checked {
   findings = @findings.map(((rule, spot)) => Finding { rule: rule.name, position: spot.position() })
-  scopes = parser().parse(comments, @content.map(line => Line(line)), today)
+  scopes = parser().parse(comments, @content.map(line => Line(line)), day)
   report = scopes.report(findings, @rules_run())
   Checked { scopes, findings, report }
 }
 
 fn Note.is_sound(self) -> Bool {
-  @flaw == :sound or (@flaw == :last_day and @kind is not :enable | :save | :restore)
+  @flaw == :sound or (@flaw == :dated and @kind is not :enable | :save | :restore)
 }
 
 fn Note.disables(self) -> Bool {
@@ -339,12 +347,23 @@ fn Model.may_edit(self, index: Int, lines: [Line]?) -> Bool {
   @is_covered(index, lines) and not @notes[index].is_kept()
 }
 
+fn Model.after(self, days: Int) -> Model {
+  var later = copy self
+  for edit note in later.notes {
+    if note.flaw == :dated and note.days_left < days { note.flaw = :expired }
+  }
+
+  later
+}
+
 // Takes the three steps of a cleanup in turn, and returns what they leave of each note.
 fn Model.cleaned(self, findings: [Finding], not_run: [Text], lines: [Line]?) -> List<Note> {
+  days = List.filled_by(max_days_left + 2, passed => @after(passed))
   var first = copy self
   for index, note in @notes {
     if not note.disables() or not @may_edit(index, lines) { continue }
-    first.notes[index] = note.keeping(@needed_rules(index, findings, not_run))
+    first.notes[index] =
+      note.keeping(days.flat_map(day => day.needed_rules(index, findings, not_run)))
   }
 
   var second = copy first
@@ -385,7 +404,8 @@ fn expect_model_cleanup(file: File) {
   expect checked.scopes.cleanup(checked.findings, file.rules_run(), file.lines()) == expected
 }
 
-// Really applies the edits, and parses the file again. The model has no part in this.
+// Really applies the edits, and parses the file again on each day until every date has passed. The
+// model has no part in this.
 fn expect_safe_cleanup(file: File) {
   before = file.check()
   edits = before.scopes.cleanup(before.findings, file.rules_run(), file.lines())
@@ -400,14 +420,19 @@ fn expect_safe_cleanup(file: File) {
     origins.push(index)
   }
 
-  scopes = parser().parse(comments, file.content.map(line => Line(line)), today)
-  after = Checked { scopes, findings: before.findings, report: scopes.report(before.findings) }
-  expect after.verdicts().map(verdict => verdict.map(index => origins[index])) == before.verdicts()
-  expect scopes.cleanup(before.findings, file.rules_run(), file.lines()) == []
-  for rule in file.not_run() {
-    expect stretches(scopes, rule).map(((start, end, comment)) => (start, end, origins[comment]))
-      == stretches(before.scopes, rule)
+  for passed in 0..=max_days_left + 1 {
+    was = file.check_with(file.comments(), after_days(passed))
+    now = file.check_with(comments, after_days(passed))
+    expect now.verdicts().map(verdict => verdict.map(index => origins[index])) == was.verdicts()
+    for rule in file.not_run() {
+      expect stretches(now.scopes, rule)
+          .map(((start, end, comment)) => (start, end, origins[comment]))
+        == stretches(was.scopes, rule)
+    }
   }
+
+  after = file.check_with(comments, today)
+  expect after.scopes.cleanup(after.findings, file.rules_run(), file.lines()) == []
 
   // No cleanup leaves a block or a save open that was closed.
   for index, origin in origins {
@@ -432,8 +457,8 @@ fn expect_same_with_every_comment_listed(file: File) {
 }
 
 fn expect_cleanup(file: File) {
-  expect_model_cleanup(file)
   expect_safe_cleanup(file)
+  expect_model_cleanup(file)
   expect_same_with_every_comment_listed(file)
 }
 
@@ -457,6 +482,7 @@ fn random_file(edit rng: random.Rng) -> File {
     kind: Kind.all[if rng.below(3) == 0 { rng.below(8) } else { 4 + rng.below(4) }],
     names: List.filled_by(rng.below(4), _ => Name.all[rng.below(Name.all.size)]),
     flaw: if rng.below(5) == 0 { Flaw.all[rng.below(Flaw.all.size)] } else { :sound },
+    days_left: rng.below(max_days_left + 1),
   })
 
   File {
@@ -506,6 +532,25 @@ test "random files are cleaned up as the model says on just some lines, and keep
 
     if rng.below(3) == 0 { file.ran = Rule.all.filter(_ => rng.below(3) > 0) }
     file.listed = List<ListedLine>.filled_by(rng.below(20), _ => 1 + rng.below(max_listed_line))
+    expect_cleanup(file)
+  }
+}
+
+test "random files with many dates are cleaned up as the model says, and keep the rules" {
+  var rng = random.new(2031)
+  for _ in 0..500 {
+    var file = random_file(edit rng)
+    for edit note in file.notes {
+      if rng.below(3) == 0 { note.kind = Kind.all[rng.below(Kind.all.size)] }
+      can_expire = note.kind is not :enable | :save | :restore
+      note.flaw = if can_expire and rng.below(4) > 0 { :dated } else { :sound }
+    }
+
+    if rng.below(4) == 0 { file.ran = Rule.all.filter(_ => rng.below(3) > 0) }
+    if rng.below(4) == 0 {
+      file.listed = List<ListedLine>.filled_by(9, _ => 1 + rng.below(max_line))
+    }
+
     expect_cleanup(file)
   }
 }
