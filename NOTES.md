@@ -11,10 +11,10 @@ None.
 4. A malformed, misspelled or expired directive silences nothing.
 5. Removing any of the directives that are reported as unused changes no finding.
 6. A finding is silenced exactly when it lies in one of its rule's regions.
-7. After a cleanup, with positions, content lines and the date kept, each finding is shown as before,
-   or silenced by the same comment. A rule that didn't run is off in the same places, by the same
-   comments.
-8. One pass is enough: a second cleanup, with the same findings, rules and lines, has no edits.
+7. After a cleanup, given the same findings, each is shown as before, or silenced by the same
+   comment, on that day and on every later one. A rule that didn't run is off in the same places, by
+   the same comments.
+8. One pass is enough: a second cleanup, with the same findings, rules, lines and date, has no edits.
 9. A rewritten comment reads as the same verb, date and reason, with just its kept names.
 10. A cleanup never edits an ignored directive, nor a closer that one may need once it's mended.
 11. A cleanup that's given a list of lines never edits a comment that the list doesn't cover.
@@ -59,8 +59,8 @@ None.
   commas. A name that's written twice stays or goes twice.
 - A new text keeps each character that's a line break. If only a dropped name or commas were between
   a lone CR and an LF, they end up side by side, and an editor may show them as one break.
-- A cleanup goes by who's responsible today. So a directive with no date is deleted if one with a
-  date is responsible for all its findings, and they're shown once that date has passed.
+- Every date passes in the end, so a cleanup keeps a directive with no date behind one with
+  `until=9999-12-31`.
 - A directive that disables, and is about a rule that didn't run, is neither deleted nor called
   unused, even a `disable-next-line` with no line after it.
 - If a list of lines covers just one end of a stale block, a covered `disable` goes and leaves its

@@ -132,12 +132,17 @@ U+2029.
 
 Each of these steps works on what the earlier ones left. Nothing is added, no group is split, and a
 directive that loses all its names is deleted.
-1. A directive that disables loses the names that a report calls unused, and is deleted if it's
-   unused itself.
+1. A directive that disables loses each name that no finding needs, and is deleted if none needs it.
+   A finding needs the directive that's responsible for it today, and each that will be on a later
+   day, as others expire. Names for rules that didn't run stay.
 2. An `enable` loses each name that stands for no rule whose block it ends, and is deleted if it
    ends no block. A `restore` with nothing saved is deleted.
 3. A `save` and its `restore` are deleted if no `disable` or `enable` is left between them. A `save`
    that's never restored stays.
+
+So a `disable-file a` stays behind a `disable-line a until=2027-01-08`, though a report, which is
+only about today, calls it unused. A cleanup looks ahead with just the findings that you pass, and
+takes it that no date will be changed.
 
 An ignored directive is never edited, and will need its closers once it's mended or renewed. So an
 `enable` or a `restore` stays as it is if a malformed or misspelled directive, or an expired

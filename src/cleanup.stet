@@ -22,8 +22,9 @@ pub data Edit { comment: Size, change: Change }
 // name, or just one if it has no names, and goes when they all do. An ignored one has none to lose.
 pub type Plan = List<List<Bool>>
 
-// `silenced` has, for each step, the rules of the findings that it's responsible for. A step that
-// isn't `editable` keeps all its targets, and the others are judged with it still in place.
+// `silenced` has, for each step, the rules of the findings that it's responsible for, today or on a
+// later day. A step that isn't `editable` keeps all its targets, and the others are judged with it
+// still in place.
 internal fn plan_cleanup(
   directives: [Directive],
   steps: [Step],
@@ -176,7 +177,8 @@ fn step_left(step: Step, stays: [Bool]) -> Step {
     if stays[index] { targets.push(rules) }
   }
 
-  Step { start: step.start, action: if stays.has(true) { step.action } else { :nothing }, targets }
+  action = if stays.has(true) { step.action } else { :nothing }
+  Step { start: step.start, action, targets, lapses: step.lapses }
 }
 
 // Returns none if the directive's comment stays as it is.

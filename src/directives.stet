@@ -2,7 +2,7 @@
 import time { Date }
 import ./catalog { Catalog, RuleSet }
 import ./syntax { Instruction, Reading, read_comment }
-import ./timeline { Action, Line, Position, Step }
+import ./timeline { Action, Line, Position, Step, end_of_time }
 import ./wording { are_targets_for, is_step_for, silences_next_line }
 
 // The text leaves out markers such as "//". Only a comment of several lines needs a last line.
@@ -121,7 +121,13 @@ internal fn step_for(directive: Directive, catalog: Catalog, content: [Line], to
       :restore => :restore
     }
 
-    return Step { start, action, targets: targets_of(instruction.names, catalog) }
+    lapses = if instruction.expiry is some(last_day) {
+      last_day.day_number() + 1
+    } else {
+      end_of_time
+    }
+
+    return Step { start, action, targets: targets_of(instruction.names, catalog), lapses }
   }
 
   Step { start, action: :nothing, targets: [] }

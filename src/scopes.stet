@@ -11,6 +11,7 @@ import ./meaning {
 import ./plans { carries_out, follows_ignored, is_deleted, is_plan_for, owner_after }
 import ./problems { Problem, defect_of, is_defect_of }
 import ./regions { Region, are_tidy, assigns, regions_of }
+import ./succession { owners_from }
 import ./syntax { has_break_in_reason }
 import ./timeline { Line, Position, Step, Timeline }
 import ./unclosed { unclosed_steps }
@@ -158,7 +159,8 @@ pub fn Scopes.report(self, findings: [Finding], rules_run: [Text]? = none) -> Re
 }
 
 // Returns the edits that remove a file's stale directives and names, in the order of the
-// directives. Pass all of the file's findings, and `rules_run` as for a report.
+// directives. Pass all of the file's findings, and `rules_run` as for a report. Unlike a report, it
+// counts a directive as needed if it will be responsible for a finding once others have expired.
 //
 // If you give `lines`, in any order, a comment is edited only if it has one of them, or is a
 // disable-next-line that silences one.
@@ -244,7 +246,7 @@ internal fn Scopes.plan(self, findings: [Finding], rules_run: [Text]?, editable:
     }
   }
 
-  silenced_rules = rules_by_owner(findings, @owners_of(findings), @steps.size)
+  silenced_rules = @rules_silenced_from_today(findings)
   not_run = @rules_not_run(rules_run)
   plan = plan_cleanup(@directives, @steps, @today, @rules.value, silenced_rules, not_run, editable)
   prove every index, directive in @directives {
@@ -436,6 +438,21 @@ fn Scopes.owners_of(self, findings: [Finding]) -> List<Size?> {
   }
 
   owners
+}
+
+// Returns, for each step, the rules of the findings that it's responsible for, today or later.
+fn Scopes.rules_silenced_from_today(self, findings: [Finding]) -> List<Set<Text>> {
+  var rules = List.filled(@steps.size, Set<Text>())
+  by_rule = indexes_by_rule(findings)
+  for rule, indexes in by_rule {
+    if not @rules.value.has(rule) { continue }
+    positions = indexes.map(index => findings[index].position)
+    for owner in owners_from(@today.day_number(), @steps, rule, positions) {
+      rules[owner].add(rule)
+    }
+  }
+
+  rules
 }
 
 fn indexes_by_rule(findings: [Finding]) -> Map<Text, List<Size>> {

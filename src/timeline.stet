@@ -10,8 +10,12 @@ pub Position is Ordered
 
 pub type Action = nothing | silence_line(Line) | silence_file | disable | enable | save | restore
 
+// Days are counted as by Date.day_number. This is later than any of them.
+pub const end_of_time = Int.max_value()
+
 // What one directive does. A file's steps are in order, and are referred to by their indexes.
-pub data Step { start: Position, action: Action, targets: List<RuleSet> }
+// `lapses` is the first day on which it no longer works.
+pub data Step { start: Position, action: Action, targets: List<RuleSet>, lapses: Int = end_of_time }
 
 pub fn Step.covers(self, rule: Str) -> Bool {
   claim result == meaning.is_about(self, rule)
@@ -21,7 +25,13 @@ pub fn Step.covers(self, rule: Str) -> Bool {
 
 // A position's owner is the step that's responsible for silencing the rule there.
 // block_owners[n] is the disable that's in force after the first n steps.
-pub type Timeline { line_owners: Map<Int, Size>, block_owners: List<Size?>, file_owner: Size? }
+// displaced[n] is the owner of a line, or of the file, that step n took over from.
+pub type Timeline {
+  line_owners: Map<Int, Size>,
+  block_owners: List<Size?>,
+  file_owner: Size?,
+  displaced: List<Size?>,
+}
 
 pub spec fn Timeline.is_of(self, steps: [Step], rule: Str) -> Bool {
   (every line: Int {
@@ -38,6 +48,7 @@ pub fn Timeline.of(steps: [Step], rule: Str) -> Timeline {
   claim result.is_of(steps, rule)
 
   var line_owners = Map<Int, Size>(), file_owner: Size? = none
+  var displaced = List<Size?>.filled(steps.size, none)
   for index, step in steps {
     invariant every line: Int {
       line_owners.get(line) == meaning.line_owner(steps, index, line, rule)
@@ -45,11 +56,18 @@ pub fn Timeline.of(steps: [Step], rule: Str) -> Timeline {
 
     invariant file_owner == meaning.file_owner(steps, index, rule)
 
-    if step.action is :silence_line(line) and step.covers(rule) { line_owners[line] = index }
-    if step.action is :silence_file and step.covers(rule) { file_owner = index }
+    if step.action is :silence_line(line) and step.covers(rule) {
+      displaced[index] = line_owners.get(line)
+      line_owners[line] = index
+    }
+
+    if step.action is :silence_file and step.covers(rule) {
+      displaced[index] = file_owner
+      file_owner = index
+    }
   }
 
-  Timeline { line_owners, block_owners: block_owners(steps, rule), file_owner }
+  Timeline { line_owners, block_owners: block_owners(steps, rule), file_owner, displaced }
 }
 
 internal fn block_owners(steps: [Step], rule: Str) -> List<Size?> {
@@ -87,6 +105,19 @@ pub fn Timeline.owner(self, steps: [Step], at: Position) -> Size? {
     }
   }
 
+  (line, block, file) = @candidates(steps, at)
+  line else block else file
+}
+
+// Returns the owners of a position's line, of its block and of the file.
+pub fn Timeline.candidates(self, steps: [Step], at: Position) -> (Size?, Size?, Size?) {
+  require @block_owners.size == steps.size + 1
+
   steps_taken = steps.partition_point(step => step.start <= at)
-  @line_owners.get(at.line) else @block_owners[steps_taken] else @file_owner
+  (@line_owners.get(at.line), @block_owners[steps_taken], @file_owner)
+}
+
+// Returns the step of the same kind that takes over from an owner once it has expired.
+pub fn Timeline.fallback(self, steps: [Step], index: Size) -> Size? {
+  if steps[index].action is :disable { @block_owners[index] } else { @displaced[index] }
 }

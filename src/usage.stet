@@ -97,7 +97,7 @@ fn mark_targets(edit needed: [Bool], step: Step, rule: Str) {
 }
 
 // Returns whether a step that disables needs each of its targets. `silenced` has the rules of the
-// findings that it's responsible for. A rule that didn't run might have had some too.
+// findings that count for it. A rule that didn't run might have had some too.
 internal fn needed_targets(step: Step, silenced: Set<Text>, not_run: Set<Text>) -> List<Bool> {
   claim result.size == step.targets.size
   claim every target, rules in step.targets {
