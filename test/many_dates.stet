@@ -1,0 +1,60 @@
+// A cleanup mustn't take far longer than a report, however many dates its findings will outlive.
+// Comparing the two keeps this apart from the speed of the machine.
+import suppressions { Comment, Finding, Parser, Position }
+import time { Date }
+
+const size = 100_000
+const max_slowdown = 10
+const today = Date.of(2027, 1, 8) else panic("that's a date")
+
+fn dated(verb: Str, days_left: Int) -> Text {
+  "lint: {verb} a until={today.plus_days(days_left) else panic("that's a date")}"
+}
+
+// Each expires a day before the one above it, so each will have its turn.
+fn countdown(verb: Str) -> List<Text> { List.filled_by(size, n => dated(verb, size - n)) }
+
+// The file has `per_line` comments to a line, and a finding just after each.
+fn is_cleaned_in_time(name: Str, texts: [Text], per_line: Int, edit_count: Int) -> Bool {
+  var comments = List<Comment>(), findings = List<Finding>()
+  for index, text in texts {
+    start = Position { line: index / per_line + 1, column: 2 * index + 1 }
+    comments.push(Comment { text, start })
+    findings.push(Finding { rule: "a", position: Position { ..start, column: start.column + 1 } })
+  }
+
+  parser = Parser.new("lint:", ["a"])
+  started = Clock.monotonic()
+  report = parser.parse(comments, [], today).report(findings)
+  reported = Clock.monotonic()
+  edits = parser.parse(comments, [], today).cleanup(findings)
+  (for_report, for_cleanup) = (reported - started, Clock.monotonic() - reported)
+
+  Console.print(
+    "{name}: {edits.size} edits in {for_cleanup}, {report.problems.size} problems in {for_report}"
+  )
+  edits.size == edit_count and for_cleanup <= for_report * max_slowdown
+}
+
+fn main() -> u8 {
+  // Each line's finding gets to the blocks a day sooner than the one above it.
+  sooner_and_sooner = countdown("disable") + countdown("disable-line")
+
+  // Each of these outlasts all the blocks, which the restore then brings back.
+  detour: List<Text> = ["lint: save", "lint: disable a", "lint: restore"]
+  detours = countdown("disable") + List.filled_by(3 * size, n => detour[n % 3])
+
+  files: List<(Text, List<Text>, Int, Int)> = [
+    ("whole files", countdown("disable-file"), 1, 0),
+    ("whole files that never get a turn", countdown("disable-file").reversed(), 1, size - 1),
+    ("one line", countdown("disable-line"), size, 0),
+    ("blocks under lines", sooner_and_sooner, 1, 0),
+    ("blocks that are restored", detours, 1, 0),
+  ]
+
+  slow = files.count(((name, texts, per_line, edits)) => {
+    not is_cleaned_in_time(name, texts, per_line, edits)
+  })
+
+  if slow == 0 { 0 } else { 1 }
+}
