@@ -1,5 +1,5 @@
 // Comments that a cleanup keeps, since they may hold more than a directive.
-import suppressions { Comment, Edit, Parser, Problem }
+import suppressions { Comment, Edit, Line, Parser, Problem }
 import ./helpers { at, line_breaks, parser, spaces, today }
 
 test "a comment with a line break between its dashes and the end of its reason is kept" {
@@ -48,4 +48,23 @@ test "of all white space in all gaps, just a line break inside the reason keeps 
       expect scopes.cleanup([], ["a"]).is_empty() == (is_kept or is_prose)
     }
   }
+}
+
+// The file has no findings, and one comment on each line.
+fn deleted_lines(prefix: Str, texts: [Str], content: [Line]) -> List<Int> {
+  comments =
+    List.filled_by(texts.size, n => Comment { text: " {prefix}{texts[n]}", start: at(n + 1, 3) })
+  edits = Parser.new(prefix, ["a", "b", "c"]).parse(comments, content, today).cleanup([])
+  expect edits.all(entry => entry.change is :delete)
+  edits.map(entry => entry.comment + 1)
+}
+
+test "with an empty prefix, a verb that could be prose is kept" {
+  texts = ["save", "restore", "restore", "disable a", "disable-line", "enable"]
+  expect deleted_lines(each("", " "), texts, [1, 2, 3, 5]) == [4, 5]
+  expect deleted_lines("lint: ", texts, [1, 2, 3, 5]) == [1, 2, 3, 4, 5, 6]
+}
+
+test "with an empty prefix, a date or a reason isn't a name" {
+  expect deleted_lines("", [each("disable until=2027-06-30", "restore -- see above")], []) == []
 }
