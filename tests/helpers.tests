@@ -12,9 +12,9 @@ pub const spaces =
 
 pub const line_breaks = "\n\u{b}\u{c}\r\u{85}\u{2028}\u{2029}"
 
-pub fn parser() -> Parser {
+pub fn parser(prefix: Str = "lint:") -> Parser {
   groups = [Group { name: "ab", rules: ["a", "b"] }, Group { name: "empty", rules: [] }]
-  Parser.new("lint:", ["a", "b", "c"], groups) catch _ { panic("those names are valid") }
+  Parser.new(prefix, ["a", "b", "c"], groups) catch _ { panic("those names are valid") }
 }
 
 pub fn at(line: Line, column: Int) -> Position { Position { line, column } }

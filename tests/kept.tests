@@ -54,7 +54,7 @@ test "of all white space in all gaps, just a line break inside the reason keeps 
 fn deleted_lines(prefix: Str, texts: [Str], content: [Line]) -> List<Int> {
   comments =
     List.filled_by(texts.size, n => Comment { text: " {prefix}{texts[n]}", start: at(n + 1, 3) })
-  edits = Parser.new(prefix, ["a", "b", "c"]).parse(comments, content, today).cleanup([])
+  edits = parser(prefix).parse(comments, content, today).cleanup([])
   expect edits.all(entry => entry.change is :delete)
   edits.map(entry => entry.comment + 1)
 }

@@ -65,6 +65,11 @@ data File {
   findings: List<(Rule, Spot)>,
   ran: List<Rule>?,
   listed: List<ListedLine>?,
+  has_prefix: Bool = true,
+}
+
+fn File.prefix(self) -> Str {
+  if @has_prefix { "lint:" } else { "" }
 }
 
 fn File.rules_run(self) -> List<Text>? { @ran.map(ran => ran.map(rule => Text(rule.name))) }
@@ -79,7 +84,7 @@ fn Spot.position(self) -> Position { at(@line, @column) }
 
 fn after_days(days: Int) -> Date { today.plus_days(days) else panic("that's a date") }
 
-fn Note.comment(self) -> Comment {
+fn Note.comment(self, prefix: Str) -> Comment {
   names = if @kind is :save | :restore { "" } else { @names.map(name => name.name).join(", ") }
   flaw = match @flaw {
     :sound => ""
@@ -99,18 +104,18 @@ fn Note.comment(self) -> Comment {
   }
 
   Comment {
-    text: if @kind == :prose { "some prose" } else { "lint: {directive}" },
+    text: if @kind == :prose { "some prose" } else { "{prefix} {directive}" },
     start: @spot.position(),
     last_line: if @extra_lines == 0 { none } else { @spot.line + @extra_lines },
   }
 }
 
-fn File.comments(self) -> List<Comment> { @notes.map(note => note.comment()) }
+fn File.comments(self) -> List<Comment> { @notes.map(note => note.comment(@prefix())) }
 fn File.check(self) -> Checked { @check_with(@comments(), today) }
 
 fn File.check_with(self, comments: [Comment], day: Date) -> Checked {
   findings = @findings.map(((rule, spot)) => Finding { rule: rule.name, position: spot.position() })
-  scopes = parser().parse(comments, @content.map(line => Line(line)), day)
+  scopes = parser(@prefix()).parse(comments, @content.map(line => Line(line)), day)
   report = scopes.report(findings, @rules_run())
   Checked { scopes, findings, report }
 }
@@ -135,7 +140,7 @@ fn Name.stands_for_any(self, some_rules: [Text]) -> Bool {
 }
 
 // The notes in the order that they act. `passed_as` has each one's index in the file's own list.
-data Model { notes: List<Note>, passed_as: List<Int>, content: List<SmallLine> }
+data Model { notes: List<Note>, passed_as: List<Int>, content: List<SmallLine>, has_prefix: Bool }
 
 fn Model.of(file: File) -> Model {
   var passed_as = List<Int>()
@@ -147,7 +152,8 @@ fn Model.of(file: File) -> Model {
     }
   }
 
-  Model { notes: passed_as.map(index => file.notes[index]), passed_as, content: file.content }
+  notes = passed_as.map(index => file.notes[index])
+  Model { notes, passed_as, content: file.content, has_prefix: file.has_prefix }
 }
 
 // Returns the save that a restore goes back to.
@@ -341,10 +347,13 @@ fn Model.is_covered(self, index: Int, lines: [Line]?) -> Bool {
   })
 }
 
-fn Note.is_kept(self) -> Bool { @extra_lines > 0 and @broken is :after_dashes | :in_reason }
+fn Note.is_kept(self, has_prefix: Bool) -> Bool {
+  is_bare = @kind is :save | :restore or (@kind is :disable | :enable and @names.is_empty())
+  (@extra_lines > 0 and @broken is :after_dashes | :in_reason) or (is_bare and not has_prefix)
+}
 
 fn Model.may_edit(self, index: Int, lines: [Line]?) -> Bool {
-  @is_covered(index, lines) and not @notes[index].is_kept()
+  @is_covered(index, lines) and not @notes[index].is_kept(@has_prefix)
 }
 
 fn Model.after(self, days: Int) -> Model {
@@ -397,7 +406,12 @@ fn expect_model_cleanup(file: File) {
   var expected = List<Edit>()
   for index, left in model.cleaned(checked.findings, file.not_run(), file.lines()) {
     if left == model.notes[index] { continue }
-    change: Change = if left.kind == :prose { :delete } else { :rewrite(left.comment().text) }
+    change: Change = if left.kind == :prose {
+      :delete
+    } else {
+      :rewrite(left.comment(file.prefix()).text)
+    }
+
     expected.push(Edit { comment: model.passed_as[index], change })
   }
 
@@ -413,8 +427,8 @@ fn expect_safe_cleanup(file: File) {
   for index, note in file.notes {
     match edits.first_where(entry => entry.comment == index)?.change {
       some(:delete) => continue
-      some(:rewrite(text)) => comments.push(Comment { ..note.comment(), text })
-      none => comments.push(note.comment())
+      some(:rewrite(text)) => comments.push(Comment { ..note.comment(file.prefix()), text })
+      none => comments.push(note.comment(file.prefix()))
     }
 
     origins.push(index)
@@ -549,6 +563,18 @@ test "random files with many dates are cleaned up as the model says, and keep th
     if rng.below(4) == 0 { file.ran = Rule.all.filter(_ => rng.below(3) > 0) }
     if rng.below(4) == 0 {
       file.listed = List<ListedLine>.filled_by(9, _ => 1 + rng.below(max_line))
+    }
+
+    expect_cleanup(file)
+  }
+}
+
+test "random files with no prefix are cleaned up as the model says, and keep the rules" {
+  var rng = random.new(2032)
+  for _ in 0..400 {
+    var file = File { ..random_file(edit rng), has_prefix: false }
+    if rng.below(3) > 0 {
+      for edit note in file.notes { note.flaw = :sound }
     }
 
     expect_cleanup(file)
