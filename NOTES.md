@@ -20,7 +20,8 @@ None.
 11. A cleanup that's given a list of lines never edits a comment that the list doesn't cover.
 12. A list of lines that covers every comment gives the same edits as no list.
 13. A cleanup never edits a comment that has a line break between its `--` and the last word of its
-    reason.
+    reason. With an empty prefix, it never edits a `disable`, `enable`, `save` or `restore` that has
+    no names.
 14. A new text has all the line breaks of the old one.
 
 ## Other rules that a user would notice

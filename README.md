@@ -149,10 +149,14 @@ An ignored directive is never edited, and will need its closers once it's mended
 `disable`, comes anywhere before it. So does that `restore`'s `save`.
 
 ### Comments that are kept
-A cleanup never edits a comment that has a line break between its `--` and the last word of its
-reason, since nobody can tell a long reason from other text, such as a copyright notice. A break
-before the `--` or after the last word doesn't count, so a reason that's all on the same line as its
-`--` still goes with its directive, whatever it says.
+A cleanup never edits these, since they may hold more than a directive:
+- **A comment that has a line break between its `--` and the last word of its reason.** Nobody can
+  tell a long reason from other text, such as a copyright notice. A break before the `--` or after
+  the last word doesn't count, so a reason that's all on the same line as its `--` still goes with
+  its directive, whatever it says.
+- **With an empty prefix, a `disable`, `enable`, `save` or `restore` that has no names,** even if it
+  has a date or a reason. `# save` may be an ordinary comment. It still acts as a directive, and
+  prose that reads as one with names, such as `# enable logging` where that's a rule, isn't kept.
 
 A kept comment is left in place for the later steps to see, so a stale `disable` keeps its `enable`.
 A report may still call it unused, and then it's for a person to remove.

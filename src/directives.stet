@@ -22,6 +22,13 @@ internal fn Directive.disables(self) -> Bool {
     and instruction.verb is :disable_line | :disable_next_line | :disable_file | :disable
 }
 
+// Whether it has no names, and a verb that's an everyday word.
+internal fn Directive.is_plain_word(self) -> Bool {
+  @reading is :understood(instruction)
+    and instruction.verb is :disable | :enable | :save | :restore
+    and instruction.names.is_empty()
+}
+
 // Whether a directive was understood, and its last day hasn't passed.
 pub spec fn Directive.is_in_force(self, today: Date) -> Bool {
   @reading is :understood(instruction) and today <= (instruction.expiry else today)

@@ -201,11 +201,13 @@ internal fn Scopes.editable(self, lines: [Line]?) -> List<Bool> {
   List.filled_by(covered.size, index => covered[index] and not @may_hold_prose(index))
 }
 
-// A cleanup keeps such a comment, since nobody can tell a long reason from a copyright notice.
+// A cleanup keeps such a comment, since nobody can tell a long reason from a copyright notice, or
+// a "save" with no prefix from an ordinary comment.
 internal fn Scopes.may_hold_prose(self, index: Size) -> Bool {
   proved require index < @directives.size
 
   has_break_in_reason(@texts[index], @prefix)
+    or (@prefix.is_empty() and @directives[index].is_plain_word())
 }
 
 internal fn Scopes.edits_for(self, plan: Plan) -> List<Edit> {

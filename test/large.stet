@@ -9,12 +9,19 @@ const section_lines = 50
 
 // Each section has these comments on its first lines. They silence its lines 3, 4 and 6.
 fn directives_for(rule: Str) -> List<Text> {
-  ["save", "disable everything", "", "enable {rule}", "disable-next-line {rule}", "restore"]
+  [
+    "lint: save",
+    "lint: disable everything",
+    "",
+    "lint: enable {rule}",
+    "lint: disable-next-line {rule}",
+    "lint: restore",
+  ]
 }
 
 fn main() -> u8 {
   rules = List<Text>.filled_by(rule_count, n => "rule-{n}")
-  parser = Parser.new("", rules, [Group { name: "everything", rules }])
+  parser = Parser.new("lint:", rules, [Group { name: "everything", rules }])
 
   var comments = List<Comment>(), content = List<Line>(), findings = List<Finding>()
   for section in 0..section_count {

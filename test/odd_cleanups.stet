@@ -12,7 +12,7 @@ fn rule_name(index: Int) -> Text { "rule-{index % rule_count}" }
 // The file has a comment on each line, and a finding of rule-0 on the middle one.
 fn is_cleaned_in_time(parser: Parser, name: Str, texts: [Text], edit_count: Int) -> Bool {
   comments = List.filled_by(texts.size, n => Comment {
-    text: texts[n],
+    text: "lint: {texts[n]}",
     start: Position { line: n + 1, column: 1 },
   })
 
@@ -39,7 +39,7 @@ fn block_of(names: Str) -> List<Text> { ["disable {names}", "enable {names}"] }
 
 fn main() -> u8 {
   rules = List.filled_by(rule_count, rule_name)
-  parser = Parser.new("", rules, [Group { name: "others", rules: rules[1..] }])
+  parser = Parser.new("lint:", rules, [Group { name: "others", rules: rules[1..] }])
   odd_files: List<(Text, List<Text>, Int)> = [
     ("idle saves", nested(block_of("rule-1")), 2 * size + 2),
     ("needed saves", nested(block_of("rule-0")), 0),
