@@ -57,6 +57,7 @@ tiny checker.
 
 The prefix is yours, such as `lint:` or `eslint-`, and may be empty. Names are rules or groups,
 separated by commas or spaces. No names means every rule. A directive works through its `until` day.
+A reason runs to the end of its comment.
 
 | Verb | What it does |
 |-|-|
@@ -124,6 +125,12 @@ Your tool applies the edits, as demo/main.stet does.
   silence the rest of the file.
 - **If you delete a comment of several lines, leave a line break in its place.** Otherwise the code
   that followed it moves up, maybe onto a line that another directive silences.
+- **Pass each tool's part of a comment as a separate comment.** A reason runs to the end of its
+  comment, and the package doesn't know your language's markers. Given all that follows the first
+  `#` in `x # lint: disable-line a -- legacy # type: ignore`, a cleanup deletes `type: ignore` too.
+- **Have misspellings mended first.** A cleanup can't know what a misspelled directive or prefix was
+  meant to be, so it may delete something that the mended file would need. A report lists misspelled
+  directives, but a comment with a misspelled prefix is prose, and gets no warning.
 
 A new text has all the line breaks of the old one, so write it back as it is. A dropped name takes
 the commas and white space beside it, but if those hold a line break, only the commas go. That can

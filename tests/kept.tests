@@ -68,3 +68,11 @@ test "with an empty prefix, a verb that could be prose is kept" {
 test "with an empty prefix, a date or a reason isn't a name" {
   expect deleted_lines("", [each("disable until=2027-06-30", "restore -- see above")], []) == []
 }
+
+test "another tool's directive goes with a reason, unless it's passed as a separate comment" {
+  (ours, theirs) = (" lint: disable-line a -- legacy ", " type: ignore")
+  whole = [Comment { text: "{ours}#{theirs}", start: at(1, 3) }]
+  parts = [Comment { text: ours, start: at(1, 3) }, Comment { text: theirs, start: at(1, 36) }]
+  expect parser().parse(whole, [1], today).cleanup([]) == [Edit { comment: 0, change: :delete }]
+  expect parser().parse(parts, [1], today).cleanup([]) == [Edit { comment: 0, change: :delete }]
+}
