@@ -1,16 +1,19 @@
-// Proves that applying a cleanup's edits, and parsing the file again, changes no finding, and
-// leaves each rule that didn't run off in the same places.
+// Proves that applying a cleanup's edits, and parsing the file again on that day or any later one,
+// changes no finding, and leaves each rule that didn't run off in the same places.
 //
 // `origins` has the index that each of the `remaining` comments had before the cleanup.
 import time { Date }
 import ./catalog { Catalog }
 import ./cleanup { Edit, Plan }
 import ./directives { Comment, Directive, are_in_order, are_read_from }
-import ./dropped_steps { are_alike, lacks_only_idle, owner_is_kept, picks_in_order }
+import ./dropped_steps {
+  alike_steps_have_same_owner, are_alike, lacks_only_idle, owner_is_kept, picks_in_order,
+}
+import ./meaning { responsible, step_on, steps_on }
 import ./plans { carries_out, is_deleted, is_plan_for, left_by, left_of }
-import ./removal_law { are_placed_as, directives_are_kept, places_of, same_words_give_alike_steps }
+import ./removal_law { are_placed_as, directives_are_kept, places_of }
 import ./scopes { Finding, Parser, Scopes }
-import ./syntax { Reading, read_comment }
+import ./syntax { Reading, fits_its_verb, read_comment }
 import ./timeline { Line, Step }
 import ./wording { is_step_for }
 
@@ -73,7 +76,8 @@ spec fn are_read_back(
 }
 
 // The finding is one of those that were passed, or any that a rule which didn't run might have had.
-// If it was shown it still is, and otherwise it's silenced by the same comment.
+// If it would have been shown on `day` it still is, and otherwise it's silenced by the same
+// comment.
 pub proof fn cleanup_changes_no_finding(
   parser: Parser,
   comments: [Comment],
@@ -81,32 +85,37 @@ pub proof fn cleanup_changes_no_finding(
   origins: [Int],
   content: [Line],
   today: Date,
+  day: Date,
   findings: [Finding],
   rules_run: [Text]?,
   lines: [Line]?,
   before: Scopes,
+  unedited: Scopes,
   after: Scopes,
   edits: [Edit],
   plan: Plan,
   finding: Finding,
 ) {
+  require today <= day
   require identical(before, parser.parse(comments, content, today))
-  require identical(after, parser.parse(remaining, content, today))
+  require identical(unedited, parser.parse(comments, content, day))
+  require identical(after, parser.parse(remaining, content, day))
   require identical(edits, before.cleanup(findings, rules_run, lines))
   require identical(plan, before.plan(findings, rules_run, before.editable(lines)))
   require are_edited_from(remaining, comments, origins, edits)
   require are_read_back(edits, plan, before.directives, parser.prefix, parser.catalog)
   require findings.has(finding) or before.didnt_run(finding.rule, rules_run)
 
-  claim if before.blame(finding) is some(was) {
+  claim if unedited.blame(finding) is some(was) {
     after.blame(finding) is some(now)
-      and origins.get(after.directives[now].comment) == before.directives[was].comment
+      and origins.get(after.directives[now].comment) == unedited.directives[was].comment
   } else {
     after.blame(finding) is none
   }
 
   spec places = places_of(before.directives, after.directives, origins)
-  spec left = left_by(plan, before.steps, finding.rule)
+  spec left = steps_on(left_by(plan, before.steps, finding.rule), day.day_number())
+  later_day_is_foreseen(parser, comments, content, today, day, before, unedited, finding)
   plan_is_carried_out(
     before.directives, after.directives, comments, remaining, origins, edits, plan, parser.prefix,
     parser.catalog,
@@ -124,14 +133,74 @@ pub proof fn cleanup_changes_no_finding(
       parser.catalog,
       content,
       today,
+      day,
       finding.rule,
     )
   }
 
   // The new file's steps are those that the plan leaves, less the ones that it made do nothing.
   prove lacks_only_idle(left, after.steps, places, finding.rule)
+  days_keep_order(today, day)
+  prove responsible(left, finding.rule, finding.position) == unedited.blame(finding)
   owner_is_kept(left, after.steps, places, finding.rule, finding.position)
 }
+
+// What a cleanup expects of a later day is what a parse on that day finds.
+pub proof fn later_day_is_foreseen(
+  parser: Parser,
+  comments: [Comment],
+  content: [Line],
+  today: Date,
+  day: Date,
+  now: Scopes,
+  later: Scopes,
+  finding: Finding,
+) {
+  require today <= day
+  require identical(now, parser.parse(comments, content, today))
+  require identical(later, parser.parse(comments, content, day))
+  claim identical(later.directives, now.directives)
+  claim later.blame(finding) == now.blame_on(finding, day.day_number())
+
+  spec foreseen = steps_on(now.steps, day.day_number())
+  prove every index, step in later.steps { are_alike(step, foreseen[index], finding.rule) } by {
+    step_is_foreseen(
+      step,
+      now.steps[index],
+      now.directives[index],
+      parser.catalog,
+      content,
+      today,
+      day,
+      finding.rule,
+    )
+  }
+
+  alike_steps_have_same_owner(foreseen, later.steps, finding.rule, finding.position)
+}
+
+proof fn step_is_foreseen(
+  later: Step,
+  now: Step,
+  directive: Directive,
+  catalog: Catalog,
+  content: [Line],
+  today: Date,
+  day: Date,
+  rule: Str,
+) {
+  require today <= day
+  require if directive.reading is :understood(instruction) { fits_its_verb(instruction) }
+  require is_step_for(now, directive, catalog, content, today)
+    and is_step_for(later, directive, catalog, content, day)
+  claim are_alike(later, step_on(now, day.day_number()), rule)
+
+  if directive.reading is :understood(instruction) and instruction.expiry is some(last_day) {
+    days_keep_order(day, last_day)
+  }
+}
+
+proof fn days_keep_order(a: Date, b: Date) { claim (a <= b) == (a.day_number() <= b.day_number()) }
 
 spec fn is_as_planned(now: Directive, was: Directive, stays: [Bool]) -> Bool {
   now.start == was.start
@@ -187,19 +256,32 @@ proof fn step_is_as_planned(
   catalog: Catalog,
   content: [Line],
   today: Date,
+  day: Date,
   rule: Str,
 ) {
+  require today <= day
+  require if for_was.reading is :understood(instruction) { fits_its_verb(instruction) }
   require is_as_planned(for_now, for_was, stays) and stays.size == was.targets.size
-  require is_step_for(now, for_now, catalog, content, today)
+  require is_step_for(now, for_now, catalog, content, day)
     and is_step_for(was, for_was, catalog, content, today)
-  claim are_alike(now, left_of(was, stays, rule), rule)
+  claim are_alike(now, step_on(left_of(was, stays, rule), day.day_number()), rule)
 
   if stays.has(false) {
-    prove for_was.is_in_force(today) and for_now.is_in_force(today)
-    prove for_was.reading is :understood(instruction) and instruction.names.size == stays.size
-    prove for_now.reading is :understood(instruction) and not instruction.names.is_empty()
-    prove now.action == was.action
+    prove for_was.is_in_force(today)
+    prove for_now.is_in_force(day) == for_was.is_in_force(day)
+    if for_was.reading is :understood(instruction) and instruction.expiry is some(last_day) {
+      days_keep_order(day, last_day)
+    }
+
+    if for_now.is_in_force(day) {
+      prove day.day_number() < was.lapses
+      prove for_was.reading is :understood(instruction) and instruction.names.size == stays.size
+      prove for_now.reading is :understood(instruction) and not instruction.names.is_empty()
+      prove now.action == was.action
+      prove are_alike(now, left_of(was, stays, rule), rule)
+    }
   } else {
-    same_words_give_alike_steps(now, was, for_now, for_was, catalog, content, today, rule)
+    prove are_alike(left_of(was, stays, rule), was, rule)
+    step_is_foreseen(now, was, for_was, catalog, content, today, day, rule)
   }
 }

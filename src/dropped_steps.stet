@@ -42,6 +42,16 @@ pub proof fn owner_is_kept(before: [Step], after: [Step], places: [Int], rule: S
   blocks_agree(before, after, places, steps_taken(before, at), steps_taken(after, at), rule)
 }
 
+pub proof fn alike_steps_have_same_owner(a: [Step], b: [Step], rule: Str, at: Position) {
+  require a.size == b.size and is_in_order(a)
+  require every index, step in b { are_alike(step, a[index], rule) }
+  claim responsible(a, rule, at) == responsible(b, rule, at)
+
+  spec places = range_list(0, a.size)
+  prove every index in 0..a.size { places[index] == index and places.has(index) }
+  owner_is_kept(a, b, places, rule, at)
+}
+
 // Whether `left` of the first `count` steps weren't dropped.
 spec fn are_left(places: [Int], count: Int, left: Int) -> Bool {
   0 <= left <= places.size and every index, place in places { (index < left) == (place < count) }

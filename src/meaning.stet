@@ -53,7 +53,7 @@ pub spec fn silences_file(step: Step, rule: Str) -> Bool {
 pub spec fn line_owner(steps: [Step], count: Int, line: Int, rule: Str) -> Int? {
   decreases count
   claim if result is some(index) {
-    0 <= index < steps.size and silences_line(steps[index], line, rule)
+    0 <= index < count <= steps.size and silences_line(steps[index], line, rule)
   }
 
   if count <= 0 or count > steps.size { return none }
@@ -65,7 +65,7 @@ pub spec fn line_owner(steps: [Step], count: Int, line: Int, rule: Str) -> Int? 
 pub spec fn file_owner(steps: [Step], count: Int, rule: Str) -> Int? {
   decreases count
   claim if result is some(index) {
-    0 <= index < steps.size and silences_file(steps[index], rule)
+    0 <= index < count <= steps.size and silences_file(steps[index], rule)
   }
 
   if count <= 0 or count > steps.size { return none }
@@ -101,6 +101,45 @@ pub spec fn responsible(steps: [Step], rule: Str, at: Position) -> Int? {
   line_owner(steps, steps.size, at.line, rule)
     else state_after(steps, steps_taken(steps, at), rule).owner
     else file_owner(steps, steps.size, rule)
+}
+
+// What a step is on a day. Only one that disables can expire.
+pub spec fn step_on(step: Step, day: Int) -> Step {
+  if day < step.lapses or step.action is :enable | :save | :restore { return step }
+  Step { start: step.start, action: :nothing, targets: [], lapses: step.lapses }
+}
+
+pub spec fn steps_on(steps: [Step], day: Int) -> List<Step> {
+  claim result.size == steps.size
+  claim every index in 0..steps.size { identical(result[index], step_on(steps[index], day)) }
+
+  steps.map(step => step_on(step, day))
+}
+
+pub spec fn responsible_on(steps: [Step], rule: Str, at: Position, day: Int) -> Int? {
+  claim if result is some(index) {
+    0 <= index < steps.size and reaches(steps[index], rule, at) and day < steps[index].lapses
+  }
+
+  responsible(steps_on(steps, day), rule, at)
+}
+
+// The step of the same kind that one takes over from.
+pub spec fn fallback(steps: [Step], index: Int, rule: Str) -> Int? {
+  claim if result is some(earlier) { 0 <= earlier < index }
+
+  step = try steps.get(index)
+  match step.action {
+    :silence_line(line) if is_about(step, rule) => line_owner(steps, index, line, rule)
+    :silence_file if is_about(step, rule) => file_owner(steps, index, rule)
+    :disable => state_after(steps, index, rule).owner
+    else => none
+  }
+}
+
+pub spec fn are_fallbacks(fallbacks: [Size?], steps: [Step], rule: Str) -> Bool {
+  fallbacks.size == steps.size
+    and every index, earlier in fallbacks { earlier == fallback(steps, index, rule) }
 }
 
 // How many saves are waiting for a restore after the first `count` steps.

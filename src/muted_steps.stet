@@ -2,7 +2,8 @@
 // step keeps its index, but no longer does anything to the rule.
 import ./dropped_steps { are_alike }
 import ./meaning {
-  depth_after, file_owner, is_about, is_idle, line_owner, responsible, state_after, steps_taken,
+  depth_after, file_owner, is_about, is_idle, line_owner, responsible, responsible_on, state_after,
+  steps_on, steps_taken,
 }
 import ./timeline { Position, Step }
 
@@ -13,6 +14,7 @@ pub spec fn is_mute(step: Step, rule: Str) -> Bool {
 pub spec fn only_mutes(before: [Step], after: [Step], rule: Str) -> Bool {
   after.size == before.size and every index, step in after {
     step.start == before[index].start
+      and step.lapses == before[index].lapses
       and (are_alike(step, before[index], rule) or is_mute(step, rule))
   }
 }
@@ -28,14 +30,51 @@ pub spec fn agree(after: [Step], rule: Str, was: Int?, now: Int?) -> Bool {
   now == was or (was is some(index) and after.get(index) is some(step) and is_mute(step, rule))
 }
 
-pub proof fn muting_idle_keeps_owner(before: [Step], after: [Step], rule: Str, at: Position) {
+pub proof fn muting_idle_keeps_owner(
+  before: [Step],
+  after: [Step],
+  rule: Str,
+  at: Position,
+  day: Int,
+) {
   require only_mutes_idle(before, after, rule)
-  claim agree(after, rule, responsible(before, rule, at), responsible(after, rule, at))
+  claim agree(
+    after,
+    rule,
+    responsible_on(before, rule, at, day),
+    responsible_on(after, rule, at, day),
+  )
 
-  prove steps_taken(after, at) == steps_taken(before, at)
+  spec was = steps_on(before, day)
+  spec now = steps_on(after, day)
+  idle_stays_idle(before, rule, day)
+  prove only_mutes_idle(was, now, rule)
+  prove steps_taken(now, at) == steps_taken(was, at)
 
-  lines_and_file_agree(before, after, before.size, at.line, rule)
-  blocks_agree(before, after, steps_taken(before, at), rule)
+  lines_and_file_agree(was, now, was.size, at.line, rule)
+  blocks_agree(was, now, steps_taken(was, at), rule)
+}
+
+// A step that expires is muted, which opens no block for an idle enable to end.
+proof fn idle_stays_idle(steps: [Step], rule: Str, day: Int) {
+  claim every index in 0..steps.size {
+    if is_idle(steps, index, rule) { is_idle(steps_on(steps, day), index, rule) }
+  }
+
+  prove only_mutes_idle(steps, steps_on(steps, day), rule)
+  prove every index in 0..steps.size {
+    if is_idle(steps, index, rule) { is_idle(steps_on(steps, day), index, rule) }
+  } by {
+    depth_is_kept(steps, index, day)
+    blocks_agree(steps, steps_on(steps, day), index, rule)
+  }
+}
+
+proof fn depth_is_kept(steps: [Step], count: Int, day: Int) {
+  decreases count
+  claim depth_after(steps_on(steps, day), count) == depth_after(steps, count)
+
+  if count > 0 { depth_is_kept(steps, count - 1, day) }
 }
 
 proof fn lines_and_file_agree(before: [Step], after: [Step], count: Int, line: Int, rule: Str) {
@@ -90,12 +129,21 @@ pub proof fn muting_pair_keeps_owner(
   restore: Int,
   rule: Str,
   at: Position,
+  day: Int,
 ) {
   require mutes_pair(before, after, save, restore, rule)
-  claim responsible(after, rule, at) == responsible(before, rule, at)
+  claim responsible_on(after, rule, at, day) == responsible_on(before, rule, at, day)
 
-  lines_and_file_agree(before, after, before.size, at.line, rule)
-  pair_is_idle(before, after, save, restore, steps_taken(before, at), rule)
+  spec was = steps_on(before, day)
+  spec now = steps_on(after, day)
+  prove every count in save..=restore { depth_after(was, count) == depth_after(before, count) } by {
+    depth_is_kept(before, count, day)
+  }
+
+  prove mutes_pair(was, now, save, restore, rule)
+  prove steps_taken(now, at) == steps_taken(was, at)
+  lines_and_file_agree(was, now, was.size, at.line, rule)
+  pair_is_idle(was, now, save, restore, steps_taken(was, at), rule)
 }
 
 // Between the two, the only difference is that the current owner is saved one more time.

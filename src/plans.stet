@@ -4,7 +4,7 @@ import time { Date }
 import ./cleanup { Edit, Plan }
 import ./directives { Directive }
 import ./dropped_steps { are_alike }
-import ./meaning { depth_after, ends_block, is_about, is_idle, is_paired, responsible }
+import ./meaning { depth_after, ends_block, is_about, is_idle, is_paired, responsible_on }
 import ./muted_steps { is_mute, muting_idle_keeps_owner, muting_pair_keeps_owner, only_mutes_idle }
 import ./timeline { Position, Step }
 import ./wording { has_shape_of }
@@ -44,6 +44,7 @@ pub spec fn left_of(step: Step, stays: [Bool], rule: Str) -> Step {
     start: step.start,
     action: if is_deleted(stays) { :nothing } else { step.action },
     targets: if keeps_rule(step, stays, rule) { step.targets } else { [] },
+    lapses: step.lapses,
   }
 }
 
@@ -58,21 +59,24 @@ pub spec fn left_by(plan: Plan, steps: [Step], rule: Str) -> List<Step> {
   })
 }
 
-// The step that's responsible for silencing a rule at a position, once a plan is carried out.
-pub spec fn owner_after(plan: Plan, steps: [Step], rule: Str, at: Position) -> Int? {
-  responsible(left_by(plan, steps, rule), rule, at)
+// The step that's responsible for a rule at a position on a day, once a plan is carried out.
+pub spec fn owner_after(plan: Plan, steps: [Step], rule: Str, at: Position, day: Int) -> Int? {
+  responsible_on(left_by(plan, steps, rule), rule, at, day)
 }
 
 pub spec fn have_same_owners(before: Plan, after: Plan, steps: [Step]) -> Bool {
   every rule: Text {
     every at: Position {
-      owner_after(after, steps, rule, at) == owner_after(before, steps, rule, at)
+      every day: Int {
+        owner_after(after, steps, rule, at, day) == owner_after(before, steps, rule, at, day)
+      }
     }
   }
 }
 
 pub spec fn is_left_of(left: Step, step: Step, stays: [Bool]) -> Bool {
   (stays.has(false) or identical(left, step))
+    and left.lapses == step.lapses
     and every rule: Text { are_alike(left, left_of(step, stays, rule), rule) }
 }
 
@@ -115,8 +119,8 @@ pub spec fn trims_disables(
     }
 }
 
-// Where a rule was on, it still is. Where it was off, it's still off by the same step, if that step
-// silenced any of its findings or it didn't run.
+// On each day, where a rule was on, it still is. Where it was off, it's still off by the same step,
+// if that step is needed for any of its findings or it didn't run.
 pub spec fn spares_owners(
   plan: Plan,
   steps: [Step],
@@ -125,10 +129,12 @@ pub spec fn spares_owners(
 ) -> Bool {
   silenced.size == steps.size and every rule: Text {
     every at: Position {
-      owner_after(plan, steps, rule, at) == responsible(steps, rule, at)
-        or (responsible(steps, rule, at) is some(owner)
-          and not silenced[owner].has(rule)
-          and not not_run.has(rule))
+      every day: Int {
+        owner_after(plan, steps, rule, at, day) == responsible_on(steps, rule, at, day)
+          or (responsible_on(steps, rule, at, day) is some(owner)
+            and not silenced[owner].has(rule)
+            and not not_run.has(rule))
+      }
     }
   }
 }
@@ -152,14 +158,16 @@ pub proof fn trimming_disables_spares_owners(
 
   prove every rule: Text {
     every at: Position {
-      owner_after(plan, steps, rule, at) == responsible(steps, rule, at)
-        or (responsible(steps, rule, at) is some(owner)
-          and not silenced[owner].has(rule)
-          and not not_run.has(rule))
+      every day: Int {
+        owner_after(plan, steps, rule, at, day) == responsible_on(steps, rule, at, day)
+          or (responsible_on(steps, rule, at, day) is some(owner)
+            and not silenced[owner].has(rule)
+            and not not_run.has(rule))
+      }
     }
   } by {
     prove only_mutes_idle(steps, left_by(plan, steps, rule), rule)
-    muting_idle_keeps_owner(steps, left_by(plan, steps, rule), rule, at)
+    muting_idle_keeps_owner(steps, left_by(plan, steps, rule), rule, at, day)
   }
 }
 
@@ -194,7 +202,9 @@ pub proof fn trimming_closers_keeps_owners(
 
   prove every rule: Text {
     every at: Position {
-      owner_after(after, steps, rule, at) == owner_after(before, steps, rule, at)
+      every day: Int {
+        owner_after(after, steps, rule, at, day) == owner_after(before, steps, rule, at, day)
+      }
     }
   } by {
     prove every index in 0..steps.size {
@@ -206,8 +216,8 @@ pub proof fn trimming_closers_keeps_owners(
       }
     }
 
-    muting_idle_keeps_owner(left_by(before, steps, rule), left, rule, at)
-    muting_idle_keeps_owner(left, left_by(after, steps, rule), rule, at)
+    muting_idle_keeps_owner(left_by(before, steps, rule), left, rule, at, day)
+    muting_idle_keeps_owner(left, left_by(after, steps, rule), rule, at, day)
   }
 }
 
@@ -310,7 +320,9 @@ pub proof fn deleting_pair_keeps_owners(
 
   prove every rule: Text {
     every at: Position {
-      owner_after(after, steps, rule, at) == owner_after(before, steps, rule, at)
+      every day: Int {
+        owner_after(after, steps, rule, at, day) == owner_after(before, steps, rule, at, day)
+      }
     }
   } by {
     prove every count in save..=restore {
@@ -324,6 +336,7 @@ pub proof fn deleting_pair_keeps_owners(
       restore,
       rule,
       at,
+      day,
     )
   }
 }

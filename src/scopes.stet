@@ -6,7 +6,8 @@ import ./cleanup { Edit, Plan, change_for, plan_cleanup }
 import ./coverage { covered_by, is_covered }
 import ./directives { Comment, Directive, are_in_order, are_read_from, find_directives, step_for }
 import ./meaning {
-  is_about, is_idle, is_in_order, is_needed_for_blocks, reaches, responsible, state_after,
+  is_about, is_idle, is_in_order, is_needed_for_blocks, reaches, responsible, responsible_on,
+  state_after,
 }
 import ./plans { carries_out, follows_ignored, is_deleted, is_plan_for, owner_after }
 import ./problems { Problem, defect_of, is_defect_of }
@@ -35,6 +36,7 @@ pub fn Parser.parse(self, comments: [Comment], content_lines: [Line], today: Dat
   claim identical(result.rules, @catalog.all_rules)
   claim are_read_from(result.directives, comments, @prefix, @catalog)
   claim are_in_order(result.directives)
+  claim identical(result.directives, find_directives(comments, @prefix, @catalog))
   claim every index, directive in result.directives {
     is_step_for(result.steps[index], directive, @catalog, content_lines, today)
   }
@@ -231,14 +233,20 @@ internal fn Scopes.plan(self, findings: [Finding], rules_run: [Text]?, editable:
   // cleanup_law.stet carries this over to the file that's parsed again.
   claim every finding: Finding {
     if findings.has(finding) or @didnt_run(finding.rule, rules_run) {
-      owner_after(result, @steps, finding.rule, finding.position) == @blame(finding)
+      every day: Int {
+        if @today.day_number() <= day {
+          owner_after(result, @steps, finding.rule, finding.position, day)
+            == @blame_on(finding, day)
+        }
+      }
     }
   }
 
   claim every index, directive in @directives {
     if directive.disables() and directive.is_in_force(@today) and editable[index] {
       is_deleted(result[index])
-        != (@awaits_a_run(index, rules_run) or any finding in findings { @blame(finding) == index })
+        != (@awaits_a_run(index, rules_run)
+          or any finding in findings { @will_blame(finding, index) })
     }
   }
 
@@ -254,30 +262,77 @@ internal fn Scopes.plan(self, findings: [Finding], rules_run: [Text]?, editable:
   prove every index, directive in @directives {
     if directive.disables() and directive.is_in_force(@today) and editable[index] {
       is_deleted(plan[index])
-        != (@awaits_a_run(index, rules_run) or any finding in findings { @blame(finding) == index })
+        != (@awaits_a_run(index, rules_run)
+          or any finding in findings { @will_blame(finding, index) })
     }
   } by {
-    prove not plan[index].is_empty()
-    prove plan[index].has(true) == any rule in @rules.value {
-      is_about(@steps[index], rule) and (silenced_rules[index].has(rule) or not_run.has(rule))
-    }
-
-    prove every rule in silenced_rules[index] {
-      any finding in findings { @blame(finding) == index and finding.rule == rule }
-    }
-
-    prove every finding in findings {
-      if @blame(finding) == index {
-        silenced_rules[index].has(finding.rule) and is_about(@steps[index], finding.rule)
-      }
-    }
+    is_deleted_unless_needed(
+      self,
+      index,
+      plan[index],
+      findings,
+      rules_run,
+      silenced_rules[index],
+      not_run,
+    )
   }
 
   plan
 }
 
+proof fn is_deleted_unless_needed(
+  scopes: Scopes,
+  index: Int,
+  stays: [Bool],
+  findings: [Finding],
+  rules_run: [Text]?,
+  silenced: Set<Text>,
+  not_run: Set<Text>,
+) {
+  require scopes.steps.get(index) is some(step)
+    and step.action is not :enable | :save | :restore
+    and stays.size == step.targets.size
+    and not stays.is_empty()
+    and every target, rules in step.targets {
+      stays[target] == any rule in rules.value { silenced.has(rule) or not_run.has(rule) }
+    }
+
+  require every rule: Text { not_run.has(rule) == scopes.didnt_run(rule, rules_run) }
+  require every rule: Text {
+    silenced.has(rule)
+      == any finding in findings { finding.rule == rule and scopes.will_blame(finding, index) }
+  }
+
+  claim is_deleted(stays)
+    != (scopes.awaits_a_run(index, rules_run)
+      or any finding in findings { scopes.will_blame(finding, index) })
+
+  prove stays.has(true) == any rule in scopes.rules.value {
+    is_about(scopes.steps[index], rule) and (silenced.has(rule) or not_run.has(rule))
+  }
+
+  prove every finding in findings {
+    if scopes.will_blame(finding, index) {
+      silenced.has(finding.rule) and is_about(scopes.steps[index], finding.rule)
+    }
+  }
+}
+
 pub spec fn Scopes.blame(self, finding: Finding) -> Int? {
   responsible(@steps, finding.rule, finding.position)
+}
+
+// Who will be responsible on a day, counted as by Date.day_number. cleanup_law.stet shows that a
+// parse on that day agrees.
+pub spec fn Scopes.blame_on(self, finding: Finding, day: Int) -> Int? {
+  responsible_on(@steps, finding.rule, finding.position, day)
+}
+
+// Whether a directive is responsible for a finding today, or will be on a later day.
+pub spec fn Scopes.will_blame(self, finding: Finding, index: Int) -> Bool {
+  any day: Int {
+    @today.day_number() <= day and @blame_on(finding, day) == index
+  }
 }
 
 // Whether the tool has a rule, and left it out of a list of those that ran.
@@ -444,12 +499,53 @@ fn Scopes.owners_of(self, findings: [Finding]) -> List<Size?> {
 
 // Returns, for each step, the rules of the findings that it's responsible for, today or later.
 fn Scopes.rules_silenced_from_today(self, findings: [Finding]) -> List<Set<Text>> {
+  claim result.size == @steps.size
+  claim every owner, rules in result {
+    every rule: Text {
+      rules.has(rule)
+        == any finding in findings { finding.rule == rule and @will_blame(finding, owner) }
+    }
+  }
+
   var rules = List.filled(@steps.size, Set<Text>())
   by_rule = indexes_by_rule(findings)
   for rule, indexes in by_rule {
+    invariant rules.size == @steps.size
+    invariant every owner, silenced in rules {
+      every done: Text {
+        silenced.has(done)
+          == (not _rest.has(done)
+            and any finding in findings { finding.rule == done and @will_blame(finding, owner) })
+      }
+    }
+
     if not @rules.value.has(rule) { continue }
     positions = indexes.map(index => findings[index].position)
-    for owner in owners_from(@today.day_number(), @steps, rule, positions) {
+    owners = owners_from(@today.day_number(), @steps, rule, positions)
+    prove every owner in owners {
+      any finding in findings { finding.rule == rule and @will_blame(finding, owner) }
+    }
+
+    prove every finding in findings {
+      if finding.rule == rule { positions.has(finding.position) }
+    }
+
+    prove every owner in 0..@steps.size {
+      every finding in findings {
+        if finding.rule == rule and @will_blame(finding, owner) { owners.has(owner) }
+      }
+    }
+
+    spec before = rules
+    for count, owner in owners {
+      invariant rules.size == @steps.size
+      invariant every other, silenced in rules {
+        every name: Text {
+          silenced.has(name)
+            == (before[other].has(name) or (name == rule and owners[..count].has(other)))
+        }
+      }
+
       rules[owner].add(rule)
     }
   }

@@ -25,12 +25,13 @@ pub fn Step.covers(self, rule: Str) -> Bool {
 
 // A position's owner is the step that's responsible for silencing the rule there.
 // block_owners[n] is the disable that's in force after the first n steps.
-// displaced[n] is the owner of a line, or of the file, that step n took over from.
+// fallbacks[n] is the owner of the same kind that step n took over from, and gives way to if it
+// expires.
 pub type Timeline {
   line_owners: Map<Int, Size>,
   block_owners: List<Size?>,
   file_owner: Size?,
-  displaced: List<Size?>,
+  internal readonly fallbacks: List<Size?>,
 }
 
 pub spec fn Timeline.is_of(self, steps: [Step], rule: Str) -> Bool {
@@ -38,6 +39,7 @@ pub spec fn Timeline.is_of(self, steps: [Step], rule: Str) -> Bool {
     @line_owners.get(line) == meaning.line_owner(steps, steps.size, line, rule)
   })
     and @file_owner == meaning.file_owner(steps, steps.size, rule)
+    and meaning.are_fallbacks(@fallbacks, steps, rule)
     and @block_owners.size == steps.size + 1
     and every count, owner in @block_owners {
       owner == meaning.state_after(steps, count, rule).owner
@@ -47,27 +49,33 @@ pub spec fn Timeline.is_of(self, steps: [Step], rule: Str) -> Bool {
 pub fn Timeline.of(steps: [Step], rule: Str) -> Timeline {
   claim result.is_of(steps, rule)
 
+  blocks = block_owners(steps, rule)
   var line_owners = Map<Int, Size>(), file_owner: Size? = none
-  var displaced = List<Size?>.filled(steps.size, none)
+  var fallbacks = List<Size?>.filled(steps.size, none)
   for index, step in steps {
     invariant every line: Int {
       line_owners.get(line) == meaning.line_owner(steps, index, line, rule)
     }
 
     invariant file_owner == meaning.file_owner(steps, index, rule)
+    invariant fallbacks.size == steps.size
+    invariant every other, earlier in fallbacks {
+      earlier == if other < index { meaning.fallback(steps, other, rule) } else { none }
+    }
 
+    if step.action is :disable { fallbacks[index] = blocks[index] }
     if step.action is :silence_line(line) and step.covers(rule) {
-      displaced[index] = line_owners.get(line)
+      fallbacks[index] = line_owners.get(line)
       line_owners[line] = index
     }
 
     if step.action is :silence_file and step.covers(rule) {
-      displaced[index] = file_owner
+      fallbacks[index] = file_owner
       file_owner = index
     }
   }
 
-  Timeline { line_owners, block_owners: block_owners(steps, rule), file_owner, displaced }
+  Timeline { line_owners, block_owners: blocks, file_owner, fallbacks }
 }
 
 internal fn block_owners(steps: [Step], rule: Str) -> List<Size?> {
@@ -112,12 +120,14 @@ pub fn Timeline.owner(self, steps: [Step], at: Position) -> Size? {
 // Returns the owners of a position's line, of its block and of the file.
 pub fn Timeline.candidates(self, steps: [Step], at: Position) -> (Size?, Size?, Size?) {
   require @block_owners.size == steps.size + 1
+  claim every rule: Text {
+    if meaning.is_in_order(steps) and @is_of(steps, rule) {
+      result.0 == meaning.line_owner(steps, steps.size, at.line, rule)
+        and result.1 == meaning.state_after(steps, meaning.steps_taken(steps, at), rule).owner
+        and result.2 == meaning.file_owner(steps, steps.size, rule)
+    }
+  }
 
   steps_taken = steps.partition_point(step => step.start <= at)
   (@line_owners.get(at.line), @block_owners[steps_taken], @file_owner)
-}
-
-// Returns the step of the same kind that takes over from an owner once it has expired.
-pub fn Timeline.fallback(self, steps: [Step], index: Size) -> Size? {
-  if steps[index].action is :disable { @block_owners[index] } else { @displaced[index] }
 }

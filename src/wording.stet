@@ -4,9 +4,9 @@ import time { Date }
 import ./catalog { Catalog, RuleSet }
 import ./directives { Directive }
 import ./meaning { is_about }
-import ./timeline { Action, Line, Step }
+import ./timeline { Action, Line, Step, end_of_time }
 
-// Whether a step has the position, the action and the rules that a directive asks for.
+// Whether a step has the position, the action, the rules and the date that a directive asks for.
 pub spec fn is_step_for(
   step: Step,
   directive: Directive,
@@ -20,6 +20,7 @@ pub spec fn is_step_for(
         and every rule: Text { is_about(step, rule) == names_rule(directive, catalog, rule) }
         and directive.reading is :understood(instruction)
         and are_targets_for(step.targets, instruction.names, catalog)
+        and step.lapses == (instruction.expiry.map(last => last.day_number() + 1) else end_of_time)
     } else {
       step.action is :nothing and step.targets.is_empty()
     }
