@@ -1,6 +1,7 @@
 // Proves the two rules of a list of lines, in terms of the comments that a tool passes in.
 import time { Date }
 import ./cleanup { Edit }
+import ./coverage { is_covered }
 import ./directives { Comment }
 import ./scopes { Finding, Parser, Scopes }
 import ./syntax { read_comment }
@@ -52,6 +53,13 @@ pub proof fn covering_every_comment_is_like_no_list(
   }
 
   claim scopes.cleanup(findings, rules_run, lines) == scopes.cleanup(findings, rules_run)
+
+  prove every index, directive in scopes.directives {
+    is_covered(directive, scopes.steps[index], lines)
+  } by {
+    prove comments.get(directive.comment) is some(comment)
+      and any line in lines { covers(line, comment, parser, content, today) }
+  }
 
   prove scopes.editable(lines) == scopes.editable(none)
 }

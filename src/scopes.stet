@@ -36,6 +36,11 @@ pub fn Parser.parse(self, comments: [Comment], content_lines: [Line], today: Dat
   claim identical(result.rules, @catalog.all_rules)
   claim are_read_from(result.directives, comments, @prefix, @catalog)
   claim are_in_order(result.directives)
+  claim result.prefix == @prefix
+  claim every index, directive in result.directives {
+    result.texts[index] == comments[directive.comment].text
+  }
+
   claim identical(result.directives, find_directives(comments, @prefix, @catalog))
   claim every index, directive in result.directives {
     is_step_for(result.steps[index], directive, @catalog, content_lines, today)
