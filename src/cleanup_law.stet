@@ -194,10 +194,6 @@ proof fn step_is_foreseen(
   require is_step_for(now, directive, catalog, content, today)
     and is_step_for(later, directive, catalog, content, day)
   claim are_alike(later, step_on(now, day.day_number()), rule)
-
-  if directive.reading is :understood(instruction) and instruction.expiry is some(last_day) {
-    days_keep_order(day, last_day)
-  }
 }
 
 proof fn days_keep_order(a: Date, b: Date) { claim (a <= b) == (a.day_number() <= b.day_number()) }
@@ -274,14 +270,9 @@ proof fn step_is_as_planned(
     }
 
     if for_now.is_in_force(day) {
-      prove day.day_number() < was.lapses
       prove for_was.reading is :understood(instruction) and instruction.names.size == stays.size
       prove for_now.reading is :understood(instruction) and not instruction.names.is_empty()
       prove now.action == was.action
-      prove are_alike(now, left_of(was, stays, rule), rule)
     }
-  } else {
-    prove are_alike(left_of(was, stays, rule), was, rule)
-    step_is_foreseen(now, was, for_was, catalog, content, today, day, rule)
   }
 }

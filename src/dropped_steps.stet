@@ -48,7 +48,6 @@ pub proof fn alike_steps_have_same_owner(a: [Step], b: [Step], rule: Str, at: Po
   claim responsible(a, rule, at) == responsible(b, rule, at)
 
   spec places = range_list(0, a.size)
-  prove every index in 0..a.size { places[index] == index and places.has(index) }
   owner_is_kept(a, b, places, rule, at)
 }
 

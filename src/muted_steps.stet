@@ -48,7 +48,6 @@ pub proof fn muting_idle_keeps_owner(
   spec was = steps_on(before, day)
   spec now = steps_on(after, day)
   idle_stays_idle(before, rule, day)
-  prove only_mutes_idle(was, now, rule)
   prove steps_taken(now, at) == steps_taken(was, at)
 
   lines_and_file_agree(was, now, was.size, at.line, rule)
@@ -61,20 +60,11 @@ proof fn idle_stays_idle(steps: [Step], rule: Str, day: Int) {
     if is_idle(steps, index, rule) { is_idle(steps_on(steps, day), index, rule) }
   }
 
-  prove only_mutes_idle(steps, steps_on(steps, day), rule)
   prove every index in 0..steps.size {
     if is_idle(steps, index, rule) { is_idle(steps_on(steps, day), index, rule) }
   } by {
-    depth_is_kept(steps, index, day)
     blocks_agree(steps, steps_on(steps, day), index, rule)
   }
-}
-
-proof fn depth_is_kept(steps: [Step], count: Int, day: Int) {
-  decreases count
-  claim depth_after(steps_on(steps, day), count) == depth_after(steps, count)
-
-  if count > 0 { depth_is_kept(steps, count - 1, day) }
 }
 
 proof fn lines_and_file_agree(before: [Step], after: [Step], count: Int, line: Int, rule: Str) {
@@ -136,9 +126,7 @@ pub proof fn muting_pair_keeps_owner(
 
   spec was = steps_on(before, day)
   spec now = steps_on(after, day)
-  prove every count in save..=restore { depth_after(was, count) == depth_after(before, count) } by {
-    depth_is_kept(before, count, day)
-  }
+  prove every count in save..=restore { depth_after(was, count) == depth_after(before, count) }
 
   prove mutes_pair(was, now, save, restore, rule)
   prove steps_taken(now, at) == steps_taken(was, at)

@@ -315,12 +315,6 @@ proof fn is_deleted_unless_needed(
   prove stays.has(true) == any rule in scopes.rules.value {
     is_about(scopes.steps[index], rule) and (silenced.has(rule) or not_run.has(rule))
   }
-
-  prove every finding in findings {
-    if scopes.will_blame(finding, index) {
-      silenced.has(finding.rule) and is_about(scopes.steps[index], finding.rule)
-    }
-  }
 }
 
 pub spec fn Scopes.blame(self, finding: Finding) -> Int? {

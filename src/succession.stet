@@ -60,7 +60,7 @@ fn days_for_heads(
   ends = ends_of_chains(steps, timeline.fallbacks)
   var due = List.filled(steps.size, end_of_time)
   for done, at in positions {
-    invariant due.size == steps.size and every day in due { today <= day }
+    // On each day, the steps that are due lead to just the owners of the positions so far.
     invariant every owner: Int {
       every day: Int {
         if today <= day {
@@ -127,8 +127,6 @@ fn ends_of_chains(steps: [Step], fallbacks: [Size?]) -> List<Int> {
 
   var ends = List<Int>()
   for index, step in steps {
-    invariant are_ends(ends, steps, fallbacks, index)
-
     ends.push(
       if fallbacks[index] is some(next) { max(step.lapses, ends[next]) } else { step.lapses }
     )

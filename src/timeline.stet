@@ -58,7 +58,6 @@ pub fn Timeline.of(steps: [Step], rule: Str) -> Timeline {
     }
 
     invariant file_owner == meaning.file_owner(steps, index, rule)
-    invariant fallbacks.size == steps.size
     invariant every other, earlier in fallbacks {
       earlier == if other < index { meaning.fallback(steps, other, rule) } else { none }
     }
