@@ -9,7 +9,7 @@ import ./plans {
 }
 import ./syntax { with_only_names }
 import ./timeline { Step }
-import ./usage { names_flagged, needed_for_blocks, needed_targets }
+import ./usage { names_flagged, needed_for_blocks }
 import ./wording { has_shape_of }
 
 // `rewrite` has a comment's whole new text, without its markers.
@@ -22,25 +22,25 @@ pub data Edit { comment: Size, change: Change }
 // name, or just one if it has no names, and goes when they all do. An ignored one has none to lose.
 pub type Plan = List<List<Bool>>
 
-// `silenced` has, for each step, the rules of the findings that it's responsible for, today or on a
-// later day. A step that isn't `editable` keeps all its targets, and the others are judged with it
-// still in place.
+// `in_use` says, for each step, which targets have a finding that it's responsible for, today or on
+// a later day. A step that isn't `editable` keeps all its targets, and the others are judged with
+// it still in place.
 internal fn plan_cleanup(
   directives: [Directive],
   steps: [Step],
   today: Date,
   rules: Set<Text>,
-  silenced: [Set<Text>],
+  in_use: Plan,
   not_run: Set<Text>,
   editable: [Bool],
 ) -> Plan {
-  proved require directives.size == steps.size and silenced.size == steps.size
+  proved require directives.size == steps.size and is_plan_for(in_use, steps)
   proved require editable.size == steps.size
   proved require every index, step in steps { has_shape_of(step, directives[index], today) }
   proved require are_within(steps, rules)
   claim is_plan_for(result, steps)
-  claim trims_disables(result, directives, steps, silenced, not_run, editable)
-  claim spares_owners(result, steps, silenced, not_run)
+  claim trims_disables(result, directives, steps, in_use, not_run, editable)
+  claim spares_owners(result, steps, in_use, not_run)
   claim every index, stays in result { editable[index] or not stays.has(false) }
   claim every index, directive in directives {
     if follows_ignored(directives, index, today) and not directive.disables() {
@@ -49,8 +49,8 @@ internal fn plan_cleanup(
   }
 
   end = directives.find_where(directive => may_need_closers(directive, today)) else steps.size
-  var plan = trim_disables(directives, steps, silenced, not_run, editable)
-  proof trimming_disables_spares_owners(plan, directives, steps, today, silenced, not_run, editable)
+  var plan = trim_disables(directives, steps, in_use, not_run, editable)
+  proof trimming_disables_spares_owners(plan, directives, steps, today, in_use, not_run, editable)
   trim_closers(edit plan, steps, rules, editable, end)
   delete_idle_pairs(edit plan, steps, editable, end)
   plan
@@ -69,21 +69,23 @@ fn may_need_closers(directive: Directive, today: Date) -> Bool {
 fn trim_disables(
   directives: [Directive],
   steps: [Step],
-  silenced: [Set<Text>],
+  in_use: Plan,
   not_run: Set<Text>,
   editable: [Bool],
 ) -> Plan {
-  proved require directives.size == steps.size and silenced.size == steps.size
+  proved require directives.size == steps.size and is_plan_for(in_use, steps)
   proved require editable.size == steps.size
   claim is_plan_for(result, steps)
-  claim trims_disables(result, directives, steps, silenced, not_run, editable)
+  claim trims_disables(result, directives, steps, in_use, not_run, editable)
   claim every index, directive in directives {
     (editable[index] and directive.disables()) or not result[index].has(false)
   }
 
   List.filled_by(steps.size, index => {
     if editable[index] and directives[index].disables() {
-      needed_targets(steps[index], silenced[index], not_run)
+      List.filled_by(steps[index].targets.size, target => {
+        in_use[index][target] or steps[index].targets[target].value.has_any(not_run)
+      })
     } else {
       List.filled(steps[index].targets.size, true)
     }

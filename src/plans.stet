@@ -95,44 +95,39 @@ pub spec fn follows_ignored(directives: [Directive], index: Int, today: Date) ->
   }
 }
 
-// An editable directive that disables keeps just its targets that have a rule it silenced or that
+// An editable directive that disables keeps just its targets that are in use, or have a rule that
 // didn't run.
 pub spec fn trims_disables(
   plan: Plan,
   directives: [Directive],
   steps: [Step],
-  silenced: [Set<Text>],
+  in_use: Plan,
   not_run: Set<Text>,
   editable: [Bool],
 ) -> Bool {
   is_plan_for(plan, steps)
     and editable.size == steps.size
     and directives.size == steps.size
-    and silenced.size == steps.size
+    and is_plan_for(in_use, steps)
     and every index, step in steps {
       if editable[index] and directives[index].disables() {
         every target, rules in step.targets {
           plan[index][target]
-            == any rule in rules.value { silenced[index].has(rule) or not_run.has(rule) }
+            == (in_use[index][target] or any rule in rules.value { not_run.has(rule) })
         }
       }
     }
 }
 
 // On each day, where a rule was on, it still is. Where it was off, it's still off by the same step,
-// if that step is needed for any of its findings or it didn't run.
-pub spec fn spares_owners(
-  plan: Plan,
-  steps: [Step],
-  silenced: [Set<Text>],
-  not_run: Set<Text>,
-) -> Bool {
-  silenced.size == steps.size and every rule: Text {
+// if that step has it in a target that's in use, or it didn't run.
+pub spec fn spares_owners(plan: Plan, steps: [Step], in_use: Plan, not_run: Set<Text>) -> Bool {
+  is_plan_for(in_use, steps) and every rule: Text {
     every at: Position {
       every day: Int {
         owner_after(plan, steps, rule, at, day) == responsible_on(steps, rule, at, day)
           or (responsible_on(steps, rule, at, day) is some(owner)
-            and not silenced[owner].has(rule)
+            and not keeps_rule(steps[owner], in_use[owner], rule)
             and not not_run.has(rule))
       }
     }
@@ -144,24 +139,24 @@ pub proof fn trimming_disables_spares_owners(
   directives: [Directive],
   steps: [Step],
   today: Date,
-  silenced: [Set<Text>],
+  in_use: Plan,
   not_run: Set<Text>,
   editable: [Bool],
 ) {
-  require trims_disables(plan, directives, steps, silenced, not_run, editable)
+  require trims_disables(plan, directives, steps, in_use, not_run, editable)
   require every index, step in steps { has_shape_of(step, directives[index], today) }
   require every index, directive in directives {
     (editable[index] and directive.disables()) or not plan[index].has(false)
   }
 
-  claim spares_owners(plan, steps, silenced, not_run)
+  claim spares_owners(plan, steps, in_use, not_run)
 
   prove every rule: Text {
     every at: Position {
       every day: Int {
         owner_after(plan, steps, rule, at, day) == responsible_on(steps, rule, at, day)
           or (responsible_on(steps, rule, at, day) is some(owner)
-            and not silenced[owner].has(rule)
+            and not keeps_rule(steps[owner], in_use[owner], rule)
             and not not_run.has(rule))
       }
     }

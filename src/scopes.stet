@@ -9,14 +9,14 @@ import ./meaning {
   is_about, is_idle, is_in_order, is_needed_for_blocks, reaches, responsible, responsible_on,
   state_after,
 }
-import ./plans { carries_out, follows_ignored, is_deleted, is_plan_for, owner_after }
+import ./plans { carries_out, follows_ignored, is_deleted, is_plan_for, keeps_rule, owner_after }
 import ./problems { Problem, defect_of, is_defect_of }
 import ./regions { Region, are_tidy, assigns, regions_of }
 import ./succession { owners_from }
 import ./syntax { has_break_in_reason }
 import ./timeline { Line, Position, Step, Timeline }
 import ./unclosed { unclosed_steps }
-import ./usage { names_flagged, needed_for_blocks, needed_targets }
+import ./usage { mark_targets, names_flagged, needed_for_blocks, needed_targets }
 import ./wording { has_shape_of, is_step_for }
 
 // Make one for a tool, and use it on each file.
@@ -261,9 +261,19 @@ internal fn Scopes.plan(self, findings: [Finding], rules_run: [Text]?, editable:
     }
   }
 
-  silenced_rules = @rules_silenced_from_today(findings)
+  in_use = @targets_in_use(findings)
   not_run = @rules_not_run(rules_run)
-  plan = plan_cleanup(@directives, @steps, @today, @rules.value, silenced_rules, not_run, editable)
+  plan = plan_cleanup(@directives, @steps, @today, @rules.value, in_use, not_run, editable)
+
+  // Whoever is responsible for a finding on a later day has its rule in a target that's in use.
+  prove every finding in findings {
+    every day: Int {
+      if @today.day_number() <= day and @blame_on(finding, day) is some(owner) {
+        keeps_rule(@steps[owner], in_use[owner], finding.rule)
+      }
+    }
+  }
+
   prove every index, directive in @directives {
     if directive.disables() and directive.is_in_force(@today) and editable[index] {
       is_deleted(plan[index])
@@ -271,15 +281,7 @@ internal fn Scopes.plan(self, findings: [Finding], rules_run: [Text]?, editable:
           or any finding in findings { @will_blame(finding, index) })
     }
   } by {
-    is_deleted_unless_needed(
-      self,
-      index,
-      plan[index],
-      findings,
-      rules_run,
-      silenced_rules[index],
-      not_run,
-    )
+    is_deleted_unless_needed(self, index, plan[index], findings, rules_run)
   }
 
   plan
@@ -291,29 +293,24 @@ proof fn is_deleted_unless_needed(
   stays: [Bool],
   findings: [Finding],
   rules_run: [Text]?,
-  silenced: Set<Text>,
-  not_run: Set<Text>,
 ) {
   require scopes.steps.get(index) is some(step)
     and step.action is not :enable | :save | :restore
     and stays.size == step.targets.size
     and not stays.is_empty()
     and every target, rules in step.targets {
-      stays[target] == any rule in rules.value { silenced.has(rule) or not_run.has(rule) }
+      stays[target] == any rule in rules.value {
+        scopes.will_silence(index, rule, findings) or scopes.didnt_run(rule, rules_run)
+      }
     }
-
-  require every rule: Text { not_run.has(rule) == scopes.didnt_run(rule, rules_run) }
-  require every rule: Text {
-    silenced.has(rule)
-      == any finding in findings { finding.rule == rule and scopes.will_blame(finding, index) }
-  }
 
   claim is_deleted(stays)
     != (scopes.awaits_a_run(index, rules_run)
       or any finding in findings { scopes.will_blame(finding, index) })
 
   prove stays.has(true) == any rule in scopes.rules.value {
-    is_about(scopes.steps[index], rule) and (silenced.has(rule) or not_run.has(rule))
+    is_about(scopes.steps[index], rule)
+      and (scopes.will_silence(index, rule, findings) or scopes.didnt_run(rule, rules_run))
   }
 }
 
@@ -332,6 +329,10 @@ pub spec fn Scopes.will_blame(self, finding: Finding, index: Int) -> Bool {
   any day: Int {
     @today.day_number() <= day and @blame_on(finding, day) == index
   }
+}
+
+spec fn Scopes.will_silence(self, index: Int, rule: Str, findings: [Finding]) -> Bool {
+  any finding in findings { finding.rule == rule and @will_blame(finding, index) }
 }
 
 // Whether the tool has a rule, and left it out of a list of those that ran.
@@ -496,60 +497,55 @@ fn Scopes.owners_of(self, findings: [Finding]) -> List<Size?> {
   owners
 }
 
-// Returns, for each step, the rules of the findings that it's responsible for, today or later.
-fn Scopes.rules_silenced_from_today(self, findings: [Finding]) -> List<Set<Text>> {
-  claim result.size == @steps.size
-  claim every owner, rules in result {
-    every rule: Text {
-      rules.has(rule)
-        == any finding in findings { finding.rule == rule and @will_blame(finding, owner) }
+// Returns, for each step, which targets have a finding that it's responsible for, today or later.
+// Listing the findings' rules instead could take memory for every rule at every step.
+fn Scopes.targets_in_use(self, findings: [Finding]) -> Plan {
+  claim is_plan_for(result, @steps)
+  claim every index, step in @steps {
+    every target, rules in step.targets {
+      result[index][target] == any rule in rules.value { @will_silence(index, rule, findings) }
     }
   }
 
-  var rules = List.filled(@steps.size, Set<Text>())
+  var in_use = @steps.map(step => List.filled(step.targets.size, false))
   by_rule = indexes_by_rule(findings)
   for rule, indexes in by_rule {
-    invariant rules.size == @steps.size
-    invariant every owner, silenced in rules {
-      every done: Text {
-        silenced.has(done)
-          == (not _rest.has(done)
-            and any finding in findings { finding.rule == done and @will_blame(finding, owner) })
+    invariant is_plan_for(in_use, @steps)
+    invariant every index, step in @steps {
+      every target, rules in step.targets {
+        in_use[index][target] == any done in rules.value {
+          not _rest.has(done) and @will_silence(index, done, findings)
+        }
       }
     }
 
     if not @rules.value.has(rule) { continue }
     positions = indexes.map(index => findings[index].position)
     owners = owners_from(@today.day_number(), @steps, rule, positions)
-    prove every owner in owners {
-      any finding in findings { finding.rule == rule and @will_blame(finding, owner) }
-    }
-
+    prove every owner in owners { @will_silence(owner, rule, findings) }
     prove every finding in findings {
       if finding.rule == rule { positions.has(finding.position) }
     }
 
-    prove every owner in 0..@steps.size {
-      every finding in findings {
-        if finding.rule == rule and @will_blame(finding, owner) { owners.has(owner) }
-      }
+    prove every index in 0..@steps.size {
+      owners.has(index) == @will_silence(index, rule, findings)
     }
 
-    spec before = rules
+    spec before = in_use
     for count, owner in owners {
-      invariant rules.size == @steps.size
-      invariant every other, silenced in rules {
-        every name: Text {
-          silenced.has(name)
-            == (before[other].has(name) or (name == rule and owners[..count].has(other)))
+      invariant is_plan_for(in_use, @steps)
+      invariant every index, step in @steps {
+        every target, rules in step.targets {
+          in_use[index][target]
+            == (before[index][target] or (rules.value.has(rule) and owners[..count].has(index)))
         }
       }
 
-      rules[owner].add(rule)
+      mark_targets(edit in_use[owner], @steps[owner], rule)
     }
   }
 
-  rules
+  in_use
 }
 
 fn indexes_by_rule(findings: [Finding]) -> Map<Text, List<Size>> {

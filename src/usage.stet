@@ -85,19 +85,19 @@ fn mark_enables(edit needed: [List<Bool>], steps: [Step], rule: Str) {
   }
 }
 
-fn mark_targets(edit needed: [Bool], step: Step, rule: Str) {
+internal fn mark_targets(edit needed: [Bool], step: Step, rule: Str) {
   proved require needed.size == step.targets.size
   claim every target, rules in step.targets {
     needed[target] == ((old needed)[target] or rules.value.has(rule))
   }
 
   for target, rules in step.targets {
-    if rules.value.has(rule) { needed[target] = true }
+    if not needed[target] and rules.value.has(rule) { needed[target] = true }
   }
 }
 
 // Returns whether a step that disables needs each of its targets. `silenced` has the rules of the
-// findings that count for it. A rule that didn't run might have had some too.
+// findings that it's responsible for. A rule that didn't run might have had some too.
 internal fn needed_targets(step: Step, silenced: Set<Text>, not_run: Set<Text>) -> List<Bool> {
   claim result.size == step.targets.size
   claim every target, rules in step.targets {

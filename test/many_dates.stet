@@ -4,26 +4,30 @@ import suppressions { Comment, Finding, Parser, Position }
 import time { Date }
 
 const size = 100_000
+const rule_count = 100
 const max_slowdown = 10
 const today = Date.of(2027, 1, 8) else panic("that's a date")
 
 fn dated(verb: Str, days_left: Int) -> Text {
-  "lint: {verb} a until={today.plus_days(days_left) else panic("that's a date")}"
+  "lint: {verb} until={today.plus_days(days_left) else panic("that's a date")}"
 }
 
 // Each expires a day before the one above it, so each will have its turn.
 fn countdown(verb: Str) -> List<Text> { List.filled_by(size, n => dated(verb, size - n)) }
 
-// The file has `per_line` comments to a line, and a finding just after each.
+// The file has `per_line` comments to a line, and a finding just after each. The directives have no
+// names, so most of them will be responsible for findings of every rule.
 fn is_cleaned_in_time(name: Str, texts: [Text], per_line: Int, edit_count: Int) -> Bool {
+  rules = List<Text>.filled_by(rule_count, n => "rule-{n}")
   var comments = List<Comment>(), findings = List<Finding>()
   for index, text in texts {
     start = Position { line: index / per_line + 1, column: 2 * index + 1 }
     comments.push(Comment { text, start })
-    findings.push(Finding { rule: "a", position: Position { ..start, column: start.column + 1 } })
+    position = Position { ..start, column: start.column + 1 }
+    findings.push(Finding { rule: rules[index % rule_count], position })
   }
 
-  parser = Parser.new("lint:", ["a"])
+  parser = Parser.new("lint:", rules)
   started = Clock.monotonic()
   report = parser.parse(comments, [], today).report(findings)
   reported = Clock.monotonic()
@@ -41,7 +45,7 @@ fn main() -> u8 {
   sooner_and_sooner = countdown("disable") + countdown("disable-line")
 
   // Each of these outlasts all the blocks, which the restore then brings back.
-  detour: List<Text> = ["lint: save", "lint: disable a", "lint: restore"]
+  detour: List<Text> = ["lint: save", "lint: disable", "lint: restore"]
   detours = countdown("disable") + List.filled_by(3 * size, n => detour[n % 3])
 
   files: List<(Text, List<Text>, Int, Int)> = [
