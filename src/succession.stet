@@ -5,7 +5,7 @@
 // on which some finding gets as far as each step, and the work doesn't grow with the number of
 // dates.
 import ./heirs { heir, heir_of, heirs_take_over }
-import ./meaning { is_in_order, responsible_on }
+import ./meaning { are_fallbacks, is_in_order, responsible_on }
 import ./timeline { Position, Step, Timeline, end_of_time }
 
 // Returns the steps that own one of the positions on some day from `today` on.
@@ -24,8 +24,9 @@ internal fn owners_from(today: Int, steps: [Step], rule: Str, positions: [Positi
   }
 
   timeline = Timeline.of(steps, rule)
-  var due = days_for_heads(today, steps, rule, timeline, positions)
-  pass_down(edit due, steps, timeline.fallbacks)
+  fallbacks = timeline.fallbacks(steps, rule)
+  var due = days_for_heads(today, steps, rule, timeline, fallbacks, positions)
+  pass_down(edit due, steps, fallbacks)
 
   var owners = List<Size>()
   for index, day in due {
@@ -44,27 +45,29 @@ fn days_for_heads(
   steps: [Step],
   rule: Str,
   timeline: Timeline,
+  fallbacks: [Size?],
   positions: [Position],
 ) -> List<Int> {
   proved require is_in_order(steps) and timeline.is_of(steps, rule)
+  proved require are_fallbacks(fallbacks, steps, rule)
   claim result.size == steps.size and every day in result { today <= day }
   claim every owner: Int {
     every day: Int {
       if today <= day {
-        leads_to(result, steps, timeline.fallbacks, steps.size, owner, day)
+        leads_to(result, steps, fallbacks, steps.size, owner, day)
           == owns_any(steps, rule, positions, owner, day)
       }
     }
   }
 
-  ends = ends_of_chains(steps, timeline.fallbacks)
+  ends = ends_of_chains(steps, fallbacks)
   var due = List.filled(steps.size, end_of_time)
   for done, at in positions {
     // On each day, the steps that are due lead to just the owners of the positions so far.
     invariant every owner: Int {
       every day: Int {
         if today <= day {
-          leads_to(due, steps, timeline.fallbacks, steps.size, owner, day)
+          leads_to(due, steps, fallbacks, steps.size, owner, day)
             == owns_any(steps, rule, positions[..done], owner, day)
         }
       }
@@ -72,19 +75,19 @@ fn days_for_heads(
 
     (line, block, file) = timeline.candidates(steps, at)
     spec before = due
-    past_line = enter_chain(edit due, steps, timeline.fallbacks, ends, line, today)
-    past_block = enter_chain(edit due, steps, timeline.fallbacks, ends, block, past_line)
-    _ = enter_chain(edit due, steps, timeline.fallbacks, ends, file, past_block)
+    past_line = enter_chain(edit due, steps, fallbacks, ends, line, today)
+    past_block = enter_chain(edit due, steps, fallbacks, ends, block, past_line)
+    _ = enter_chain(edit due, steps, fallbacks, ends, file, past_block)
     prove every owner: Int {
       every day: Int {
         if today <= day {
-          leads_to(due, steps, timeline.fallbacks, steps.size, owner, day)
-            == (leads_to(before, steps, timeline.fallbacks, steps.size, owner, day)
+          leads_to(due, steps, fallbacks, steps.size, owner, day)
+            == (leads_to(before, steps, fallbacks, steps.size, owner, day)
               or responsible_on(steps, rule, at, day) == owner)
         }
       }
     } by {
-      heirs_take_over(steps, timeline.fallbacks, rule, at, day)
+      heirs_take_over(steps, fallbacks, rule, at, day)
     }
   }
 

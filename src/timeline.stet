@@ -25,21 +25,13 @@ pub fn Step.covers(self, rule: Str) -> Bool {
 
 // A position's owner is the step that's responsible for silencing the rule there.
 // block_owners[n] is the disable that's in force after the first n steps.
-// fallbacks[n] is the owner of the same kind that step n took over from, and gives way to if it
-// expires.
-pub type Timeline {
-  line_owners: Map<Int, Size>,
-  block_owners: List<Size?>,
-  file_owner: Size?,
-  internal readonly fallbacks: List<Size?>,
-}
+pub type Timeline { line_owners: Map<Int, Size>, block_owners: List<Size?>, file_owner: Size? }
 
 pub spec fn Timeline.is_of(self, steps: [Step], rule: Str) -> Bool {
   (every line: Int {
     @line_owners.get(line) == meaning.line_owner(steps, steps.size, line, rule)
   })
     and @file_owner == meaning.file_owner(steps, steps.size, rule)
-    and meaning.are_fallbacks(@fallbacks, steps, rule)
     and @block_owners.size == steps.size + 1
     and every count, owner in @block_owners {
       owner == meaning.state_after(steps, count, rule).owner
@@ -49,32 +41,19 @@ pub spec fn Timeline.is_of(self, steps: [Step], rule: Str) -> Bool {
 pub fn Timeline.of(steps: [Step], rule: Str) -> Timeline {
   claim result.is_of(steps, rule)
 
-  blocks = block_owners(steps, rule)
   var line_owners = Map<Int, Size>(), file_owner: Size? = none
-  var fallbacks = List<Size?>.filled(steps.size, none)
   for index, step in steps {
     invariant every line: Int {
       line_owners.get(line) == meaning.line_owner(steps, index, line, rule)
     }
 
     invariant file_owner == meaning.file_owner(steps, index, rule)
-    invariant every other, earlier in fallbacks {
-      earlier == if other < index { meaning.fallback(steps, other, rule) } else { none }
-    }
 
-    if step.action is :disable { fallbacks[index] = blocks[index] }
-    if step.action is :silence_line(line) and step.covers(rule) {
-      fallbacks[index] = line_owners.get(line)
-      line_owners[line] = index
-    }
-
-    if step.action is :silence_file and step.covers(rule) {
-      fallbacks[index] = file_owner
-      file_owner = index
-    }
+    if step.action is :silence_line(line) and step.covers(rule) { line_owners[line] = index }
+    if step.action is :silence_file and step.covers(rule) { file_owner = index }
   }
 
-  Timeline { line_owners, block_owners: blocks, file_owner, fallbacks }
+  Timeline { line_owners, block_owners: block_owners(steps, rule), file_owner }
 }
 
 internal fn block_owners(steps: [Step], rule: Str) -> List<Size?> {
@@ -101,6 +80,33 @@ internal fn block_owners(steps: [Step], rule: Str) -> List<Size?> {
   }
 
   owners
+}
+
+// Returns, for each step, the owner of the same kind that it took over from, and gives way to if it
+// expires. A timeline leaves these out, since a report has no use for them.
+internal fn Timeline.fallbacks(self, steps: [Step], rule: Str) -> List<Size?> {
+  proved require @is_of(steps, rule)
+  claim meaning.are_fallbacks(result, steps, rule)
+
+  var fallbacks = List<Size?>(), line_owners = Map<Int, Size>(), file_owner: Size? = none
+  for index, step in steps {
+    invariant every line: Int {
+      line_owners.get(line) == meaning.line_owner(steps, index, line, rule)
+    }
+
+    invariant file_owner == meaning.file_owner(steps, index, rule)
+    invariant fallbacks.size == index
+    invariant every done, earlier in fallbacks { earlier == meaning.fallback(steps, done, rule) }
+
+    fallbacks.push(match step.action {
+      :silence_line(line) if step.covers(rule) => line_owners.put(line, index)
+      :silence_file if step.covers(rule) => replace(edit file_owner, index)
+      :disable => @block_owners[index]
+      else => none
+    })
+  }
+
+  fallbacks
 }
 
 // The narrowest kind of directive wins. The steps have to be the ones that the timeline is of.
