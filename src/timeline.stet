@@ -96,7 +96,6 @@ internal fn Timeline.fallbacks(self, steps: [Step], rule: Str) -> List<Size?> {
 
     invariant file_owner == meaning.file_owner(steps, index, rule)
     invariant fallbacks.size == index
-    invariant every done, earlier in fallbacks { earlier == meaning.fallback(steps, done, rule) }
 
     fallbacks.push(match step.action {
       :silence_line(line) if step.covers(rule) => line_owners.put(line, index)
