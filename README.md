@@ -77,7 +77,7 @@ Among those of one kind, it's the latest.
 | `unused_names` | It disables and isn't unused, but these names in it silenced nothing. |
 | `never_closed` | A `disable` or a `save` is still open at the end of the file. Such a block does silence to the end. |
 
-"Unused" is about the findings that you pass, so pass all of a file's findings in one call.
+"Unused" is about today and the findings that you pass, so pass all of a file's findings in one call.
 Messages and reasons hold a comment's words as they were written, control characters included, so
 escape them as you would a line of the source.
 
@@ -224,22 +224,27 @@ Problems:
 What a cleanup edits:
 - It never edits an ignored directive. Nor does it edit an `enable`, `save` or `restore` that comes
   after a malformed or misspelled directive, or an expired `disable`.
+- It never edits a comment that's kept, for either of the two causes above. Finding a line break in a
+  reason is only tested.
 - It deletes a directive in force that disables just when that directive is responsible for no
-  finding, isn't about a rule that didn't run, and is covered by the list of lines, if there is one.
+  finding, today or on any later day, isn't about a rule that didn't run, isn't a comment that's
+  kept, and is covered by the list of lines, if there is one.
 - It never edits a comment that a list of lines doesn't cover. A list that covers every comment gives
   the same edits as no list.
 
 Editing a file and parsing it again:
 - If you delete any of the comments that are reported as unused, each finding that you passed is
-  shown as before, or silenced by the same comment. You may delete prose and ignored directives too.
-- The same holds if you apply all of a cleanup's edits, with any list of lines or none. A rule that
-  didn't run is then off in the same places, by the same comments. This assumes that a rewritten
-  comment reads as the same verb and date, with just the names that were kept, which is only tested.
+  shown as before, or silenced by the same comment, **on that day.** You may delete prose and ignored
+  directives too.
+- If you apply all of a cleanup's edits, with any list of lines or none, then **on that day and on
+  every later one,** each finding that you passed is shown, or silenced by the same comment, just as
+  it would have been without them. A rule that didn't run is off in the same places, by the same
+  comments. This assumes that a rewritten comment reads as the same verb and date, with just the
+  names that were kept, which is only tested.
 
-**These last two assume that nothing else changes:** not the date, the content lines, or where the
-findings and the remaining comments are. So they don't cover an edit that joins two lines, or what
-happens later. A directive with no date is deleted if one with a date is responsible for all its
-findings, and those are shown once that date has passed.
+**These last two assume that nothing else changes:** not the content lines, or where the findings and
+the remaining comments are. That edits are still safe when they move the text after them is only
+tested.
 
 It's also proved that no index or sum in the package's own code can go out of range.
 
@@ -262,17 +267,21 @@ one for each name, and that a comment that's rewritten begins with the prefix.
   files have comments in any order, several to a line and of several lines, and findings in any
   column. The same tests compare the verdicts and the regions, and really delete the unused
   directives.
-- A rewritten comment's text: just which characters go, and that it reads as the same verb, date and
-  reason with its kept names. Both are checked on random comments.
+- A rewritten comment's text: just which characters go, that it keeps its line breaks, and that it
+  reads as the same verb, date and reason with its kept names. These are checked on random comments.
+  Random sources are also edited as this page says to, so that their lines move, and no finding
+  changes.
 - The rest of a cleanup: that one pass is enough, which names go, that steps 2 and 3 remove all that
   they should, that a `save` stays with a `restore` that has to, and the edits' order and number. On
   the same random files, the edits are compared with a model's, and are really applied, with and
-  without a list of lines.
+  without a list of lines or a prefix. Each file is then checked on every day until its dates have
+  passed.
 
 A report's time grows with the number of rules times the number of directives. test/large.stet has
 500 rules, 100,000 directives and a million findings, and its report takes under 2 seconds and about
-120 MB. A cleanup takes about as long as a report, even with 100,000 nested saves or as many names in
-one comment, as test/odd_cleanups.stet shows. A list of 100,000 lines adds little, even if each
-comment spans as many, as test/listed_lines.stet shows.
+120 MB. A cleanup takes up to about twice as long as a report, even with 100,000 nested saves or as
+many names in one comment, as test/odd_cleanups.stet shows, or as many different dates, as
+test/many_dates.stet shows. A list of 100,000 lines adds little, even if each comment spans as many,
+as test/listed_lines.stet shows.
 Each unknown name is compared with every known one, for a suggestion. With 500 rules, 40,000 of them
 take about 3 seconds, as test/odd_files.stet shows.

@@ -1,4 +1,5 @@
 # Reviews
+The owner has settled all ten cases below. README.md says what holds today.
 
 ## 2027-01-08, at 7d36695
 **No bug found.**

@@ -39,7 +39,7 @@ internal fn owners_from(today: Int, steps: [Step], rule: Str, positions: [Positi
   owners
 }
 
-// Returns, for each step, the first day on which a finding gets to a chain that starts with it.
+// Returns, for each step, the first day on which a finding gets to a chain that it's the head of.
 fn days_for_heads(
   today: Int,
   steps: [Step],
