@@ -33,6 +33,7 @@ internal fn owners_from(today: Int, steps: [Step], rule: Str, positions: [Positi
     invariant every owner in owners { owner < index and due[owner] < steps[owner].lapses }
     invariant every done in 0..index { due[done] >= steps[done].lapses or owners.has(done) }
 
+    // Most steps are never due, and the first test saves reading them.
     if day < end_of_time and day < steps[index].lapses { owners.push(index) }
   }
 
