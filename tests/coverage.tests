@@ -18,14 +18,9 @@ test "a block is covered only by its own comments' lines" {
 }
 
 test "a disable-next-line is also covered by the line that it silences" {
-  comments = [
-    Comment { text: " lint: disable-next-line a", start: at(1, 1) },
-    Comment { text: " just prose", start: at(2, 1) },
-  ]
-
-  scopes = parser().parse(comments, [3, 4], today)
-  expect scopes.cleanup([], lines: [each(1, 3)]) == [Edit { comment: 0, change: :delete }]
-  expect scopes.cleanup([], lines: [2, 4]) == []
+  lines = ["# disable-next-line a", "# just prose", "x", "x"]
+  expect edits(lines, listed: [each(1, 3)], prefix: "") == ["1 deleted"]
+  expect edits(lines, listed: [2, 4], prefix: "") == []
 }
 
 test "a disable-next-line with no content after it is covered only by its own lines" {
@@ -35,10 +30,9 @@ test "a disable-next-line with no content after it is covered only by its own li
 }
 
 test "a comment of several lines is covered by any of them" {
-  text = " lint: disable-file\n a\n -- from the old parser"
-  scopes = parser().parse([Comment { text, start: at(2, 1), last_line: 4 }], [], today)
-  expect scopes.cleanup([], lines: [each(2, 3, 4)]) == [Edit { comment: 0, change: :delete }]
-  expect scopes.cleanup([], lines: [1, 5]) == []
+  lines = ["", "# disable-file\n a\n -- from the old parser"]
+  expect edits(lines, listed: [each(2, 3, 4)]) == ["2 deleted"]
+  expect edits(lines, listed: [1, 5]) == []
 }
 
 test "a comment may span as many lines as there can be" {

@@ -1,5 +1,8 @@
-// Tests write a file as a list of lines. "#" starts a comment, and each word before it is a finding
-// of the rule with that name. The rules are a, b and c, and the group ab holds the first two.
+// Tests write a file as a list of lines. "#" starts a comment, which is given the prefix. Each word
+// of the code is a finding of the rule with that name. The rules are a, b and c, and the group ab
+// holds the first two.
+//
+// A comment may hold "\n", and so take up several lines. A second "#" ends it, and code may follow.
 import suppressions { Comment, Finding, Group, Line, Parser, Position, Report, Scopes }
 import time { Date }
 
@@ -21,18 +24,29 @@ pub fn at(line: Line, column: Int) -> Position { Position { line, column } }
 
 pub data Checked { scopes: Scopes, findings: List<Finding>, report: Report }
 
-pub fn checked(lines: [Str], rules_run: [Text]? = none) -> Checked {
-  var comments = List<Comment>(), findings = List<Finding>(), content = List<Line>()
-  for index, line in lines {
-    (code, comment) = line.cut('#')
-    if not code.is_blank() { content.push(index + 1) }
-    for rule in code.words() { findings.push(Finding { rule, position: at(index + 1, 1) }) }
-    if comment is some(text) {
-      comments.push(Comment { text: " lint:{text}", start: at(index + 1, code.size + 1) })
+pub fn checked(lines: [Str], rules_run: [Text]? = none, prefix: Str = "lint:") -> Checked {
+  lead = if prefix.is_empty() { "" } else { " {prefix}" }
+  var comments = List<Comment>(), findings = List<Finding>(), content = List<Line>(), line: Line = 1
+  for written in lines {
+    var column = 1
+    for index, part in written.split('#').list() {
+      start = at(line, column)
+      if index % 2 == 0 {
+        if not part.is_blank() { content.push(line) }
+        for rule in part.words() { findings.push(Finding { rule, position: start }) }
+      } else {
+        line += part.count("\n")
+        last_line: Line? = if line == start.line { none } else { line }
+        comments.push(Comment { text: "{lead}{part}", start, last_line })
+      }
+
+      column += part.size
     }
+
+    line += 1
   }
 
-  scopes = parser().parse(comments, content, today)
+  scopes = parser(prefix).parse(comments, content, today)
   report = scopes.report(findings, rules_run)
   Checked { scopes, findings, report }
 }
@@ -49,16 +63,21 @@ pub fn silenced(lines: [Str]) -> Text {
 }
 
 // Lists the problems, each after its directive's line.
-pub fn problems(lines: [Str], rules_run: [Text]? = none) -> List<Text> {
-  file = checked(lines, rules_run)
+pub fn problems(lines: [Str], rules_run: [Text]? = none, prefix: Str = "lint:") -> List<Text> {
+  file = checked(lines, rules_run, prefix)
   file.report.problems.map(problem => {
     "{file.scopes.directives[problem.directive].start.line}: {problem.kind}"
   })
 }
 
 // Lists a cleanup's edits, each after its comment's line. A new text is shown in brackets.
-pub fn edits(lines: [Str], rules_run: [Text]? = none, listed: [Line]? = none) -> List<Text> {
-  file = checked(lines)
+pub fn edits(
+  lines: [Str],
+  rules_run: [Text]? = none,
+  listed: [Line]? = none,
+  prefix: Str = "lint:",
+) -> List<Text> {
+  file = checked(lines, prefix: prefix)
   file.scopes.cleanup(file.findings, rules_run, listed).map(entry => {
     directive = file.scopes.directives.first_where(directive => directive.comment == entry.comment)
       else panic("only a directive is edited")

@@ -1,29 +1,18 @@
 // Cleanups of comments that run over several lines, with code before and after them.
 import random
-import suppressions { Comment, Edit, Finding, Line }
-import ./helpers { at, line_breaks, parser, today }
-
-fn rewritten(text: Text) -> List<Edit> { [Edit { comment: 0, change: :rewrite(text) }] }
+import suppressions { Comment, Finding, Line }
+import ./helpers { at, edits, line_breaks, parser, today }
 
 test "a new text doesn't move the code after it onto a disable-line's line" {
-  comment = Comment { text: " lint: disable-line a,\n b ", start: at(1, 1), last_line: 2 }
-  findings = [Finding { rule: "a", position: at(2, 7) }]
-  expect parser().parse([comment], [2], today).cleanup(findings, ["b"])
-    == rewritten(" lint: disable-line a\n  ")
+  expect edits(["# disable-line a,\n b # a"], ["b"]) == ["1 [ lint: disable-line a\n  ]"]
 }
 
 test "a new text keeps the line break before a dropped name" {
-  comment = Comment { text: " lint: disable-next-line a,\n b ", start: at(1, 1), last_line: 2 }
-  findings = [2, 3].map(line => Finding { rule: "a", position: at(line, 7) })
-  expect parser().parse([comment], [2, 3], today).cleanup(findings)
-    == rewritten(" lint: disable-next-line a\n  ")
+  expect edits(["# disable-next-line a,\n b # a", "a"]) == ["1 [ lint: disable-next-line a\n  ]"]
 }
 
 test "a new text keeps the line break after a dropped name" {
-  comment = Comment { text: " lint: disable-file a, b,\r\n c", start: at(1, 1), last_line: 2 }
-  findings = [Finding { rule: "c", position: at(3, 1) }]
-  expect parser().parse([comment], [3], today).cleanup(findings)
-    == rewritten(" lint: disable-file \r\n c")
+  expect edits(["# disable-file a, b,\r\n c", "c"]) == ["1 [ lint: disable-file \r\n c]"]
 }
 
 // A piece of code is a finding of the rule with its name.
