@@ -2,7 +2,7 @@
 // of the code is a finding of the rule with that name. The rules are a, b and c, and the group ab
 // holds the first two.
 //
-// A comment may hold "\n", and so take up several lines. A second "#" ends it, and code may follow.
+// A comment with line breaks takes up several lines. A second "#" ends it, and code may follow.
 import suppressions { Comment, Finding, Group, Line, Parser, Position, Report, Scopes }
 import time { Date }
 
@@ -14,6 +14,8 @@ pub const spaces =
     + "\u{2006}\u{2007}\u{2008}\u{2009}\u{200a}\u{2028}\u{2029}\u{202f}\u{205f}\u{3000}"
 
 pub const line_breaks = "\n\u{b}\u{c}\r\u{85}\u{2028}\u{2029}"
+
+pub fn breaks_in(text: Str) -> List<Char> { text.chars.filter(c => line_breaks.chars.has(c)) }
 
 pub fn parser(prefix: Str = "lint:") -> Parser {
   groups = [Group { name: "ab", rules: ["a", "b"] }, Group { name: "empty", rules: [] }]
@@ -35,7 +37,7 @@ pub fn checked(lines: [Str], rules_run: [Text]? = none, prefix: Str = "lint:") -
         if not part.is_blank() { content.push(line) }
         for rule in part.words() { findings.push(Finding { rule, position: start }) }
       } else {
-        line += part.count("\n")
+        line += breaks_in(part.replace("\r\n", "\n")).size
         last_line: Line? = if line == start.line { none } else { line }
         comments.push(Comment { text: "{lead}{part}", start, last_line })
       }

@@ -21,6 +21,20 @@ test "a stale disable that's kept for its reason keeps its enable" {
   expect edits(["# disable a -- old\n notes", "x", "# enable a"]) == []
 }
 
+test "a comment with a long reason doesn't even lose a name" {
+  lines = ["# disable-file a, b -- old\n notes", "a"]
+  expect edits(lines) == []
+  expect problems(lines) == ["1: silenced nothing for b"]
+}
+
+test "a save with a long reason keeps its restore, but not the stale block between them" {
+  expect edits(["# save -- before the\n table", "# disable a", "", "# restore"]) == ["3 deleted"]
+}
+
+test "an enable with a long reason doesn't keep its stale disable" {
+  expect edits(["# disable a", "", "# enable a -- end of\n the table"]) == ["1 deleted"]
+}
+
 test "of all white space in all gaps, just a line break inside the reason keeps a comment" {
   prefix = each("lint:", "-- lint")
   directive = each("disable-line a", "disable a, b until=2027-06-30", "enable a", "restore")
@@ -49,6 +63,16 @@ test "with an empty prefix, a verb that could be prose is kept" {
 
 test "with an empty prefix, a date or a reason isn't a name" {
   expect edits([each("# disable until=2027-06-30", "# restore -- see above")], prefix: "") == []
+}
+
+test "with an empty prefix, a stale bare disable keeps the enable that ends its block" {
+  lines = ["# disable", "x", "# enable a, b", "# enable a"]
+  expect edits(lines, prefix: "") == ["4 deleted"]
+  expect problems(lines, prefix: "") == [
+    "1: did nothing, and can be removed",
+    "1: is never closed",
+    "4: did nothing, and can be removed",
+  ]
 }
 
 test "another tool's directive goes with a reason, unless it's passed as a separate comment" {

@@ -37,3 +37,37 @@ test "a block that's kept for a later day keeps its closers" {
   lines = ["# save", "# disable a, b", "a # disable-line until=2027-01-08", "# enable", "# restore"]
   expect edits(lines) == ["2 [ lint: disable a]"]
 }
+
+test "a line, a block and the file each stay only if they will have a turn" {
+  (last_day, expected): (Str, List<Text>) =
+    each(("2027-03-01", []), ("2027-01-31", ["2 deleted", "4 deleted"]))
+  lines = [
+    "# disable-file a",
+    "# disable a until={last_day}",
+    "a # disable-line a until=2027-02-01",
+    "# enable a",
+  ]
+
+  expect edits(lines) == expected
+  expect problems(lines) == [1, 2].map(line => "{line}: did nothing, and can be removed")
+}
+
+test "a group stays for a later day, at both ends of its block" {
+  lines = [
+    "# disable ab, c",
+    "a # disable-line a until=2027-02-01",
+    "c # disable-line c",
+    "# enable ab, c",
+  ]
+
+  expect edits(lines) == ["1 [ lint: disable ab]", "4 [ lint: enable ab]"]
+  expect problems(lines) == ["1: did nothing, and can be removed"]
+}
+
+test "later days, the rules that ran and a list of lines all count together" {
+  lines = ["# disable-file a, b, c", "a # disable-line a until=2027-02-01", "x # disable-line b"]
+  expect edits(lines, ["a", "b"], [1]) == ["1 [ lint: disable-file a, c]"]
+  expect edits(lines, ["a", "b"], [3]) == ["3 deleted"]
+  expect problems(lines, ["a", "b"])
+    == ["1: silenced nothing for a, b", "3: did nothing, and can be removed"]
+}

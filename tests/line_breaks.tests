@@ -1,7 +1,7 @@
 // Cleanups of comments that run over several lines, with code before and after them.
 import random
 import suppressions { Comment, Finding, Line }
-import ./helpers { at, edits, line_breaks, parser, today }
+import ./helpers { at, breaks_in, edits, line_breaks, parser, today }
 
 test "a new text doesn't move the code after it onto a disable-line's line" {
   expect edits(["# disable-line a,\n b # a"], ["b"]) == ["1 [ lint: disable-line a\n  ]"]
@@ -15,12 +15,14 @@ test "a new text keeps the line break after a dropped name" {
   expect edits(["# disable-file a, b,\r\n c", "c"]) == ["1 [ lint: disable-file \r\n c]"]
 }
 
+test "a lone CR may end up beside an LF" {
+  expect edits(["# disable-file a,\rb,\nc", "a c"]) == ["1 [ lint: disable-file a,\r\nc]"]
+}
+
 // A piece of code is a finding of the rule with its name.
 type Piece = code(Text) | comment(Text) | line_break
 
 data Scan { comments: List<Comment>, content: List<Line>, findings: List<Finding> }
-
-fn breaks_in(text: Str) -> List<Char> { text.chars.filter(c => line_breaks.chars.has(c)) }
 
 // Positions come from the pieces alone, so an edit moves whatever follows it.
 fn scan(source: [Piece]) -> Scan {
