@@ -1,12 +1,12 @@
 // A cleanup mustn't take far longer than a report, however many dates its findings will outlive.
-// Comparing the two keeps this apart from the speed of the machine.
 import suppressions { Comment, Finding, Parser, Position }
-import time { Date }
+import ./timing { Sample, is_cleaned_in_time, today }
 
 const size = 100_000
 const rule_count = 100
 const max_slowdown = 10
-const today = Date.of(2027, 1, 8) else panic("that's a date")
+
+fn rule_name(index: Int) -> Text { "rule-{index % rule_count}" }
 
 fn dated(verb: Str, days_left: Int) -> Text {
   "lint: {verb} until={today.plus_days(days_left) else panic("that's a date")}"
@@ -17,27 +17,16 @@ fn countdown(verb: Str) -> List<Text> { List.filled_by(size, n => dated(verb, si
 
 // The file has `per_line` comments to a line, and a finding just after each. The directives have no
 // names, so most of them will be responsible for findings of every rule.
-fn is_cleaned_in_time(name: Str, texts: [Text], per_line: Int, edit_count: Int) -> Bool {
-  rules = List<Text>.filled_by(rule_count, n => "rule-{n}")
+fn sample(name: Str, texts: [Text], per_line: Int, edit_count: Int) -> Sample {
   var comments = List<Comment>(), findings = List<Finding>()
   for index, text in texts {
     start = Position { line: index / per_line + 1, column: 2 * index + 1 }
     comments.push(Comment { text, start })
     position = Position { ..start, column: start.column + 1 }
-    findings.push(Finding { rule: rules[index % rule_count], position })
+    findings.push(Finding { rule: rule_name(index), position })
   }
 
-  parser = Parser.new("lint:", rules)
-  started = Clock.monotonic()
-  report = parser.parse(comments, [], today).report(findings)
-  reported = Clock.monotonic()
-  edits = parser.parse(comments, [], today).cleanup(findings)
-  (for_report, for_cleanup) = (reported - started, Clock.monotonic() - reported)
-
-  Console.print(
-    "{name}: {edits.size} edits in {for_cleanup}, {report.problems.size} problems in {for_report}"
-  )
-  edits.size == edit_count and for_cleanup <= for_report * max_slowdown
+  Sample { name, comments, findings, edit_count }
 }
 
 fn main() -> u8 {
@@ -56,8 +45,9 @@ fn main() -> u8 {
     ("blocks that are restored", detours, 1, 0),
   ]
 
+  parser = Parser.new("lint:", List.filled_by(rule_count, rule_name))
   slow = files.count(((name, texts, per_line, edits)) => {
-    not is_cleaned_in_time(name, texts, per_line, edits)
+    not is_cleaned_in_time(parser, sample(name, texts, per_line, edits), max_slowdown)
   })
 
   if slow == 0 { 0 } else { 1 }

@@ -1,7 +1,6 @@
 // A cleanup mustn't take far longer than a report on the same file, however odd the file is.
-// Comparing the two keeps this apart from the speed of the machine.
 import suppressions { Comment, Finding, Group, Parser, Position }
-import time { Date }
+import ./timing { Sample, is_cleaned_in_time }
 
 const rule_count = 100
 const size = 100_000
@@ -10,25 +9,14 @@ const max_slowdown = 30
 fn rule_name(index: Int) -> Text { "rule-{index % rule_count}" }
 
 // The file has a comment on each line, and a finding of rule-0 on the middle one.
-fn is_cleaned_in_time(parser: Parser, name: Str, texts: [Text], edit_count: Int) -> Bool {
+fn sample(name: Str, texts: [Text], edit_count: Int) -> Sample {
   comments = List.filled_by(texts.size, n => Comment {
     text: "lint: {texts[n]}",
     start: Position { line: n + 1, column: 1 },
   })
 
   findings = [Finding { rule: "rule-0", position: Position { line: texts.size / 2, column: 2 } }]
-  today = Date.of(2027, 1, 8) else panic("that's a date")
-
-  started = Clock.monotonic()
-  report = parser.parse(comments, [], today).report(findings)
-  reported = Clock.monotonic()
-  edits = parser.parse(comments, [], today).cleanup(findings)
-  (for_report, for_cleanup) = (reported - started, Clock.monotonic() - reported)
-
-  Console.print(
-    "{name}: {edits.size} edits in {for_cleanup}, {report.problems.size} problems in {for_report}"
-  )
-  edits.size == edit_count and for_cleanup <= for_report * max_slowdown
+  Sample { name, comments, findings, edit_count }
 }
 
 fn nested(inner: List<Text>) -> List<Text> {
@@ -49,7 +37,9 @@ fn main() -> u8 {
     ("wide gaps", block_of("rule-1{", ".repeat(size)}rule-0{" ".repeat(size)}rule-2"), 2),
   ]
 
-  slow =
-    odd_files.count(((name, texts, edits)) => not is_cleaned_in_time(parser, name, texts, edits))
+  slow = odd_files.count(((name, texts, edits)) => {
+    not is_cleaned_in_time(parser, sample(name, texts, edits), max_slowdown)
+  })
+
   if slow == 0 { 0 } else { 1 }
 }
