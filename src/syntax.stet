@@ -73,38 +73,59 @@ pub fn read_comment(comment: Str, prefix: Str, catalog: Catalog) -> Reading? {
 
 // Returns an understood directive's comment with only some of its names, which have to be given in
 // their order. There has to be one at least, or the directive would come to mean every rule.
-internal fn with_only_names(comment: Str, prefix: Str, kept: [Text]) -> Text {
+internal fn with_only_names(comment: Str, prefix: Str, names: [Text]) -> Text {
   (body, trailing_space) = unicode.split_suffix_where(comment, c => c.is_space())
   (_, rest) = cut_word(after_prefix(body, prefix) else panic("a directive has the prefix"))
   up_to_verb = body.trim_suffix(rest)
   (arguments, _) = cut_reason(rest)
-  "{up_to_verb}{keep_names(arguments, kept)}{rest.trim_prefix(arguments)}{trailing_space}"
+  "{up_to_verb}{drop_other_names(arguments, names)}{rest.trim_prefix(arguments)}{trailing_space}"
 }
 
-// A dropped name takes the gap after it, or the gap before it if no kept name comes later. So
-// what's left is still apart from the verb, the date and the reason. Of a gap with a line break it
-// takes only the commas, or the code after the comment would move up, maybe onto a silenced line.
-fn keep_names(arguments: Str, kept: [Text]) -> Text {
-  var text = "", rest = arguments, names_to_come = kept, is_gap_taken = false
-  while not rest.is_empty() {
-    (gap, after_gap) = unicode.split_prefix_where(rest, is_name_separator)
-    (word, after_word) = unicode.split_prefix_where(after_gap, c => not is_name_separator(c))
-    rest = after_word
+// A dropped name takes the gap after it, or the gap before it if no later name stays. So what's
+// left is still apart from the verb, the date and the reason.
+fn drop_other_names(arguments: Str, names: [Text]) -> Text {
+  var text = "", reader = ArgumentReader { rest: arguments }
 
-    is_kept_name = names_to_come.first() is some(name) and name == word
-    if is_kept_name { names_to_come = names_to_come[1..] }
-    stays = is_kept_name or word.is_empty() or word.starts_with(expiry_marker)
-    if not is_gap_taken and (stays or not names_to_come.is_empty()) {
-      text.add(gap)
-    } else if gap.chars.any(is_line_break) {
-      text.add(gap.replace(",", ""))
+  // On the way to a name that stays, each word is paired with the gap after it.
+  for name in names {
+    text.add(reader.next_gap())
+    while reader.next_word() is some(word) and word != name {
+      gap = reader.next_gap()
+      text.add(if is_expiry(word) { "{word}{gap}" } else { left_of_gap(gap) })
     }
 
-    if stays { text.add(word) }
-    is_gap_taken = not stays and not names_to_come.is_empty()
+    text.add(name)
   }
 
-  text
+  // After the last of them, each word is paired with the gap before it.
+  loop {
+    gap = reader.next_gap()
+    word = reader.next_word() else return text + gap
+    text.add(if is_expiry(word) { "{gap}{word}" } else { left_of_gap(gap) })
+  }
+}
+
+fn is_expiry(word: Str) -> Bool { word.starts_with(expiry_marker) }
+
+// Of a gap with a line break, a dropped name takes only the commas. Otherwise the code after the
+// comment would move up, maybe onto a silenced line.
+fn left_of_gap(gap: Str) -> Text {
+  if gap.chars.any(is_line_break) { gap.replace(",", "") } else { "" }
+}
+
+// Reads a directive's names and date as words, with gaps of commas and white space between them.
+type ArgumentReader { rest: Str }
+
+fn ArgumentReader.next_gap(edit self) -> Str {
+  (gap, rest) = unicode.split_prefix_where(@rest, is_name_separator)
+  @rest = rest
+  gap
+}
+
+fn ArgumentReader.next_word(edit self) -> Str? {
+  (word, rest) = unicode.split_prefix_where(@rest, c => not is_name_separator(c))
+  @rest = rest
+  if word.is_empty() { none } else { word }
 }
 
 // Whether a directive has a line break between its "--" and the last word of its reason.
@@ -172,7 +193,7 @@ fn read_arguments(verb: Verb, text: Str) -> Instruction fails Mistake {
 
 // Inside a word, the marker counts only before a date, so that "wait_until=load" is left alone.
 fn mentions_expiry(reason: Str) -> Bool {
-  unicode.words(reason).any(word => word.starts_with(expiry_marker))
+  unicode.words(reason).any(is_expiry)
     or reason.split_text(expiry_marker)[1..].any(starts_with_date)
 }
 
