@@ -31,6 +31,7 @@ pub proof fn removing_unused_changes_no_finding(
   content: [Line],
   today: Date,
   findings: [Finding],
+  rules_run: [Text]?,
   before: Scopes,
   after: Scopes,
   report: Report,
@@ -38,7 +39,7 @@ pub proof fn removing_unused_changes_no_finding(
 ) {
   require identical(before, parser.parse(comments, content, today))
   require identical(after, parser.parse(remaining, content, today))
-  require identical(report, before.report(findings))
+  require identical(report, before.report(findings, rules_run))
   require findings.has(finding) and are_kept_from(remaining, comments, origins)
   require every index, directive in before.directives {
     origins.has(directive.comment)

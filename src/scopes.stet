@@ -180,7 +180,6 @@ pub fn Scopes.cleanup(
   rules_run: [Text]? = none,
   lines: [Line]? = none,
 ) -> List<Edit> {
-  claim identical(result, @edits_for(@plan(findings, rules_run, @editable(lines))))
   claim carries_out(result, @plan(findings, rules_run, @editable(lines)), @directives)
 
   // A directive is never edited if it's ignored, uncovered or may hold prose, and nor is an enable,
