@@ -3,7 +3,7 @@ import time { Date }
 import ./catalog { Catalog, RuleSet }
 import ./syntax { Instruction, Reading, read_comment }
 import ./timeline { Action, Line, Position, Step, end_of_time }
-import ./wording { are_targets_for, is_step_for, silences_next_line }
+import ./specs/directive_meaning { are_targets_for, is_step_for, silences_next_line }
 
 // The text leaves out markers such as "//". Only a comment of several lines needs a last line.
 pub data Comment { text: Text, start: Position, last_line: Line? = none }

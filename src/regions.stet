@@ -1,6 +1,6 @@
 // Lists the stretches of a file in which one rule is switched off.
-import ./meaning { is_in_order, responsible, steps_taken }
 import ./timeline { Position, Step, Timeline }
+import ./specs/step_meaning { is_in_order, responsible, steps_taken }
 
 // A region includes its start and not its end. With no end, it runs to the end of the file.
 // `directive` is the index of the directive that's responsible for all of it.

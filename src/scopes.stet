@@ -3,21 +3,23 @@ import time { Date }
 import unicode
 import ./catalog { Catalog, Group, RuleSet, SetupError, is_valid_setup }
 import ./cleanup { Edit, Plan, change_for, plan_cleanup }
-import ./coverage { covered_by, is_covered }
 import ./directives { Comment, Directive, are_in_order, are_read_from, find_directives, step_for }
-import ./meaning {
-  is_about, is_idle, is_in_order, is_needed_for_blocks, reaches, responsible, responsible_on,
-  state_after,
-}
-import ./plans { carries_out, follows_ignored, is_deleted, is_plan_for, keeps_rule, owner_after }
+import ./later_owners { owners_from }
+import ./listed_lines { covered_by, is_covered }
 import ./problems { Problem, defect_of, is_defect_of }
 import ./regions { Region, are_tidy, assigns, regions_of }
-import ./succession { owners_from }
 import ./syntax { has_break_in_reason }
 import ./timeline { Line, Position, Step, Timeline }
 import ./unclosed { unclosed_steps }
 import ./usage { mark_targets, names_flagged, needed_for_blocks, needed_targets }
-import ./wording { has_shape_of, is_step_for }
+import ./specs/directive_meaning { has_shape_of, is_step_for }
+import ./specs/plan_meaning {
+  carries_out, follows_ignored, is_deleted, is_plan_for, keeps_rule, owner_after,
+}
+import ./specs/step_meaning {
+  is_about, is_idle, is_in_order, is_needed_for_blocks, reaches, responsible, responsible_on,
+  state_after,
+}
 
 // Make one for a tool, and use it on each file.
 pub type Parser { internal readonly prefix: Text, internal readonly catalog: Catalog }

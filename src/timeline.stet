@@ -1,6 +1,6 @@
 // Works out which directive, if any, has one rule switched off at each position of a file.
 import ./catalog { RuleSet }
-import ./meaning
+import ./specs/step_meaning as meaning
 
 pub type Line = Int where it >= 1
 pub type Column = Int where it >= 1

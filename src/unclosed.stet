@@ -1,6 +1,6 @@
 // Finds the blocks and saves that are still open at the end of a file.
-import ./meaning { is_about, state_after }
 import ./timeline { Step }
+import ./specs/step_meaning { is_about, state_after }
 
 // A disable is closed once each of its rules has been enabled again, or a restore has undone it.
 // Another disable doesn't close it.

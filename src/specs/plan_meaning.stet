@@ -1,13 +1,15 @@
 // What a cleanup's plan leaves of a file's steps, in the slow and plain terms that the claims use.
 // None of it is compiled.
 import time { Date }
-import ./cleanup { Edit, Plan }
-import ./directives { Directive }
-import ./dropped_steps { are_alike }
-import ./meaning { depth_after, ends_block, is_about, is_idle, is_paired, responsible_on }
-import ./muted_steps { is_mute, muting_idle_keeps_owner, muting_pair_keeps_owner, only_mutes_idle }
-import ./timeline { Position, Step }
-import ./wording { has_shape_of }
+import ../cleanup { Edit, Plan }
+import ../directives { Directive }
+import ../timeline { Position, Step }
+import ../lemmas/dropped_steps { are_alike }
+import ../lemmas/muted_steps {
+  is_mute, muting_idle_keeps_owner, muting_pair_keeps_owner, only_mutes_idle,
+}
+import ./directive_meaning { has_shape_of }
+import ./step_meaning { depth_after, ends_block, is_about, is_idle, is_paired, responsible_on }
 
 pub spec fn is_plan_for(plan: Plan, steps: [Step]) -> Bool {
   plan.size == steps.size and every index, step in steps { plan[index].size == step.targets.size }

@@ -1,6 +1,6 @@
 // Proves that restoring a saved state brings back exactly what was in force when it was saved.
-import ./meaning { state_after }
-import ./timeline { Step, block_owners }
+import ../timeline { Step, block_owners }
+import ../specs/step_meaning { state_after }
 
 // How many more saves than restores there are from `first` up to `end`.
 spec fn open_saves(steps: [Step], first: Int, end: Int) -> Int {

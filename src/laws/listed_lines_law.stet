@@ -1,12 +1,12 @@
 // Proves the two rules of a list of lines, in terms of the comments that a tool passes in.
 import time { Date }
-import ./cleanup { Edit }
-import ./coverage { is_covered }
-import ./directives { Comment }
-import ./scopes { Finding, Parser, Scopes }
-import ./syntax { read_comment }
-import ./timeline { Line }
-import ./wording { silences_next_line }
+import ../cleanup { Edit }
+import ../directives { Comment }
+import ../listed_lines { is_covered }
+import ../scopes { Finding, Parser, Scopes }
+import ../syntax { read_comment }
+import ../timeline { Line }
+import ../specs/directive_meaning { silences_next_line }
 
 // Whether a line is one of a comment's own, or the one that it silences as a disable-next-line.
 spec fn covers(line: Line, comment: Comment, parser: Parser, content: [Line], today: Date) -> Bool {

@@ -1,11 +1,11 @@
 // Proves that dropping idle steps from a file changes no owner, unless that owner was dropped.
 //
 // `places` has the index that each step of `after` had in `before`.
-import ./meaning {
+import ../timeline { Position, Step }
+import ../specs/step_meaning {
   depth_after, file_owner, is_about, is_idle, is_in_order, line_owner, responsible, state_after,
   steps_taken,
 }
-import ./timeline { Position, Step }
 
 // Whether these are indexes into a list of this size, in order and with no repeats.
 pub spec fn picks_in_order(indexes: [Int], size: Int) -> Bool {

@@ -1,10 +1,10 @@
 // What a directive's words ask for, in the slow and plain terms that the claims use. None of it is
 // compiled, and it shares nothing with the code that turns a directive into a step.
 import time { Date }
-import ./catalog { Catalog, RuleSet }
-import ./directives { Directive }
-import ./meaning { is_about }
-import ./timeline { Action, Line, Step, end_of_time }
+import ../catalog { Catalog, RuleSet }
+import ../directives { Directive }
+import ../timeline { Action, Line, Step, end_of_time }
+import ./step_meaning { is_about }
 
 // Whether a step has the position, the action, the rules and the date that a directive asks for.
 pub spec fn is_step_for(

@@ -1,8 +1,9 @@
-// Works out which directives a cleanup may edit, given a tool's list of lines.
+// Works out which directives a tool's list of lines covers.
 import ./directives { Directive }
 import ./timeline { Line, Step }
 
-// With no list, every directive is covered. coverage_law.stet puts this in terms of the comments.
+// With no list, every directive is covered. listed_lines_law.stet puts this in terms of the
+// comments.
 pub spec fn is_covered(directive: Directive, step: Step, lines: [Line]?) -> Bool {
   listed = lines else return true
   any line in listed {

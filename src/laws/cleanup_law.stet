@@ -3,19 +3,19 @@
 //
 // `origins` has the index that each of the `remaining` comments had before the cleanup.
 import time { Date }
-import ./catalog { Catalog }
-import ./cleanup { Edit, Plan }
-import ./directives { Comment, Directive, are_in_order, are_read_from }
-import ./dropped_steps {
+import ../catalog { Catalog }
+import ../cleanup { Edit, Plan }
+import ../directives { Comment, Directive, are_in_order, are_read_from }
+import ../scopes { Finding, Parser, Scopes }
+import ../syntax { Reading, fits_its_verb, read_comment }
+import ../timeline { Line, Step }
+import ../lemmas/dropped_steps {
   alike_steps_have_same_owner, are_alike, lacks_only_idle, owner_is_kept, picks_in_order,
 }
-import ./meaning { responsible, step_on, steps_on }
-import ./plans { carries_out, is_deleted, is_plan_for, left_by, left_of }
+import ../specs/directive_meaning { is_step_for }
+import ../specs/plan_meaning { carries_out, is_deleted, is_plan_for, left_by, left_of }
+import ../specs/step_meaning { responsible, step_on, steps_on }
 import ./removal_law { are_placed_as, directives_are_kept, places_of }
-import ./scopes { Finding, Parser, Scopes }
-import ./syntax { Reading, fits_its_verb, read_comment }
-import ./timeline { Line, Step }
-import ./wording { is_step_for }
 
 // Whether all of the edits were applied, and nothing else changed.
 spec fn are_edited_from(

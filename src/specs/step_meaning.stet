@@ -1,6 +1,6 @@
 // What a file's steps mean, in the slow and plain terms that the claims use. None of it is
 // compiled.
-import ./timeline { Position, Step }
+import ../timeline { Position, Step }
 
 pub spec fn is_about(step: Step, rule: Str) -> Bool {
   any rules in step.targets { rules.value.has(rule) }

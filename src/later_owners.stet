@@ -4,9 +4,9 @@
 // the first step in them that hasn't expired is responsible. So it's enough to know the first day
 // on which some finding gets as far as each step, and the work doesn't grow with the number of
 // dates.
-import ./heirs { heir, heir_of, heirs_take_over }
-import ./meaning { are_fallbacks, is_in_order, responsible_on }
 import ./timeline { Position, Step, Timeline, end_of_time }
+import ./lemmas/expired_steps { heir, heir_of, heirs_take_over }
+import ./specs/step_meaning { are_fallbacks, is_in_order, responsible_on }
 
 // Returns the steps that own one of the positions on some day from `today` on.
 internal fn owners_from(today: Int, steps: [Step], rule: Str, positions: [Position]) -> List<Size> {

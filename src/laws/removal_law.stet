@@ -3,13 +3,13 @@
 //
 // `origins` has the index that each of the `remaining` comments had before the deletion.
 import time { Date }
-import ./catalog { Catalog }
-import ./directives { Comment, Directive, are_in_order, are_read_from, is_prose }
-import ./dropped_steps { are_alike, lacks_only_idle, owner_is_kept, picks_in_order }
-import ./meaning { is_idle }
-import ./scopes { Finding, Parser, Report, Scopes }
-import ./timeline { Line, Step }
-import ./wording { is_step_for }
+import ../catalog { Catalog }
+import ../directives { Comment, Directive, are_in_order, are_read_from, is_prose }
+import ../scopes { Finding, Parser, Report, Scopes }
+import ../timeline { Line, Step }
+import ../lemmas/dropped_steps { are_alike, lacks_only_idle, owner_is_kept, picks_in_order }
+import ../specs/directive_meaning { is_step_for }
+import ../specs/step_meaning { is_idle }
 
 spec fn are_kept_from(remaining: [Comment], comments: [Comment], origins: [Int]) -> Bool {
   origins.size == remaining.size

@@ -1,8 +1,8 @@
 // Proves that a later day's owner is found by following the steps' fallbacks past the expired ones.
-import ./meaning {
+import ../timeline { Position, Step }
+import ../specs/step_meaning {
   are_fallbacks, file_owner, line_owner, responsible_on, state_after, steps_on, steps_taken,
 }
-import ./timeline { Position, Step }
 
 // The first step that still works on a day, of this one and those that it falls back on.
 pub spec fn heir(steps: [Step], fallbacks: [Size?], index: Int, day: Int) -> Int? {
