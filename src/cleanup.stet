@@ -5,11 +5,14 @@ import ./directives { Directive, has_expired }
 import ./syntax { with_only_names }
 import ./timeline { Step }
 import ./usage { names_flagged, needed_for_blocks }
+import ./lemmas/cleanup_stages {
+  deleting_pair_keeps_outer_saves, deleting_pair_keeps_owners, trimming_closers_keeps_owners,
+  trimming_disables_spares_owners,
+}
 import ./specs/directive_meaning { has_shape_of }
 import ./specs/plan_meaning {
-  are_idle_saves, are_within, deleting_pair_keeps_outer_saves, deleting_pair_keeps_owners,
-  follows_ignored, have_same_owners, is_deleted, is_left_of, is_plan_for, spares_owners,
-  trimming_closers_keeps_owners, trimming_disables_spares_owners, trims_disables,
+  are_idle_saves, are_within, follows_ignored, have_same_owners, is_deleted, is_left_of,
+  is_plan_for, spares_owners, trims_disables,
 }
 
 // `rewrite` has a comment's whole new text, without its markers.

@@ -1,7 +1,7 @@
 // Finds the steps, and the names in them, that did something.
 import ./directives { Directive }
 import ./timeline { Step, block_owners }
-import ./specs/step_meaning { depth_after, ends_block, is_paired }
+import ./specs/step_meaning { ends_block, is_paired }
 
 // Returns, for each step, whether the blocks need each of its targets. They need an enable's if it
 // ends the block of one of its rules, a save's, and a restore's if something was saved. A save and

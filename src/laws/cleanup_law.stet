@@ -10,12 +10,12 @@ import ../scopes { Finding, Parser, Scopes }
 import ../syntax { Reading, fits_its_verb, read_comment }
 import ../timeline { Line, Step }
 import ../lemmas/dropped_steps {
-  alike_steps_have_same_owner, are_alike, lacks_only_idle, owner_is_kept, picks_in_order,
+  alike_steps_have_same_owner, lacks_only_idle, owner_is_kept, picks_in_order,
 }
+import ../lemmas/remaining_directives { are_placed_as, directives_are_kept, places_of }
 import ../specs/directive_meaning { is_step_for }
-import ../specs/plan_meaning { carries_out, is_deleted, is_plan_for, left_by, left_of }
-import ../specs/step_meaning { responsible, step_on, steps_on }
-import ./removal_law { are_placed_as, directives_are_kept, places_of }
+import ../specs/plan_meaning { carries_out, is_deleted, left_by, left_of }
+import ../specs/step_meaning { are_alike, responsible, step_on, steps_on }
 
 // Whether all of the edits were applied, and nothing else changed.
 spec fn are_edited_from(

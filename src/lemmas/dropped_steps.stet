@@ -3,7 +3,7 @@
 // `places` has the index that each step of `after` had in `before`.
 import ../timeline { Position, Step }
 import ../specs/step_meaning {
-  depth_after, file_owner, is_about, is_idle, is_in_order, line_owner, responsible, state_after,
+  are_alike, depth_after, file_owner, is_idle, is_in_order, line_owner, responsible, state_after,
   steps_taken,
 }
 
@@ -12,10 +12,6 @@ pub spec fn picks_in_order(indexes: [Int], size: Int) -> Bool {
   every j, index in indexes {
     0 <= index < size and every i in 0..j { indexes[i] < index }
   }
-}
-
-pub spec fn are_alike(a: Step, b: Step, rule: Str) -> Bool {
-  a.start == b.start and a.action == b.action and is_about(a, rule) == is_about(b, rule)
 }
 
 pub spec fn lacks_only_idle(before: [Step], after: [Step], places: [Int], rule: Str) -> Bool {

@@ -4,7 +4,7 @@ import ../specs/step_meaning {
   are_fallbacks, file_owner, line_owner, responsible_on, state_after, steps_on, steps_taken,
 }
 
-// The first step that still works on a day, of this one and those that it falls back on.
+// A step's heir on a day is the first that still works, of itself and those that it falls back on.
 pub spec fn heir(steps: [Step], fallbacks: [Size?], index: Int, day: Int) -> Int? {
   decreases index
   claim if result is some(found) {

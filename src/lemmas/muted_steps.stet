@@ -2,10 +2,9 @@
 // step keeps its index, but no longer does anything to the rule.
 import ../timeline { Position, Step }
 import ../specs/step_meaning {
-  depth_after, file_owner, is_about, is_idle, line_owner, responsible, responsible_on, state_after,
+  are_alike, depth_after, file_owner, is_about, is_idle, line_owner, responsible_on, state_after,
   steps_on, steps_taken,
 }
-import ./dropped_steps { are_alike }
 
 pub spec fn is_mute(step: Step, rule: Str) -> Bool {
   step.action is :nothing or (step.action is not :save | :restore and not is_about(step, rule))

@@ -4,12 +4,7 @@ import time { Date }
 import ../cleanup { Edit, Plan }
 import ../directives { Directive }
 import ../timeline { Position, Step }
-import ../lemmas/dropped_steps { are_alike }
-import ../lemmas/muted_steps {
-  is_mute, muting_idle_keeps_owner, muting_pair_keeps_owner, only_mutes_idle,
-}
-import ./directive_meaning { has_shape_of }
-import ./step_meaning { depth_after, ends_block, is_about, is_idle, is_paired, responsible_on }
+import ./step_meaning { are_alike, responsible_on }
 
 pub spec fn is_plan_for(plan: Plan, steps: [Step]) -> Bool {
   plan.size == steps.size and every index, step in steps { plan[index].size == step.targets.size }
@@ -136,102 +131,6 @@ pub spec fn spares_owners(plan: Plan, steps: [Step], in_use: Plan, not_run: Set<
   }
 }
 
-pub proof fn trimming_disables_spares_owners(
-  plan: Plan,
-  directives: [Directive],
-  steps: [Step],
-  today: Date,
-  in_use: Plan,
-  not_run: Set<Text>,
-  editable: [Bool],
-) {
-  require trims_disables(plan, directives, steps, in_use, not_run, editable)
-  require every index, step in steps { has_shape_of(step, directives[index], today) }
-  require every index, directive in directives {
-    (editable[index] and directive.disables()) or not plan[index].has(false)
-  }
-
-  claim spares_owners(plan, steps, in_use, not_run)
-
-  prove every rule: Text {
-    every at: Position {
-      every day: Int {
-        owner_after(plan, steps, rule, at, day) == responsible_on(steps, rule, at, day)
-          or (responsible_on(steps, rule, at, day) is some(owner)
-            and not keeps_rule(steps[owner], in_use[owner], rule)
-            and not not_run.has(rule))
-      }
-    }
-  } by {
-    prove only_mutes_idle(steps, left_by(plan, steps, rule), rule)
-    muting_idle_keeps_owner(steps, left_by(plan, steps, rule), rule, at, day)
-  }
-}
-
-// Whether an enable or a restore keeps just the targets that the blocks need.
-spec fn keeps_needed(stays: [Bool], steps: [Step], index: Int, rules: Set<Text>) -> Bool {
-  steps.get(index) is some(step)
-    and step.action is :enable | :restore
-    and stays.size == step.targets.size
-    and every target, its_rules in step.targets {
-      stays[target]
-        == (is_paired(steps, index)
-          or any rule in rules { its_rules.value.has(rule) and ends_block(steps, index, rule) })
-    }
-}
-
-pub proof fn trimming_closers_keeps_owners(
-  before: Plan,
-  after: Plan,
-  steps: [Step],
-  left: [Step],
-  rules: Set<Text>,
-) {
-  require is_plan_for(before, steps) and is_plan_for(after, steps) and are_within(steps, rules)
-  require left.size == steps.size
-  require every index, step in steps { is_left_of(left[index], step, before[index]) }
-  require every index, step in steps {
-    after[index] == before[index]
-      or (identical(left[index], step) and keeps_needed(after[index], left, index, rules))
-  }
-
-  claim have_same_owners(before, after, steps)
-
-  prove every rule: Text {
-    every at: Position {
-      every day: Int {
-        owner_after(after, steps, rule, at, day) == owner_after(before, steps, rule, at, day)
-      }
-    }
-  } by {
-    prove every index in 0..steps.size {
-      spec now = left_of(steps[index], after[index], rule)
-      are_alike(now, left[index], rule) or (is_mute(now, rule) and is_idle(left, index, rule))
-    } by {
-      if after[index] != before[index] {
-        only_idle_closer_is_muted(after[index], left, index, rules, rule)
-      }
-    }
-
-    muting_idle_keeps_owner(left_by(before, steps, rule), left, rule, at, day)
-    muting_idle_keeps_owner(left, left_by(after, steps, rule), rule, at, day)
-  }
-}
-
-proof fn only_idle_closer_is_muted(
-  stays: [Bool],
-  steps: [Step],
-  index: Int,
-  rules: Set<Text>,
-  rule: Str,
-) {
-  require keeps_needed(stays, steps, index, rules)
-  require every its_rules in steps[index].targets { rules.has_all(its_rules.value) }
-
-  spec now = left_of(steps[index], stays, rule)
-  claim are_alike(now, steps[index], rule) or (is_mute(now, rule) and is_idle(steps, index, rule))
-}
-
 // How many saves are waiting for a restore after the first `count` steps, of those that are left.
 pub spec fn depth_left(plan: Plan, steps: [Step], count: Int) -> Int {
   decreases count
@@ -248,7 +147,7 @@ pub spec fn depth_left(plan: Plan, steps: [Step], count: Int) -> Int {
 }
 
 // Whether a save is left, and up to `end` it's still open, with no disable or enable left after it.
-spec fn is_idle_save(save: Int, plan: Plan, steps: [Step], end: Int) -> Bool {
+pub spec fn is_idle_save(save: Int, plan: Plan, steps: [Step], end: Int) -> Bool {
   is_plan_for(plan, steps)
     and 0 <= save < end <= steps.size
     and steps[save].action is :save
@@ -267,73 +166,5 @@ pub spec fn are_idle_saves(saves: [Size], plan: Plan, steps: [Step], end: Int) -
     is_idle_save(save, plan, steps, end)
       and (every outer in 0..depth { saves[outer] < save })
       and depth_left(plan, steps, end) == depth_left(plan, steps, save) + saves.size - depth
-  }
-}
-
-// Whether just an idle save and its own restore were deleted.
-spec fn deletes_pair(before: Plan, after: Plan, steps: [Step], save: Int, restore: Int) -> Bool {
-  is_idle_save(save, before, steps, restore)
-    and is_plan_for(after, steps)
-    and restore < steps.size
-    and steps[restore].action is :restore
-    and depth_left(before, steps, restore) == depth_left(before, steps, save) + 1
-    and every index in 0..steps.size {
-      if index == save or index == restore {
-        is_deleted(after[index]) and not is_deleted(before[index])
-      } else {
-        identical(after[index], before[index])
-      }
-    }
-}
-
-pub proof fn deleting_pair_keeps_outer_saves(
-  before: Plan,
-  after: Plan,
-  steps: [Step],
-  outer: [Size],
-  save: Size,
-  restore: Int,
-) {
-  require deletes_pair(before, after, steps, save, restore)
-  require are_idle_saves(outer + [save], before, steps, restore)
-  claim are_idle_saves(outer, after, steps, restore + 1)
-
-  // Only the steps inside the pair get shallower, and each is still deeper than the outer saves.
-  prove every count in 0..=restore + 1 {
-    depth_left(after, steps, count)
-      == depth_left(before, steps, count) - if save < count <= restore { 1 } else { 0 }
-  }
-}
-
-pub proof fn deleting_pair_keeps_owners(
-  before: Plan,
-  after: Plan,
-  steps: [Step],
-  save: Int,
-  restore: Int,
-) {
-  require deletes_pair(before, after, steps, save, restore)
-  claim have_same_owners(before, after, steps)
-
-  prove every rule: Text {
-    every at: Position {
-      every day: Int {
-        owner_after(after, steps, rule, at, day) == owner_after(before, steps, rule, at, day)
-      }
-    }
-  } by {
-    prove every count in save..=restore {
-      depth_left(before, steps, count) == depth_after(left_by(before, steps, rule), count)
-    }
-
-    muting_pair_keeps_owner(
-      left_by(before, steps, rule),
-      left_by(after, steps, rule),
-      save,
-      restore,
-      rule,
-      at,
-      day,
-    )
   }
 }

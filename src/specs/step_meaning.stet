@@ -6,6 +6,10 @@ pub spec fn is_about(step: Step, rule: Str) -> Bool {
   any rules in step.targets { rules.value.has(rule) }
 }
 
+pub spec fn are_alike(a: Step, b: Step, rule: Str) -> Bool {
+  a.start == b.start and a.action == b.action and is_about(a, rule) == is_about(b, rule)
+}
+
 // For one rule, the disable that's in force, and those that each open save will bring back.
 pub spec data State { owner: Int?, saved: List<Int?> }
 
