@@ -10,8 +10,8 @@ pub module
 must only panic explicitly
 
 import ./src/catalog
-import ./src/cleanup
 import ./src/directives
+import ./src/findings
 import ./src/problems
 import ./src/regions
 import ./src/scopes
@@ -28,7 +28,7 @@ pub type Line = timeline.Line
 pub type Column = timeline.Column
 pub type Position = timeline.Position
 pub type Comment = directives.Comment
-pub type Finding = scopes.Finding
+pub type Finding = findings.Finding
 
 // What the comments say
 pub type Scopes = scopes.Scopes
@@ -47,5 +47,5 @@ pub type Problem = problems.Problem
 pub type ProblemKind = problems.ProblemKind
 
 // What a cleanup asks a tool to do
-pub type Edit = cleanup.Edit
-pub type Change = cleanup.Change
+pub type Edit = scopes.Edit
+pub type Change = scopes.Change

@@ -1,19 +1,5 @@
 // Decides what a cleanup leaves of each directive, and turns that into edits to the comments.
-import time { Date }
-import ./catalog { RuleSet }
-import ./directives { Directive, has_expired }
-import ./syntax { with_only_names }
-import ./timeline { Step }
-import ./usage { names_flagged, needed_for_blocks }
-import ./lemmas/cleanup_stages {
-  deleting_pair_keeps_outer_saves, deleting_pair_keeps_owners, trimming_closers_keeps_owners,
-  trimming_disables_spares_owners,
-}
-import ./specs/directive_meaning { has_shape_of }
-import ./specs/plan_meaning {
-  are_idle_saves, are_within, follows_ignored, have_same_owners, is_deleted, is_left_of,
-  is_plan_for, spares_owners, trims_disables,
-}
+part of scopes
 
 // `rewrite` has a comment's whole new text, without its markers.
 pub type Change = delete | rewrite(Text)
@@ -25,10 +11,196 @@ pub data Edit { comment: Size, change: Change }
 // name, or just one if it has no names, and goes when they all do. An ignored one has none to lose.
 pub type Plan = List<List<Bool>>
 
+// Returns the edits that remove a file's stale directives and names, in the order of the
+// directives. Pass all of the file's findings, and `rules_run` as for a report. Unlike a report, it
+// counts a directive as needed if it will be responsible for a finding once others have expired.
+//
+// If you give `lines`, in any order, a comment is edited only if it has one of them, or is a
+// disable-next-line that silences one.
+//
+// Apply the edits all together, since one alone may silence more or less. Leave a line break in
+// place of a deleted comment of several lines.
+pub fn Scopes.cleanup(
+  self,
+  findings: [Finding],
+  rules_run: [Text]? = none,
+  lines: [Line]? = none,
+) -> List<Edit> {
+  claim carries_out(result, @plan(findings, rules_run, @editable(lines)), @directives)
+
+  // A directive is never edited if it's ignored, uncovered or may hold prose, and nor is an enable,
+  // a save or a restore that follows an ignored one that may need it.
+  claim every entry in result {
+    any index, directive in @directives {
+      directive.comment == entry.comment
+        and directive.is_in_force(@today)
+        and is_covered(directive, @steps[index], lines)
+        and not @may_hold_prose(index)
+        and (directive.disables() or not follows_ignored(@directives, index, @today))
+    }
+  }
+
+  @edits_for(@plan(findings, rules_run, @editable(lines)))
+}
+
+internal fn Scopes.editable(self, lines: [Line]?) -> List<Bool> {
+  claim result.size == @directives.size
+  claim every index, directive in @directives {
+    result[index] == (is_covered(directive, @steps[index], lines) and not @may_hold_prose(index))
+  }
+
+  covered = covered_by(lines, @directives, @steps)
+  List.filled_by(covered.size, index => covered[index] and not @may_hold_prose(index))
+}
+
+// A cleanup keeps such a comment, since nobody can tell a long reason from a copyright notice, or
+// a "save" with no prefix from an ordinary comment.
+internal fn Scopes.may_hold_prose(self, index: Size) -> Bool {
+  proved require index < @directives.size
+
+  has_break_in_reason(@texts[index], @prefix)
+    or (@prefix.is_empty() and @directives[index].is_plain_word())
+}
+
+internal fn Scopes.plan(self, findings: [Finding], rules_run: [Text]?, editable: [Bool]) -> Plan {
+  proved require editable.size == @directives.size
+  claim is_plan_for(result, @steps)
+  claim every index, stays in result { editable[index] or not stays.has(false) }
+
+  // cleanup_law.stet carries this over to the file that's parsed again.
+  claim every finding: Finding {
+    if findings.has(finding) or @didnt_run(finding.rule, rules_run) {
+      every day: Int {
+        if @today.day_number() <= day {
+          owner_after(result, @steps, finding.rule, finding.position, day)
+            == @blame_on(finding, day)
+        }
+      }
+    }
+  }
+
+  claim every index, directive in @directives {
+    if directive.disables() and directive.is_in_force(@today) and editable[index] {
+      is_deleted(result[index])
+        != (@awaits_a_run(index, rules_run)
+          or any finding in findings { @will_blame(finding, index) })
+    }
+  }
+
+  claim every index, directive in @directives {
+    if follows_ignored(@directives, index, @today) and not directive.disables() {
+      not result[index].has(false)
+    }
+  }
+
+  in_use = @targets_in_use(findings)
+  not_run = @rules_not_run(rules_run)
+  plan = plan_cleanup(@directives, @steps, @today, @rules.value, in_use, not_run, editable)
+
+  // Whoever is responsible for a finding on a later day has its rule in a target that's in use.
+  prove every finding in findings {
+    every day: Int {
+      if @today.day_number() <= day and @blame_on(finding, day) is some(owner) {
+        keeps_rule(@steps[owner], in_use[owner], finding.rule)
+      }
+    }
+  }
+
+  prove every index, directive in @directives {
+    if directive.disables() and directive.is_in_force(@today) and editable[index] {
+      is_deleted(plan[index])
+        != (@awaits_a_run(index, rules_run)
+          or any finding in findings { @will_blame(finding, index) })
+    }
+  } by {
+    is_deleted_unless_needed(self, index, plan[index], findings, rules_run)
+  }
+
+  plan
+}
+
+proof fn is_deleted_unless_needed(
+  scopes: Scopes,
+  index: Int,
+  stays: [Bool],
+  findings: [Finding],
+  rules_run: [Text]?,
+) {
+  require scopes.steps.get(index) is some(step)
+    and step.action is not :enable | :save | :restore
+    and stays.size == step.targets.size
+    and not stays.is_empty()
+    and every target, rules in step.targets {
+      stays[target] == any rule in rules.value {
+        scopes.will_silence(index, rule, findings) or scopes.didnt_run(rule, rules_run)
+      }
+    }
+
+  claim is_deleted(stays)
+    != (scopes.awaits_a_run(index, rules_run)
+      or any finding in findings { scopes.will_blame(finding, index) })
+
+  prove stays.has(true) == any rule in scopes.rules.value {
+    is_about(scopes.steps[index], rule)
+      and (scopes.will_silence(index, rule, findings) or scopes.didnt_run(rule, rules_run))
+  }
+}
+
+// Returns, for each step, which targets have a finding that it's responsible for, today or later.
+// Listing the findings' rules instead could take memory for every rule at every step.
+fn Scopes.targets_in_use(self, findings: [Finding]) -> Plan {
+  claim is_plan_for(result, @steps)
+  claim every index, step in @steps {
+    every target, rules in step.targets {
+      result[index][target] == any rule in rules.value { @will_silence(index, rule, findings) }
+    }
+  }
+
+  var in_use = @steps.map(step => List.filled(step.targets.size, false))
+  by_rule = indexes_by_rule(findings)
+  for rule, indexes in by_rule {
+    invariant is_plan_for(in_use, @steps)
+    invariant every index, step in @steps {
+      every target, rules in step.targets {
+        in_use[index][target] == any done in rules.value {
+          not _rest.has(done) and @will_silence(index, done, findings)
+        }
+      }
+    }
+
+    if not @rules.value.has(rule) { continue }
+    positions = indexes.map(index => findings[index].position)
+    owners = owners_from(@today.day_number(), @steps, rule, positions)
+    prove every owner in owners { @will_silence(owner, rule, findings) }
+    prove every finding in findings {
+      if finding.rule == rule { positions.has(finding.position) }
+    }
+
+    prove every index in 0..@steps.size {
+      owners.has(index) == @will_silence(index, rule, findings)
+    }
+
+    spec before = in_use
+    for count, owner in owners {
+      invariant is_plan_for(in_use, @steps)
+      invariant every index, step in @steps {
+        every target, rules in step.targets {
+          in_use[index][target]
+            == (before[index][target] or (rules.value.has(rule) and owners[..count].has(index)))
+        }
+      }
+
+      mark_targets(edit in_use[owner], @steps[owner], rule)
+    }
+  }
+
+  in_use
+}
+
 // `in_use` says, for each step, which targets have a finding that it's responsible for, today or on
 // a later day. A step that isn't `editable` keeps all its targets, and the others are judged with
 // it still in place.
-internal fn plan_cleanup(
+fn plan_cleanup(
   directives: [Directive],
   steps: [Step],
   today: Date,
@@ -186,8 +358,21 @@ fn step_left(step: Step, stays: [Bool]) -> Step {
   Step { start: step.start, action, targets, lapses: step.lapses }
 }
 
+internal fn Scopes.edits_for(self, plan: Plan) -> List<Edit> {
+  proved require plan.size == @directives.size
+  claim carries_out(result, plan, @directives)
+
+  var edits = List<Edit>()
+  for index, directive in @directives {
+    change = change_for(directive, plan[index], @texts[index], @prefix) else continue
+    edits.push(Edit { comment: directive.comment, change })
+  }
+
+  edits
+}
+
 // Returns none if the directive's comment stays as it is.
-internal fn change_for(directive: Directive, stays: [Bool], text: Str, prefix: Str) -> Change? {
+fn change_for(directive: Directive, stays: [Bool], text: Str, prefix: Str) -> Change? {
   claim (result is not none) == stays.has(false)
   claim (result is some(:delete)) == is_deleted(stays)
 

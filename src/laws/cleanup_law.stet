@@ -4,9 +4,9 @@
 // `origins` has the index that each of the `remaining` comments had before the cleanup.
 import time { Date }
 import ../catalog { Catalog }
-import ../cleanup { Edit, Plan }
 import ../directives { Comment, Directive, are_in_order, are_read_from }
-import ../scopes { Finding, Parser, Scopes }
+import ../findings { Finding }
+import ../scopes { Edit, Parser, Plan, Scopes }
 import ../syntax { Reading, fits_its_verb, read_comment }
 import ../timeline { Line, Step }
 import ../lemmas/dropped_steps {

@@ -1,9 +1,9 @@
 // Proves the two rules of a list of lines, in terms of the comments that a tool passes in.
 import time { Date }
-import ../cleanup { Edit }
 import ../directives { Comment }
+import ../findings { Finding }
 import ../listed_lines { is_covered }
-import ../scopes { Finding, Parser, Scopes }
+import ../scopes { Edit, Parser, Scopes }
 import ../syntax { read_comment }
 import ../timeline { Line }
 import ../specs/directive_meaning { silences_next_line }

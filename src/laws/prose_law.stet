@@ -1,9 +1,9 @@
 // Proves that a cleanup never edits a comment that may hold prose, in terms of the comments that a
 // tool passes in.
 import time { Date }
-import ../cleanup { Edit }
 import ../directives { Comment }
-import ../scopes { Finding, Parser, Scopes }
+import ../findings { Finding }
+import ../scopes { Edit, Parser, Scopes }
 import ../syntax { has_break_in_reason, read_comment }
 import ../timeline { Line }
 

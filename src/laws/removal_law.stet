@@ -5,7 +5,8 @@
 import time { Date }
 import ../catalog { Catalog }
 import ../directives { Comment, Directive }
-import ../scopes { Finding, Parser, Report, Scopes }
+import ../findings { Finding }
+import ../scopes { Parser, Report, Scopes }
 import ../timeline { Line, Step }
 import ../lemmas/dropped_steps { owner_is_kept, picks_in_order }
 import ../lemmas/remaining_directives { directives_are_kept, places_of }

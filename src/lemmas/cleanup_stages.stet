@@ -1,7 +1,7 @@
 // Proves that each of a cleanup's three stages leaves the same steps responsible for the findings.
 import time { Date }
-import ../cleanup { Plan }
 import ../directives { Directive }
+import ../scopes { Plan }
 import ../timeline { Position, Step }
 import ../specs/directive_meaning { has_shape_of }
 import ../specs/plan_meaning {

@@ -1,8 +1,8 @@
 // What a cleanup's plan leaves of a file's steps, in the slow and plain terms that the claims use.
 // None of it is compiled.
 import time { Date }
-import ../cleanup { Edit, Plan }
 import ../directives { Directive }
+import ../scopes { Edit, Plan }
 import ../timeline { Position, Step }
 import ./step_meaning { are_alike, responsible_on }
 
