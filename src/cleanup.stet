@@ -93,15 +93,14 @@ internal fn Scopes.plan(self, findings: [Finding], rules_run: [Text]?, editable:
     }
   }
 
-  in_use = @targets_in_use(findings)
-  not_run = @rules_not_run(rules_run)
-  plan = plan_cleanup(@directives, @steps, @today, @rules.value, in_use, not_run, editable)
+  needs = Needs.from_today_on(self, findings, rules_run)
+  plan = plan_cleanup(@directives, @steps, @today, @rules.value, needs, editable)
 
   // Whoever is responsible for a finding on a later day has its rule in a target that's in use.
   prove every finding in findings {
     every day: Int {
       if @today.day_number() <= day and @blame_on(finding, day) is some(owner) {
-        keeps_rule(@steps[owner], in_use[owner], finding.rule)
+        needs.by_findings[owner].has_rule(@steps[owner], finding.rule)
       }
     }
   }
@@ -146,76 +145,22 @@ proof fn is_deleted_unless_needed(
   }
 }
 
-// Returns, for each step, which targets have a finding that it's responsible for, today or later.
-// Listing the findings' rules instead could take memory for every rule at every step.
-fn Scopes.targets_in_use(self, findings: [Finding]) -> Plan {
-  claim is_plan_for(result, @steps)
-  claim every index, step in @steps {
-    every target, rules in step.targets {
-      result[index][target] == any rule in rules.value { @will_silence(index, rule, findings) }
-    }
-  }
-
-  var in_use = @steps.map(step => List.filled(step.targets.size, false))
-  by_rule = indexes_by_rule(findings)
-  for rule, indexes in by_rule {
-    invariant is_plan_for(in_use, @steps)
-    invariant every index, step in @steps {
-      every target, rules in step.targets {
-        in_use[index][target] == any done in rules.value {
-          not _rest.has(done) and @will_silence(index, done, findings)
-        }
-      }
-    }
-
-    if not @rules.value.has(rule) { continue }
-    positions = indexes.map(index => findings[index].position)
-    owners = owners_from(@today.day_number(), @steps, rule, positions)
-    prove every owner in owners { @will_silence(owner, rule, findings) }
-    prove every finding in findings {
-      if finding.rule == rule { positions.has(finding.position) }
-    }
-
-    prove every index in 0..@steps.size {
-      owners.has(index) == @will_silence(index, rule, findings)
-    }
-
-    spec before = in_use
-    for count, owner in owners {
-      invariant is_plan_for(in_use, @steps)
-      invariant every index, step in @steps {
-        every target, rules in step.targets {
-          in_use[index][target]
-            == (before[index][target] or (rules.value.has(rule) and owners[..count].has(index)))
-        }
-      }
-
-      mark_targets(edit in_use[owner], @steps[owner], rule)
-    }
-  }
-
-  in_use
-}
-
-// `in_use` says, for each step, which targets have a finding that it's responsible for, today or on
-// a later day. A step that isn't `editable` keeps all its targets, and the others are judged with
-// it still in place.
+// A step that isn't `editable` keeps all its targets, and the others are judged with it in place.
 fn plan_cleanup(
   directives: [Directive],
   steps: [Step],
   today: Date,
   rules: Set<Text>,
-  in_use: Plan,
-  not_run: Set<Text>,
+  needs: Needs,
   editable: [Bool],
 ) -> Plan {
-  proved require directives.size == steps.size and is_plan_for(in_use, steps)
+  proved require directives.size == steps.size and are_needs_of(needs.by_findings, steps)
   proved require editable.size == steps.size
   proved require every index, step in steps { has_shape_of(step, directives[index], today) }
   proved require are_within(steps, rules)
   claim is_plan_for(result, steps)
-  claim trims_disables(result, directives, steps, in_use, not_run, editable)
-  claim spares_owners(result, steps, in_use, not_run)
+  claim trims_disables(result, directives, steps, needs, editable)
+  claim spares_owners(result, steps, needs)
   claim every index, stays in result { editable[index] or not stays.has(false) }
   claim every index, directive in directives {
     if follows_ignored(directives, index, today) and not directive.disables() {
@@ -224,8 +169,8 @@ fn plan_cleanup(
   }
 
   end = directives.find_where(directive => may_need_closers(directive, today)) else steps.size
-  var plan = trim_disables(directives, steps, in_use, not_run, editable)
-  proof trimming_disables_spares_owners(plan, directives, steps, today, in_use, not_run, editable)
+  var plan = trim_disables(directives, steps, needs, editable)
+  proof trimming_disables_spares_owners(plan, directives, steps, today, needs, editable)
   trim_closers(edit plan, steps, rules, editable, end)
   delete_idle_pairs(edit plan, steps, editable, end)
   plan
@@ -241,26 +186,18 @@ fn may_need_closers(directive: Directive, today: Date) -> Bool {
 
 // Leaves an editable directive that disables with the targets that it needs, and any other with all
 // it has.
-fn trim_disables(
-  directives: [Directive],
-  steps: [Step],
-  in_use: Plan,
-  not_run: Set<Text>,
-  editable: [Bool],
-) -> Plan {
-  proved require directives.size == steps.size and is_plan_for(in_use, steps)
+fn trim_disables(directives: [Directive], steps: [Step], needs: Needs, editable: [Bool]) -> Plan {
+  proved require directives.size == steps.size and are_needs_of(needs.by_findings, steps)
   proved require editable.size == steps.size
   claim is_plan_for(result, steps)
-  claim trims_disables(result, directives, steps, in_use, not_run, editable)
+  claim trims_disables(result, directives, steps, needs, editable)
   claim every index, directive in directives {
     (editable[index] and directive.disables()) or not result[index].has(false)
   }
 
   List.filled_by(steps.size, index => {
     if editable[index] and directives[index].disables() {
-      List.filled_by(steps[index].targets.size, target => {
-        in_use[index][target] or steps[index].targets[target].value.has_any(not_run)
-      })
+      flags_of(needs.of(steps, index), steps[index])
     } else {
       List.filled(steps[index].targets.size, true)
     }
@@ -284,12 +221,20 @@ fn trim_closers(edit plan: Plan, steps: [Step], rules: Set<Text>, editable: [Boo
   claim have_same_owners(old plan, plan, steps)
 
   left = steps_left(steps, plan)
-  needed = needed_for_blocks(left, rules)
+  needed = needs_of_blocks(left, rules)
   for index in 0..end {
-    if editable[index] and steps[index].action is :enable | :restore { plan[index] = needed[index] }
+    if editable[index] and steps[index].action is :enable | :restore {
+      plan[index] = flags_of(needed[index], steps[index])
+    }
   }
 
   proof trimming_closers_keeps_owners(old plan, plan, steps, left, rules)
+}
+
+fn flags_of(need: Need, step: Step) -> List<Bool> {
+  proved require need.is_of(step)
+
+  List.filled_by(step.targets.size, target => need.has(target))
 }
 
 // Deletes each save and its restore, among the steps before `end`, if both are editable and no
@@ -378,5 +323,5 @@ fn change_for(directive: Directive, stays: [Bool], text: Str, prefix: Str) -> Ch
 
   if not stays.has(false) { return none }
   if not stays.has(true) { return :delete }
-  :rewrite(with_only_names(text, prefix, names_flagged(directive, stays, true)))
+  :rewrite(with_only_names(text, prefix, Need.partly_needed(stays).needed_names(directive)))
 }

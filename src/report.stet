@@ -101,9 +101,8 @@ fn Scopes.problems(
     }
   }
 
-  for_blocks = needed_for_blocks(@steps, @rules.value)
-  silenced_rules = rules_by_owner(findings, owners, @steps.size)
-  not_run = @rules_not_run(rules_run)
+  needs = Needs.today(self, findings, owners, rules_run)
+  block_needs = needs_of_blocks(@steps, @rules.value)
   unclosed = unclosed_steps(@steps)
   var problems = List<Problem>()
   for index, directive in @directives {
@@ -130,17 +129,19 @@ fn Scopes.problems(
     if defect_of(directive, @today) is some(kind) {
       problems.push(Problem { directive: index, kind })
     } else if directive.disables() {
-      needed = needed_targets(@steps[index], silenced_rules[index], not_run)
-      prove needed.has(true)
+      need = needs.of(@steps, index)
+      prove (need is not :unneeded)
         == (@awaits_a_run(index, rules_run) or any finding in findings { @blame(finding) == index })
       prove every rule: Text { is_idle(@steps, index, rule) }
-      if not needed.has(true) {
-        problems.push(Problem { directive: index, kind: :unused })
-      } else if needed.has(false) {
-        names = names_flagged(directive, needed, false)
-        problems.push(Problem { directive: index, kind: :unused_names(names) })
+      match need {
+        :unneeded => problems.push(Problem { directive: index, kind: :unused })
+        :partly_needed(_) => {
+          names = need.unneeded_names(directive)
+          problems.push(Problem { directive: index, kind: :unused_names(names) })
+        }
+        :needed => {}
       }
-    } else if not for_blocks[index].has(true) {
+    } else if block_needs[index] is :unneeded {
       prove not is_needed_for_blocks(@steps, index, @rules.value)
       prove @is_needless(index, findings)
       problems.push(Problem { directive: index, kind: :unused })
@@ -179,30 +180,4 @@ fn Scopes.owners_of(self, findings: [Finding]) -> List<Size?> {
   }
 
   owners
-}
-
-// Returns, for each step, the rules of the findings that it's responsible for.
-fn rules_by_owner(findings: [Finding], owners: [Size?], step_count: Size) -> List<Set<Text>> {
-  proved require owners.size == findings.size
-  proved require every owner in owners {
-    if owner is some(index) { index < step_count }
-  }
-
-  claim result.size == step_count
-  claim every index, finding in findings {
-    if owners[index] is some(owner) { result[owner].has(finding.rule) }
-  }
-
-  claim every owner, rules in result {
-    every rule in rules {
-      any index, finding in findings { owners[index] == owner and finding.rule == rule }
-    }
-  }
-
-  var rules = List.filled(step_count, Set<Text>())
-  for index, finding in findings {
-    if owners[index] is some(owner) { rules[owner].add(finding.rule) }
-  }
-
-  rules
 }

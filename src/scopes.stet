@@ -5,19 +5,20 @@ part parser, report, cleanup, specs/scopes_meaning
 
 import time { Date }
 import unicode
+import ./block_needs { needs_of_blocks }
 import ./catalog { Catalog, Group, RuleSet, SetupError, is_valid_setup }
 import ./directives {
   Comment, Directive, are_in_order, are_read_from, find_directives, has_expired, step_for,
 }
 import ./findings { Finding, indexes_by_rule }
-import ./later_owners { owners_from }
 import ./listed_lines { covered_by, is_covered }
+import ./need { Need, are_needs_of }
+import ./needs { Needs }
 import ./problems { Problem, defect_of, is_defect_of }
 import ./regions { Region, are_tidy, assigns, regions_of }
 import ./syntax { has_break_in_reason, with_only_names }
 import ./timeline { Line, Step, Timeline }
 import ./unclosed { unclosed_steps }
-import ./usage { mark_targets, names_flagged, needed_for_blocks, needed_targets }
 import ./lemmas/cleanup_stages {
   deleting_pair_keeps_outer_saves, deleting_pair_keeps_owners, trimming_closers_keeps_owners,
   trimming_disables_spares_owners,
@@ -25,7 +26,7 @@ import ./lemmas/cleanup_stages {
 import ./specs/directive_meaning { has_shape_of, is_step_for }
 import ./specs/plan_meaning {
   are_idle_saves, are_within, carries_out, follows_ignored, have_same_owners, is_deleted,
-  is_left_of, is_plan_for, keeps_rule, owner_after, spares_owners, trims_disables,
+  is_left_of, is_plan_for, owner_after, spares_owners, trims_disables,
 }
 import ./specs/step_meaning {
   is_about, is_idle, is_in_order, is_needed_for_blocks, reaches, responsible, responsible_on,
@@ -38,8 +39,8 @@ pub type Scopes {
   internal readonly steps: List<Step>,
   texts: List<Text>,  // Each directive's comment as it was written, for a cleanup to rewrite.
   prefix: Text,
-  rules: RuleSet,
-  today: Date,
+  internal readonly rules: RuleSet,
+  internal readonly today: Date,
 }
   claim @steps.size == @directives.size and is_in_order(@steps)
   claim @texts.size == @directives.size
@@ -66,10 +67,4 @@ pub fn Scopes.regions(self, rule: Str) -> List<Region>? {
   }
 
   if @rules.value.has(rule) { regions_of(@steps, rule) } else { none }
-}
-
-fn Scopes.rules_not_run(self, rules_run: [Text]?) -> Set<Text> {
-  claim every rule: Text { result.has(rule) == @didnt_run(rule, rules_run) }
-
-  if rules_run is some(listed) { @rules.value.difference(Set.of(listed)) } else { Set() }
 }

@@ -1,12 +1,13 @@
 // Proves that each of a cleanup's three stages leaves the same steps responsible for the findings.
 import time { Date }
 import ../directives { Directive }
+import ../needs { Needs }
 import ../scopes { Plan }
 import ../timeline { Position, Step }
 import ../specs/directive_meaning { has_shape_of }
 import ../specs/plan_meaning {
   are_idle_saves, are_within, depth_left, have_same_owners, is_deleted, is_idle_save, is_left_of,
-  is_plan_for, keeps_rule, left_by, left_of, owner_after, spares_owners, trims_disables,
+  is_plan_for, left_by, left_of, owner_after, spares_owners, trims_disables,
 }
 import ../specs/step_meaning {
   are_alike, depth_after, ends_block, is_idle, is_paired, responsible_on,
@@ -18,25 +19,24 @@ pub proof fn trimming_disables_spares_owners(
   directives: [Directive],
   steps: [Step],
   today: Date,
-  in_use: Plan,
-  not_run: Set<Text>,
+  needs: Needs,
   editable: [Bool],
 ) {
-  require trims_disables(plan, directives, steps, in_use, not_run, editable)
+  require trims_disables(plan, directives, steps, needs, editable)
   require every index, step in steps { has_shape_of(step, directives[index], today) }
   require every index, directive in directives {
     (editable[index] and directive.disables()) or not plan[index].has(false)
   }
 
-  claim spares_owners(plan, steps, in_use, not_run)
+  claim spares_owners(plan, steps, needs)
 
   prove every rule: Text {
     every at: Position {
       every day: Int {
         owner_after(plan, steps, rule, at, day) == responsible_on(steps, rule, at, day)
           or (responsible_on(steps, rule, at, day) is some(owner)
-            and not keeps_rule(steps[owner], in_use[owner], rule)
-            and not not_run.has(rule))
+            and not needs.by_findings[owner].has_rule(steps[owner], rule)
+            and not needs.not_run.has(rule))
       }
     }
   } by {

@@ -2,6 +2,8 @@
 // None of it is compiled.
 import time { Date }
 import ../directives { Directive }
+import ../need { are_needs_of }
+import ../needs { Needs }
 import ../scopes { Edit, Plan }
 import ../timeline { Position, Step }
 import ./step_meaning { are_alike, responsible_on }
@@ -98,19 +100,19 @@ pub spec fn trims_disables(
   plan: Plan,
   directives: [Directive],
   steps: [Step],
-  in_use: Plan,
-  not_run: Set<Text>,
+  needs: Needs,
   editable: [Bool],
 ) -> Bool {
   is_plan_for(plan, steps)
     and editable.size == steps.size
     and directives.size == steps.size
-    and is_plan_for(in_use, steps)
+    and are_needs_of(needs.by_findings, steps)
     and every index, step in steps {
       if editable[index] and directives[index].disables() {
         every target, rules in step.targets {
           plan[index][target]
-            == (in_use[index][target] or any rule in rules.value { not_run.has(rule) })
+            == (needs.by_findings[index].has(target)
+              or any rule in rules.value { needs.not_run.has(rule) })
         }
       }
     }
@@ -118,14 +120,14 @@ pub spec fn trims_disables(
 
 // On each day, where a rule was on, it still is. Where it was off, it's still off by the same step,
 // if that step has it in a target that's in use, or it didn't run.
-pub spec fn spares_owners(plan: Plan, steps: [Step], in_use: Plan, not_run: Set<Text>) -> Bool {
-  is_plan_for(in_use, steps) and every rule: Text {
+pub spec fn spares_owners(plan: Plan, steps: [Step], needs: Needs) -> Bool {
+  are_needs_of(needs.by_findings, steps) and every rule: Text {
     every at: Position {
       every day: Int {
         owner_after(plan, steps, rule, at, day) == responsible_on(steps, rule, at, day)
           or (responsible_on(steps, rule, at, day) is some(owner)
-            and not keeps_rule(steps[owner], in_use[owner], rule)
-            and not not_run.has(rule))
+            and not needs.by_findings[owner].has_rule(steps[owner], rule)
+            and not needs.not_run.has(rule))
       }
     }
   }

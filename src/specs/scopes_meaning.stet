@@ -18,7 +18,11 @@ pub spec fn Scopes.will_blame(self, finding: Finding, index: Int) -> Bool {
   }
 }
 
-spec fn Scopes.will_silence(self, index: Int, rule: Str, findings: [Finding]) -> Bool {
+internal spec fn Scopes.silences(self, index: Int, rule: Str, findings: [Finding]) -> Bool {
+  any finding in findings { finding.rule == rule and @blame(finding) == index }
+}
+
+internal spec fn Scopes.will_silence(self, index: Int, rule: Str, findings: [Finding]) -> Bool {
   any finding in findings { finding.rule == rule and @will_blame(finding, index) }
 }
 
