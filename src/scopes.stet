@@ -12,21 +12,22 @@ import ./directives {
 }
 import ./findings { Finding, indexes_by_rule }
 import ./listed_lines { covered_by, is_covered }
-import ./need { Need, are_needs_of }
+import ./need { are_needs_of }
 import ./needs { Needs }
+import ./plan { Fate, Plan }
 import ./problems { Problem, defect_of, is_defect_of }
 import ./regions { Region, are_tidy, assigns, regions_of }
 import ./syntax { has_break_in_reason, with_only_names }
 import ./timeline { Line, Step, Timeline }
 import ./unclosed { unclosed_steps }
 import ./lemmas/cleanup_stages {
-  deleting_pair_keeps_outer_saves, deleting_pair_keeps_owners, trimming_closers_keeps_owners,
-  trimming_disables_spares_owners,
+  deleting_pair_keeps_outer_saves, deleting_pair_keeps_owners, is_deleted_unless_needed,
+  trimming_closers_keeps_owners, trimming_disables_spares_owners,
 }
 import ./specs/directive_meaning { has_shape_of, is_step_for }
 import ./specs/plan_meaning {
-  are_idle_saves, are_within, carries_out, follows_ignored, have_same_owners, is_deleted,
-  is_left_of, is_plan_for, owner_after, spares_owners, trims_disables,
+  are_idle_saves, are_within, carries_out, follows_ignored, have_same_owners, is_fate_for,
+  is_left_of, is_plan_for, is_start_for, keeps_locks, owner_after, spares_owners, trims_disables,
 }
 import ./specs/step_meaning {
   is_about, is_idle, is_in_order, is_needed_for_blocks, reaches, responsible, responsible_on,

@@ -6,7 +6,8 @@ import time { Date }
 import ../catalog { Catalog }
 import ../directives { Comment, Directive, are_in_order, are_read_from }
 import ../findings { Finding }
-import ../scopes { Edit, Parser, Plan, Scopes }
+import ../plan { Fate, Plan }
+import ../scopes { Edit, Parser, Scopes }
 import ../syntax { Reading, fits_its_verb, read_comment }
 import ../timeline { Line, Step }
 import ../lemmas/dropped_steps {
@@ -14,7 +15,7 @@ import ../lemmas/dropped_steps {
 }
 import ../lemmas/remaining_directives { are_placed_as, directives_are_kept, places_of }
 import ../specs/directive_meaning { is_step_for }
-import ../specs/plan_meaning { carries_out, is_deleted, left_by, left_of }
+import ../specs/plan_meaning { carries_out, is_fate_for, keeps_target, left_by, left_of }
 import ../specs/step_meaning { are_alike, responsible, step_on, steps_on }
 
 // Whether all of the edits were applied, and nothing else changed.
@@ -46,14 +47,14 @@ spec fn is_edited_from(now: Comment, was: Comment, origin: Int, edits: [Edit]) -
 }
 
 // Whether a reading has the same verb and date as before, and just the names that stay.
-spec fn has_kept_names(now: Reading, was: Reading, stays: [Bool]) -> Bool {
+spec fn has_kept_names(now: Reading, was: Reading, fate: Fate) -> Bool {
   now is :understood(after)
     and was is :understood(before)
     and after.verb == before.verb
     and after.expiry == before.expiry
     and every name: Text {
       after.names.has(name)
-        == any index, written in before.names { written == name and stays.get(index) == true }
+        == any index, written in before.names { written == name and keeps_target(fate, index) }
     }
 }
 
@@ -101,7 +102,7 @@ pub proof fn cleanup_changes_no_finding(
   require identical(unedited, parser.parse(comments, content, day))
   require identical(after, parser.parse(remaining, content, day))
   require identical(edits, before.cleanup(findings, rules_run, lines))
-  require identical(plan, before.plan(findings, rules_run, before.editable(lines)))
+  require identical(plan, before.plan(findings, rules_run, lines))
   require are_edited_from(remaining, comments, origins, edits)
   require are_read_back(edits, plan, before.directives, parser.prefix, parser.catalog)
   require findings.has(finding) or before.didnt_run(finding.rule, rules_run)
@@ -198,12 +199,12 @@ proof fn step_is_foreseen(
 
 proof fn days_keep_order(a: Date, b: Date) { claim (a <= b) == (a.day_number() <= b.day_number()) }
 
-spec fn is_as_planned(now: Directive, was: Directive, stays: [Bool]) -> Bool {
+spec fn is_as_planned(now: Directive, was: Directive, fate: Fate) -> Bool {
   now.start == was.start
     and now.last_line == was.last_line
-    and not is_deleted(stays)
-    and if stays.has(false) {
-      has_kept_names(now.reading, was.reading, stays)
+    and fate is not :deleted
+    and if fate.is_edited() {
+      has_kept_names(now.reading, was.reading, fate)
     } else {
       identical(now.reading, was.reading)
     }
@@ -232,7 +233,7 @@ proof fn plan_is_carried_out(
       and origins.get(after[index].comment) == before[place].comment
   }
 
-  claim every index in 0..before.size { places.has(index) or is_deleted(plan[index]) }
+  claim every index in 0..before.size { places.has(index) or plan[index] is :deleted }
 
   // No two directives have the same comment.
   prove every j, later in before {
@@ -248,7 +249,7 @@ proof fn step_is_as_planned(
   was: Step,
   for_now: Directive,
   for_was: Directive,
-  stays: [Bool],
+  fate: Fate,
   catalog: Catalog,
   content: [Line],
   today: Date,
@@ -257,12 +258,12 @@ proof fn step_is_as_planned(
 ) {
   require today <= day
   require if for_was.reading is :understood(instruction) { fits_its_verb(instruction) }
-  require is_as_planned(for_now, for_was, stays) and stays.size == was.targets.size
+  require is_as_planned(for_now, for_was, fate) and is_fate_for(fate, was)
   require is_step_for(now, for_now, catalog, content, day)
     and is_step_for(was, for_was, catalog, content, today)
-  claim are_alike(now, step_on(left_of(was, stays, rule), day.day_number()), rule)
+  claim are_alike(now, step_on(left_of(was, fate, rule), day.day_number()), rule)
 
-  if stays.has(false) {
+  if fate.is_edited() {
     prove for_was.is_in_force(today)
     prove for_now.is_in_force(day) == for_was.is_in_force(day)
     if for_was.reading is :understood(instruction) and instruction.expiry is some(last_day) {
@@ -270,7 +271,8 @@ proof fn step_is_as_planned(
     }
 
     if for_now.is_in_force(day) {
-      prove for_was.reading is :understood(instruction) and instruction.names.size == stays.size
+      prove for_was.reading is :understood(instruction)
+        and instruction.names.size == was.targets.size
       prove for_now.reading is :understood(instruction) and not instruction.names.is_empty()
       prove now.action == was.action
     }

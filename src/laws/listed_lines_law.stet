@@ -61,5 +61,5 @@ pub proof fn covering_every_comment_is_like_no_list(
       and any line in lines { covers(line, comment, parser, content, today) }
   }
 
-  prove scopes.editable(lines) == scopes.editable(none)
+  prove scopes.starting_plan(lines) == scopes.starting_plan(none)
 }

@@ -1,31 +1,23 @@
 // Proves that each of a cleanup's three stages leaves the same steps responsible for the findings.
-import time { Date }
-import ../directives { Directive }
+import ../findings { Finding }
 import ../needs { Needs }
-import ../scopes { Plan }
+import ../plan { Fate, Plan }
+import ../scopes { Scopes }
 import ../timeline { Position, Step }
-import ../specs/directive_meaning { has_shape_of }
 import ../specs/plan_meaning {
-  are_idle_saves, are_within, depth_left, have_same_owners, is_deleted, is_idle_save, is_left_of,
-  is_plan_for, left_by, left_of, owner_after, spares_owners, trims_disables,
+  are_idle_saves, are_within, depth_left, have_same_owners, is_fate_for, is_idle_save, is_left_of,
+  is_plan_for, keeps_locks, keeps_target, left_by, left_of, owner_after, spares_owners,
+  trims_disables,
 }
 import ../specs/step_meaning {
-  are_alike, depth_after, ends_block, is_idle, is_paired, responsible_on,
+  are_alike, depth_after, ends_block, is_about, is_idle, is_paired, responsible_on,
 }
 import ./muted_steps { is_mute, muting_idle_keeps_owner, muting_pair_keeps_owner, only_mutes_idle }
 
-pub proof fn trimming_disables_spares_owners(
-  plan: Plan,
-  directives: [Directive],
-  steps: [Step],
-  today: Date,
-  needs: Needs,
-  editable: [Bool],
-) {
-  require trims_disables(plan, directives, steps, needs, editable)
-  require every index, step in steps { has_shape_of(step, directives[index], today) }
-  require every index, directive in directives {
-    (editable[index] and directive.disables()) or not plan[index].has(false)
+pub proof fn trimming_disables_spares_owners(start: Plan, plan: Plan, steps: [Step], needs: Needs) {
+  require keeps_locks(start, plan) and trims_disables(start, plan, steps, needs)
+  require every index, step in steps {
+    step.action is not :enable | :save | :restore or not plan[index].is_edited()
   }
 
   claim spares_owners(plan, steps, needs)
@@ -46,12 +38,12 @@ pub proof fn trimming_disables_spares_owners(
 }
 
 // Whether an enable or a restore keeps just the targets that the blocks need.
-spec fn keeps_needed(stays: [Bool], steps: [Step], index: Int, rules: Set<Text>) -> Bool {
+spec fn keeps_needed(fate: Fate, steps: [Step], index: Int, rules: Set<Text>) -> Bool {
   steps.get(index) is some(step)
     and step.action is :enable | :restore
-    and stays.size == step.targets.size
+    and is_fate_for(fate, step)
     and every target, its_rules in step.targets {
-      stays[target]
+      keeps_target(fate, target)
         == (is_paired(steps, index)
           or any rule in rules { its_rules.value.has(rule) and ends_block(steps, index, rule) })
     }
@@ -96,16 +88,16 @@ pub proof fn trimming_closers_keeps_owners(
 }
 
 proof fn only_idle_closer_is_muted(
-  stays: [Bool],
+  fate: Fate,
   steps: [Step],
   index: Int,
   rules: Set<Text>,
   rule: Str,
 ) {
-  require keeps_needed(stays, steps, index, rules)
+  require keeps_needed(fate, steps, index, rules)
   require every its_rules in steps[index].targets { rules.has_all(its_rules.value) }
 
-  spec now = left_of(steps[index], stays, rule)
+  spec now = left_of(steps[index], fate, rule)
   claim are_alike(now, steps[index], rule) or (is_mute(now, rule) and is_idle(steps, index, rule))
 }
 
@@ -118,7 +110,7 @@ spec fn deletes_pair(before: Plan, after: Plan, steps: [Step], save: Int, restor
     and depth_left(before, steps, restore) == depth_left(before, steps, save) + 1
     and every index in 0..steps.size {
       if index == save or index == restore {
-        is_deleted(after[index]) and not is_deleted(before[index])
+        after[index] is :deleted and before[index] is not :deleted
       } else {
         identical(after[index], before[index])
       }
@@ -174,5 +166,30 @@ pub proof fn deleting_pair_keeps_owners(
       at,
       day,
     )
+  }
+}
+
+pub proof fn is_deleted_unless_needed(
+  scopes: Scopes,
+  index: Int,
+  fate: Fate,
+  findings: [Finding],
+  rules_run: [Text]?,
+) {
+  require scopes.steps.get(index) is some(step)
+    and step.action is not :enable | :save | :restore
+    and is_fate_for(fate, step)
+    and not step.targets.is_empty()
+    and every target, rules in step.targets {
+      keeps_target(fate, target) == any rule in rules.value {
+        scopes.will_silence(index, rule, findings) or scopes.didnt_run(rule, rules_run)
+      }
+    }
+
+  claim (fate is :deleted) != scopes.is_ever_needed(index, findings, rules_run)
+
+  prove (fate is not :deleted) == any rule in scopes.rules.value {
+    is_about(scopes.steps[index], rule)
+      and (scopes.will_silence(index, rule, findings) or scopes.didnt_run(rule, rules_run))
   }
 }

@@ -4,15 +4,40 @@ import time { Date }
 import ../directives { Directive }
 import ../need { are_needs_of }
 import ../needs { Needs }
-import ../scopes { Edit, Plan }
+import ../plan { Fate, Plan }
+import ../scopes { Edit }
 import ../timeline { Position, Step }
 import ./step_meaning { are_alike, responsible_on }
 
-pub spec fn is_plan_for(plan: Plan, steps: [Step]) -> Bool {
-  plan.size == steps.size and every index, step in steps { plan[index].size == step.targets.size }
+// An ignored directive has no targets and is always locked. A trimmed one keeps some, but not all.
+pub spec fn is_fate_for(fate: Fate, step: Step) -> Bool {
+  match fate {
+    :locked => true
+    :untouched | :deleted => not step.targets.is_empty()
+    :trimmed(need) => need is :partly_needed(_) and need.is_of(step)
+  }
 }
 
-pub spec fn is_deleted(stays: [Bool]) -> Bool { stays.has(false) and not stays.has(true) }
+pub spec fn is_plan_for(plan: Plan, steps: [Step]) -> Bool {
+  plan.size == steps.size and every index, step in steps { is_fate_for(plan[index], step) }
+}
+
+pub spec fn is_start_for(plan: Plan, steps: [Step]) -> Bool {
+  is_plan_for(plan, steps) and every fate in plan { not fate.is_edited() }
+}
+
+pub spec fn keeps_locks(before: Plan, after: Plan) -> Bool {
+  after.size == before.size
+    and every index, fate in before { (after[index] is :locked) == (fate is :locked) }
+}
+
+pub spec fn keeps_target(fate: Fate, target: Int) -> Bool {
+  match fate {
+    :locked | :untouched => true
+    :trimmed(need) => need is :partly_needed(flags) and flags.get(target) == true
+    :deleted => false
+  }
+}
 
 // Whether there are edits for just the directives that lose a target, and deletions for just those
 // that lose them all.
@@ -22,27 +47,27 @@ pub spec fn carries_out(edits: [Edit], plan: Plan, directives: [Directive]) -> B
       any index, directive in directives { is_edit_for(entry, directive, plan[index]) }
     })
     and every index, directive in directives {
-      not plan[index].has(false)
+      not plan[index].is_edited()
         or any entry in edits { is_edit_for(entry, directive, plan[index]) }
     }
 }
 
-pub spec fn is_edit_for(entry: Edit, directive: Directive, stays: [Bool]) -> Bool {
+pub spec fn is_edit_for(entry: Edit, directive: Directive, fate: Fate) -> Bool {
   entry.comment == directive.comment
-    and stays.has(false)
-    and (entry.change is :delete) == is_deleted(stays)
+    and fate.is_edited()
+    and (entry.change is :delete) == (fate is :deleted)
 }
 
-pub spec fn keeps_rule(step: Step, stays: [Bool], rule: Str) -> Bool {
-  any target, rules in step.targets { stays.get(target) == true and rules.value.has(rule) }
+pub spec fn keeps_rule(step: Step, fate: Fate, rule: Str) -> Bool {
+  any target, rules in step.targets { keeps_target(fate, target) and rules.value.has(rule) }
 }
 
 // What's left of a step, as far as one rule can tell.
-pub spec fn left_of(step: Step, stays: [Bool], rule: Str) -> Step {
+pub spec fn left_of(step: Step, fate: Fate, rule: Str) -> Step {
   Step {
     start: step.start,
-    action: if is_deleted(stays) { :nothing } else { step.action },
-    targets: if keeps_rule(step, stays, rule) { step.targets } else { [] },
+    action: if fate is :deleted { :nothing } else { step.action },
+    targets: if keeps_rule(step, fate, rule) { step.targets } else { [] },
     lapses: step.lapses,
   }
 }
@@ -73,10 +98,10 @@ pub spec fn have_same_owners(before: Plan, after: Plan, steps: [Step]) -> Bool {
   }
 }
 
-pub spec fn is_left_of(left: Step, step: Step, stays: [Bool]) -> Bool {
-  (stays.has(false) or identical(left, step))
+pub spec fn is_left_of(left: Step, step: Step, fate: Fate) -> Bool {
+  (fate.is_edited() or identical(left, step))
     and left.lapses == step.lapses
-    and every rule: Text { are_alike(left, left_of(step, stays, rule), rule) }
+    and every rule: Text { are_alike(left, left_of(step, fate, rule), rule) }
 }
 
 pub spec fn are_within(steps: [Step], rules: Set<Text>) -> Bool {
@@ -94,23 +119,16 @@ pub spec fn follows_ignored(directives: [Directive], index: Int, today: Date) ->
   }
 }
 
-// An editable directive that disables keeps just its targets that are in use, or have a rule that
-// didn't run.
-pub spec fn trims_disables(
-  plan: Plan,
-  directives: [Directive],
-  steps: [Step],
-  needs: Needs,
-  editable: [Bool],
-) -> Bool {
-  is_plan_for(plan, steps)
-    and editable.size == steps.size
-    and directives.size == steps.size
+// Unless it starts out locked, a step that disables keeps just its targets that a finding needs, or
+// that have a rule that didn't run.
+pub spec fn trims_disables(start: Plan, plan: Plan, steps: [Step], needs: Needs) -> Bool {
+  start.size == steps.size
+    and is_plan_for(plan, steps)
     and are_needs_of(needs.by_findings, steps)
     and every index, step in steps {
-      if editable[index] and directives[index].disables() {
+      if start[index] is not :locked and step.action is not :enable | :save | :restore {
         every target, rules in step.targets {
-          plan[index][target]
+          keeps_target(plan[index], target)
             == (needs.by_findings[index].has(target)
               or any rule in rules.value { needs.not_run.has(rule) })
         }
@@ -119,7 +137,7 @@ pub spec fn trims_disables(
 }
 
 // On each day, where a rule was on, it still is. Where it was off, it's still off by the same step,
-// if that step has it in a target that's in use, or it didn't run.
+// if that step has it in a target that a finding needs, or it didn't run.
 pub spec fn spares_owners(plan: Plan, steps: [Step], needs: Needs) -> Bool {
   are_needs_of(needs.by_findings, steps) and every rule: Text {
     every at: Position {
@@ -140,7 +158,7 @@ pub spec fn depth_left(plan: Plan, steps: [Step], count: Int) -> Int {
 
   if count <= 0 or count > steps.size or count > plan.size { return 0 }
   depth = depth_left(plan, steps, count - 1)
-  if is_deleted(plan[count - 1]) { return depth }
+  if plan[count - 1] is :deleted { return depth }
   match steps[count - 1].action {
     :save => depth + 1
     :restore if depth > 0 => depth - 1
@@ -153,9 +171,9 @@ pub spec fn is_idle_save(save: Int, plan: Plan, steps: [Step], end: Int) -> Bool
   is_plan_for(plan, steps)
     and 0 <= save < end <= steps.size
     and steps[save].action is :save
-    and not is_deleted(plan[save])
+    and plan[save] is not :deleted
     and (every index in save + 1..end {
-      is_deleted(plan[index]) or steps[index].action is not :disable | :enable
+      plan[index] is :deleted or steps[index].action is not :disable | :enable
     })
     and every count in save + 1..=end {
       depth_left(plan, steps, count) > depth_left(plan, steps, save)

@@ -74,3 +74,22 @@ pub spec fn Scopes.is_accounted_for(
     }
   }
 }
+
+// Whether a directive that disables is responsible for a finding today or on a later day, or is
+// about a rule that didn't run.
+internal spec fn Scopes.is_ever_needed(
+  self,
+  index: Int,
+  findings: [Finding],
+  rules_run: [Text]?,
+) -> Bool {
+  @awaits_a_run(index, rules_run) or any finding in findings { @will_blame(finding, index) }
+}
+
+internal spec fn Scopes.may_edit(self, index: Int, lines: [Line]?) -> Bool {
+  0 <= index < @directives.size
+    and @directives[index].is_in_force(@today)
+    and is_covered(@directives[index], @steps[index], lines)
+    and not @may_hold_prose(index)
+    and (@directives[index].disables() or not follows_ignored(@directives, index, @today))
+}
