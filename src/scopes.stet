@@ -10,10 +10,10 @@ import ./catalog { Catalog, Group, RuleSet, SetupError, is_valid_setup }
 import ./directives {
   Comment, Directive, are_in_order, are_read_from, find_directives, has_expired, step_for,
 }
+import ./finding_needs { Needs }
 import ./findings { Finding, indexes_by_rule }
 import ./listed_lines { covered_by, is_covered }
 import ./need { are_needs_of }
-import ./needs { Needs }
 import ./plan { Fate, Plan }
 import ./problems { Problem, defect_of, is_defect_of }
 import ./regions { Region, are_tidy, assigns, regions_of }

@@ -17,7 +17,7 @@ pub const end_of_time = Int.max_value()
 // `lapses` is the first day on which it no longer works.
 pub data Step { start: Position, action: Action, targets: List<RuleSet>, lapses: Int = end_of_time }
 
-pub fn Step.covers(self, rule: Str) -> Bool {
+pub fn Step.has_rule(self, rule: Str) -> Bool {
   claim result == meaning.is_about(self, rule)
 
   @targets.any(rules => rules.value.has(rule))
@@ -49,8 +49,8 @@ pub fn Timeline.of(steps: [Step], rule: Str) -> Timeline {
 
     invariant file_owner == meaning.file_owner(steps, index, rule)
 
-    if step.action is :silence_line(line) and step.covers(rule) { line_owners[line] = index }
-    if step.action is :silence_file and step.covers(rule) { file_owner = index }
+    if step.action is :silence_line(line) and step.has_rule(rule) { line_owners[line] = index }
+    if step.action is :silence_file and step.has_rule(rule) { file_owner = index }
   }
 
   Timeline { line_owners, block_owners: block_owners(steps, rule), file_owner }
@@ -69,8 +69,8 @@ internal fn block_owners(steps: [Step], rule: Str) -> List<Size?> {
     invariant owners.size == index + 1
 
     match step.action {
-      :disable => if step.covers(rule) { owner = index }
-      :enable => if step.covers(rule) { owner = none }
+      :disable => if step.has_rule(rule) { owner = index }
+      :enable => if step.has_rule(rule) { owner = none }
       :save => saved.push(owner)
       :restore => if saved.pop() is some(earlier) { owner = earlier }
       :nothing | :silence_line(_) | :silence_file => {}
@@ -98,8 +98,8 @@ internal fn Timeline.fallbacks(self, steps: [Step], rule: Str) -> List<Size?> {
     invariant fallbacks.size == index
 
     fallbacks.push(match step.action {
-      :silence_line(line) if step.covers(rule) => line_owners.put(line, index)
-      :silence_file if step.covers(rule) => replace(edit file_owner, index)
+      :silence_line(line) if step.has_rule(rule) => line_owners.put(line, index)
+      :silence_file if step.has_rule(rule) => replace(edit file_owner, index)
       :disable => @block_owners[index]
       else => none
     })

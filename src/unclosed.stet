@@ -14,15 +14,17 @@ internal fn unclosed_steps(steps: [Step]) -> Set<Size> {
   }
 
   var unclosed = Set<Size>(), enabled_later = Set<Text>()
-  kept = outside_restores(steps)
-  for place, index in reverse kept {
+  outside = outside_restores(steps)
+  for place, index in reverse outside {
     invariant every rule in enabled_later {
-      any later in place..kept.size { enables(steps, kept[later], rule) }
+      any later in place..outside.size { enables(steps, outside[later], rule) }
     }
 
     invariant every rule: Text {
-      every done in place..kept.size {
-        if state_after(steps, steps.size, rule).owner == kept[done] { unclosed.has(kept[done]) }
+      every done in place..outside.size {
+        if state_after(steps, steps.size, rule).owner == outside[done] {
+          unclosed.has(outside[done])
+        }
       }
     }
 
@@ -44,12 +46,12 @@ spec fn enables(steps: [Step], index: Int, rule: Str) -> Bool {
   steps.get(index) is some(step) and step.action is :enable and is_about(step, rule)
 }
 
-// Whether a block's disable is among the first `count` that are kept, with no enable after it.
-spec fn is_left_open(steps: [Step], kept: [Size], count: Int, rule: Str, owner: Int?) -> Bool {
-  0 <= count <= kept.size
+// Whether a block's disable is among the first `count` of `outside`, with no enable after it.
+spec fn is_left_open(steps: [Step], outside: [Size], count: Int, rule: Str, owner: Int?) -> Bool {
+  0 <= count <= outside.size
     and if owner is some(index) {
-      (any place in 0..count { kept[place] == index }) and every place in 0..count {
-        kept[place] <= index or not enables(steps, kept[place], rule)
+      (any place in 0..count { outside[place] == index }) and every place in 0..count {
+        outside[place] <= index or not enables(steps, outside[place], rule)
       }
     } else {
       true
@@ -66,14 +68,14 @@ fn outside_restores(steps: [Step]) -> List<Size> {
     is_left_open(steps, result, result.size, rule, state_after(steps, steps.size, rule).owner)
   }
 
-  var kept = List<Size>(), sizes_at_saves = List<Size>()
+  var outside = List<Size>(), sizes_at_saves = List<Size>()
   for index, step in steps {
-    invariant every j, done in kept {
-      done < index and every i in 0..j { kept[i] < done }
+    invariant every j, done in outside {
+      done < index and every i in 0..j { outside[i] < done }
     }
 
     invariant every j, size in sizes_at_saves {
-      size <= kept.size and every i in 0..j { sizes_at_saves[i] <= size }
+      size <= outside.size and every i in 0..j { sizes_at_saves[i] <= size }
     }
 
     invariant every rule: Text {
@@ -81,19 +83,19 @@ fn outside_restores(steps: [Step]) -> List<Size> {
     }
 
     invariant every rule: Text {
-      is_left_open(steps, kept, kept.size, rule, state_after(steps, index, rule).owner)
+      is_left_open(steps, outside, outside.size, rule, state_after(steps, index, rule).owner)
     }
 
     invariant every rule: Text {
       every depth, size in sizes_at_saves {
-        is_left_open(steps, kept, size, rule, state_after(steps, index, rule).saved[depth])
+        is_left_open(steps, outside, size, rule, state_after(steps, index, rule).saved[depth])
       }
     }
 
-    if step.action is :save { sizes_at_saves.push(kept.size) }
-    kept.push(index)
-    if step.action is :restore and sizes_at_saves.pop() is some(size) { kept.truncate(size) }
+    if step.action is :save { sizes_at_saves.push(outside.size) }
+    outside.push(index)
+    if step.action is :restore and sizes_at_saves.pop() is some(size) { outside.truncate(size) }
   }
 
-  kept
+  outside
 }

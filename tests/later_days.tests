@@ -33,7 +33,7 @@ test "a directive with no date outlasts one with the last date there is" {
   expect edits(["# disable-file a until=9999-12-31", last]) == ["1 deleted"]
 }
 
-test "a block that's kept for a later day keeps its closers" {
+test "a block that's needed on a later day keeps its closers" {
   lines = ["# save", "# disable a, b", "a # disable-line until=2027-01-08", "# enable", "# restore"]
   expect edits(lines) == ["2 [ lint: disable a]"]
 }

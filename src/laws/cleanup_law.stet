@@ -11,9 +11,9 @@ import ../scopes { Edit, Parser, Scopes }
 import ../syntax { Reading, fits_its_verb, read_comment }
 import ../timeline { Line, Step }
 import ../lemmas/dropped_steps {
-  alike_steps_have_same_owner, lacks_only_idle, owner_is_kept, picks_in_order,
+  alike_steps_have_same_owner, dropping_idle_keeps_owner, lacks_only_idle, picks_in_order,
 }
-import ../lemmas/remaining_directives { are_placed_as, directives_are_kept, places_of }
+import ../lemmas/remaining_directives { are_placed_as, directives_remain, places_of }
 import ../specs/directive_meaning { is_step_for }
 import ../specs/plan_meaning { carries_out, is_fate_for, keeps_target, left_by, left_of }
 import ../specs/step_meaning { are_alike, responsible, step_on, steps_on }
@@ -143,7 +143,7 @@ pub proof fn cleanup_changes_no_finding(
   prove lacks_only_idle(left, after.steps, places, finding.rule)
   days_keep_order(today, day)
   prove responsible(left, finding.rule, finding.position) == unedited.blame(finding)
-  owner_is_kept(left, after.steps, places, finding.rule, finding.position)
+  dropping_idle_keeps_owner(left, after.steps, places, finding.rule, finding.position)
 }
 
 // What a cleanup expects of a later day is what a parse on that day finds.
@@ -241,7 +241,7 @@ proof fn plan_is_carried_out(
   }
 
   prove are_placed_as(remaining, comments, origins, prefix, catalog)
-  directives_are_kept(before, after, comments, remaining, origins, prefix, catalog)
+  directives_remain(before, after, comments, remaining, origins, prefix, catalog)
 }
 
 proof fn step_is_as_planned(

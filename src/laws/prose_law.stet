@@ -14,8 +14,8 @@ spec fn is_bare_verb(comment: Comment, parser: Parser) -> Bool {
     and instruction.names.is_empty()
 }
 
-// That `has_break_in_reason` reads a text rightly is tested, in kept.tests.
-pub proof fn kept_comments_are_never_edited(
+// That `has_break_in_reason` reads a text rightly is tested, in prose.tests.
+pub proof fn possible_prose_is_never_edited(
   parser: Parser,
   comments: [Comment],
   content: [Line],

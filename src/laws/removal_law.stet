@@ -8,12 +8,12 @@ import ../directives { Comment, Directive }
 import ../findings { Finding }
 import ../scopes { Parser, Report, Scopes }
 import ../timeline { Line, Step }
-import ../lemmas/dropped_steps { owner_is_kept, picks_in_order }
-import ../lemmas/remaining_directives { directives_are_kept, places_of }
+import ../lemmas/dropped_steps { dropping_idle_keeps_owner, picks_in_order }
+import ../lemmas/remaining_directives { directives_remain, places_of }
 import ../specs/directive_meaning { is_step_for }
 import ../specs/step_meaning { are_alike, is_idle }
 
-spec fn are_kept_from(remaining: [Comment], comments: [Comment], origins: [Int]) -> Bool {
+spec fn remain_from(remaining: [Comment], comments: [Comment], origins: [Int]) -> Bool {
   origins.size == remaining.size
     and picks_in_order(origins, comments.size)
     and every index, origin in origins { identical(remaining[index], comments[origin]) }
@@ -42,7 +42,7 @@ pub proof fn removing_unused_changes_no_finding(
   require identical(before, parser.parse(comments, content, today))
   require identical(after, parser.parse(remaining, content, today))
   require identical(report, before.report(findings, rules_run))
-  require findings.has(finding) and are_kept_from(remaining, comments, origins)
+  require findings.has(finding) and remain_from(remaining, comments, origins)
   require every index, directive in before.directives {
     origins.has(directive.comment)
       or is_called_unused(report, index)
@@ -57,7 +57,7 @@ pub proof fn removing_unused_changes_no_finding(
   }
 
   spec places = places_of(before.directives, after.directives, origins)
-  directives_are_kept(
+  directives_remain(
     before.directives, after.directives, comments, remaining, origins, parser.prefix,
     parser.catalog,
   )
@@ -83,7 +83,7 @@ pub proof fn removing_unused_changes_no_finding(
       or (before.blame(finding) != index and is_idle(before.steps, index, finding.rule))
   }
 
-  owner_is_kept(before.steps, after.steps, places, finding.rule, finding.position)
+  dropping_idle_keeps_owner(before.steps, after.steps, places, finding.rule, finding.position)
 }
 
 spec fn have_same_words(a: Directive, b: Directive) -> Bool {

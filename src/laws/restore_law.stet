@@ -24,10 +24,10 @@ pub proof fn restore_brings_back(steps: [Step], save: Size, restore: Size, rule:
   require restore < steps.size and steps[restore].action is :restore
   claim block_owners(steps, rule)[restore + 1] == block_owners(steps, rule)[save]
 
-  save_is_kept(steps, save, restore, rule)
+  save_is_remembered(steps, save, restore, rule)
 }
 
-proof fn save_is_kept(steps: [Step], save: Int, end: Int, rule: Str) {
+proof fn save_is_remembered(steps: [Step], save: Int, end: Int, rule: Str) {
   require stays_open(steps, save, end)
   decreases end
 
@@ -36,5 +36,5 @@ proof fn save_is_kept(steps: [Step], save: Int, end: Int, rule: Str) {
   claim now.saved.size == then.saved.size + open_saves(steps, save, end)
   claim now.saved[then.saved.size] == then.owner
 
-  if end > save + 1 { save_is_kept(steps, save, end - 1, rule) }
+  if end > save + 1 { save_is_remembered(steps, save, end - 1, rule) }
 }

@@ -1,6 +1,6 @@
 // Proves that each of a cleanup's three stages leaves the same steps responsible for the findings.
+import ../finding_needs { Needs }
 import ../findings { Finding }
-import ../needs { Needs }
 import ../plan { Fate, Plan }
 import ../scopes { Scopes }
 import ../timeline { Position, Step }

@@ -30,7 +30,13 @@ pub spec fn agree(places: [Int], was: Int?, now: Int?) -> Bool {
   }
 }
 
-pub proof fn owner_is_kept(before: [Step], after: [Step], places: [Int], rule: Str, at: Position) {
+pub proof fn dropping_idle_keeps_owner(
+  before: [Step],
+  after: [Step],
+  places: [Int],
+  rule: Str,
+  at: Position,
+) {
   require lacks_only_idle(before, after, places, rule) and is_in_order(before)
   claim agree(places, responsible(before, rule, at), responsible(after, rule, at))
 
@@ -44,7 +50,7 @@ pub proof fn alike_steps_have_same_owner(a: [Step], b: [Step], rule: Str, at: Po
   claim responsible(a, rule, at) == responsible(b, rule, at)
 
   spec places = range_list(0, a.size)
-  owner_is_kept(a, b, places, rule, at)
+  dropping_idle_keeps_owner(a, b, places, rule, at)
 }
 
 // Whether `left` of the first `count` steps weren't dropped.

@@ -31,7 +31,7 @@ pub spec fn are_placed_as(
     }
 }
 
-pub proof fn directives_are_kept(
+pub proof fn directives_remain(
   before: [Directive],
   after: [Directive],
   comments: [Comment],

@@ -2,8 +2,8 @@
 // None of it is compiled.
 import time { Date }
 import ../directives { Directive }
+import ../finding_needs { Needs }
 import ../need { are_needs_of }
-import ../needs { Needs }
 import ../plan { Fate, Plan }
 import ../scopes { Edit }
 import ../timeline { Position, Step }

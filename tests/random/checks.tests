@@ -88,9 +88,10 @@ fn expect_exact_regions(file: File) {
 
 // Parses the file again without some comments, and returns the verdicts by their old indexes.
 fn File.verdicts_without(self, deleted: [Int]) -> List<Int?> {
-  kept = List<Int>.filled_by(@notes.size, index => index).filter(index => not deleted.has(index))
-  shorter = File { ..self, notes: kept.map(index => @notes[index]) }
-  shorter.check().verdicts().map(verdict => verdict.map(index => kept[index]))
+  remaining =
+    List<Int>.filled_by(@notes.size, index => index).filter(index => not deleted.has(index))
+  shorter = File { ..self, notes: remaining.map(index => @notes[index]) }
+  shorter.check().verdicts().map(verdict => verdict.map(index => remaining[index]))
 }
 
 // Deletes each directive that did nothing by itself, and then all of them together.

@@ -120,13 +120,13 @@ fn Model.is_covered(self, index: Int, lines: [Line]?) -> Bool {
   })
 }
 
-fn Note.is_kept(self, has_prefix: Bool) -> Bool {
+fn Note.may_hold_prose(self, has_prefix: Bool) -> Bool {
   is_bare = @kind is :save | :restore or (@kind is :disable | :enable and @names.is_empty())
   (@extra_lines > 0 and @broken is :after_dashes | :in_reason) or (is_bare and not has_prefix)
 }
 
 fn Model.may_edit(self, index: Int, lines: [Line]?) -> Bool {
-  @is_covered(index, lines) and not @notes[index].is_kept(@has_prefix)
+  @is_covered(index, lines) and not @notes[index].may_hold_prose(@has_prefix)
 }
 
 fn Model.after(self, days: Int) -> Model {

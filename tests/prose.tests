@@ -1,8 +1,8 @@
-// Comments that a cleanup keeps, since they may hold more than a directive.
+// Comments that a cleanup leaves alone, since they may hold prose.
 import suppressions { Comment, Edit, Parser }
 import ./helpers { at, edits, line_breaks, parser, problems, spaces, today }
 
-test "a comment with a line break between its dashes and the end of its reason is kept" {
+test "a comment with a line break between its dashes and the end of its reason is left alone" {
   comment = each(
     "# disable-file a -- generated\n Copyright 2027 Acme. ",
     "# disable-file a --\n Copyright 2027 Acme. ",
@@ -13,11 +13,11 @@ test "a comment with a line break between its dashes and the end of its reason i
   expect problems([comment]) == ["1: did nothing, and can be removed"]
 }
 
-test "a line break before the dashes or after the reason doesn't keep a comment" {
+test "a line break before the dashes or after the reason doesn't protect a comment" {
   expect edits(["# disable-file a\n -- generated\n "]) == ["1 deleted"]
 }
 
-test "a stale disable that's kept for its reason keeps its enable" {
+test "a stale disable that's left alone for its reason keeps its enable" {
   expect edits(["# disable a -- old\n notes", "x", "# enable a"]) == []
 }
 
@@ -35,7 +35,7 @@ test "an enable with a long reason doesn't keep its stale disable" {
   expect edits(["# disable a", "", "# enable a -- end of\n the table"]) == ["1 deleted"]
 }
 
-test "of all white space in all gaps, just a line break inside the reason keeps a comment" {
+test "of all white space in all gaps, just a line break inside the reason protects a comment" {
   prefix = each("lint:", "-- lint")
   directive = each("disable-line a", "disable a, b until=2027-06-30", "enable a", "restore")
   before_reason = " {prefix} {directive} {each("--", "----")}"
@@ -46,16 +46,16 @@ test "of all white space in all gaps, just a line break inside the reason keeps 
       if byte != ' ' { continue }
       text = "{plain[..gap]}{space}{plain[gap + 1..]}"
       scopes = tool.parse([Comment { text, start: at(1, 1) }], [], today)
-      is_kept = line_breaks.chars.has(space) and before_reason.size <= gap < plain.size - 1
+      is_locked = line_breaks.chars.has(space) and before_reason.size <= gap < plain.size - 1
 
       // With other white space inside it, the prefix is no longer there.
       is_prose = 0 < gap <= prefix.size and space != ' '
-      expect scopes.cleanup([], ["a"]).is_empty() == (is_kept or is_prose)
+      expect scopes.cleanup([], ["a"]).is_empty() == (is_locked or is_prose)
     }
   }
 }
 
-test "with an empty prefix, a verb that could be prose is kept" {
+test "with an empty prefix, a verb that could be prose is left alone" {
   lines = ["x # save", "x # restore", "x # restore", "# disable a", "x # disable-line", "# enable"]
   expect edits(lines, prefix: each("", " ")) == ["4 deleted", "5 deleted"]
   expect edits(lines, prefix: "lint: ") == [1, 2, 3, 4, 5, 6].map(line => "{line} deleted")
