@@ -117,8 +117,8 @@ fn may_need_closers(directive: Directive, today: Date) -> Bool {
   }
 }
 
-// Nobody can tell a long reason from a copyright notice, or
-// a "save" with no prefix from an ordinary comment.
+// Nobody can tell a long reason from a copyright notice, or a "save" with no prefix from an
+// ordinary comment.
 internal fn Scopes.may_hold_prose(self, index: Size) -> Bool {
   proved require index < @directives.size
 

@@ -21,6 +21,7 @@ internal fn Needs.of(self, steps: [Step], index: Size) -> Need {
 
   step = steps[index]
   so_far = @by_findings[index]
+  if @not_run.is_empty() { return so_far }
   Need.of(step, target => so_far.has(target) or step.targets[target].value.has_any(@not_run))
 }
 

@@ -56,13 +56,21 @@ internal fn Need.add_rule(edit self, step: Step, rule: Str) {
   match edit self {
     :unneeded => self = Need.of(step, target => step.targets[target].value.has(rule))
     :partly_needed(flags) => {
-      for target, rules in step.targets {
-        if not flags[target] and rules.value.has(rule) { flags[target] = true }
-      }
-
+      flag_targets(edit flags, step, rule)
       if not flags.has(false) { self = :needed }
     }
     :needed => {}
+  }
+}
+
+fn flag_targets(edit flags: [Bool], step: Step, rule: Str) {
+  proved require flags.size == step.targets.size
+  claim every target, rules in step.targets {
+    flags[target] == ((old flags)[target] or rules.value.has(rule))
+  }
+
+  for target, rules in step.targets {
+    if not flags[target] and rules.value.has(rule) { flags[target] = true }
   }
 }
 
