@@ -84,12 +84,16 @@ internal fn with_only_names(comment: Str, prefix: Str, names: [Text]) -> Text {
 // A dropped name takes the gap after it, or the gap before it if no later name stays. So what's
 // left is still apart from the verb, the date and the reason.
 fn drop_other_names(arguments: Str, names: [Text]) -> Text {
+  claim terminates
+
   var text = "", reader = ArgumentReader { rest: arguments }
 
   // On the way to a name that stays, each word is paired with the gap after it.
   for name in names {
     text.add(reader.next_gap())
     while reader.next_word() is some(word) and word != name {
+      decreases reader.rest.size
+
       gap = reader.next_gap()
       text.add(if is_expiry(word) { "{word}{gap}" } else { left_of_gap(gap) })
     }
@@ -99,6 +103,8 @@ fn drop_other_names(arguments: Str, names: [Text]) -> Text {
 
   // After the last of them, each word is paired with the gap before it.
   loop {
+    decreases reader.rest.size
+
     gap = reader.next_gap()
     word = reader.next_word() else return text + gap
     text.add(if is_expiry(word) { "{gap}{word}" } else { left_of_gap(gap) })
