@@ -15,7 +15,7 @@ None.
    the same comments.
 6. One pass is enough: a second cleanup, with the same findings, rules, lines and date, has no edits.
 7. A rewritten comment has all the line breaks of the old one, and reads as the same verb, date and
-   reason, with just the names that stay.
+   reason, with just its kept names.
 8. A cleanup never edits an ignored directive, a closer that one may need once it's mended, a comment
    that may hold prose, or a comment that its list of lines doesn't cover. README.md defines each.
 9. A list of lines that covers every comment gives the same edits as no list.
@@ -49,14 +49,21 @@ Reports:
 - The `enable` of an unused block is only reported once the `disable` is gone, since removing it
   alone could silence more. A `save` and its `restore` are never reported as unused.
 - An unused block can also be never closed.
-- A directive that disables a rule that didn't run is neither called unused nor deleted, even if it's
-  a `disable-next-line` with no line after it.
+- In a list of the rules that ran, other words are ignored, groups included. A finding counts whether
+  or not its rule is listed.
+- Even a `disable-next-line` with no line after it is neither called unused nor deleted if it's about
+  a rule that didn't run.
 
 Cleanups:
 - A dropped name takes with it the commas and white space directly after it, or those directly before
   it if no later name stays. If they hold a line break, it takes only the commas, so a lone CR may end
   up beside an LF. A name that's written twice stays or goes twice.
-- Every date passes in the end, even `until=9999-12-31`, so a directive with no date stays behind it.
+- A line break is any of U+000A to U+000D, U+0085, U+2028 and U+2029.
+- A cleanup looks ahead with just the findings that it's given, and takes it that no date will be
+  changed. Every date passes in the end, even `until=9999-12-31`.
+- A comment that wouldn't change gets no edit. A `save` that's never restored stays.
+- A list of lines may be in any order, and may have repeats. A line that covers nothing is ignored,
+  even past the end of the file, and an empty list gives no edits.
 - A stale `disable` or `enable` that a cleanup may not edit keeps the `save` and `restore` around it.
   Another such pair doesn't.
 - An ignored directive keeps the closers after it whether or not the list of lines covers it.

@@ -1,11 +1,12 @@
 # suppressions
-A package for spell checkers, style checkers and coverage tools whose users silence them with
-comments like `disable-next-line` and `enable rule-a`. It works out the exact regions where each
-check is off, sorts your findings into shown and silenced, and lists the directives that are unused,
-expired, misspelled or never closed. It can also give you the edits that clean up the stale ones, for
-a `--fix`. It reads no files and no clock.
+This package is for spell checkers, style checkers and coverage tools whose users silence them with
+comments like `disable-next-line` and `enable rule-a`. It sorts your findings into shown and silenced,
+and lists the directives that are unused, expired, misspelled or never closed. It can also give you
+the edits that remove the stale ones, for a `--fix`. It reads no files and no clock.
 
-Add it with `stet add DIR scope/suppressions`, where DIR is this folder.
+## Sorting a file's findings
+Add the package with `stet add DIR scope/suppressions`, where DIR is this folder. Make one `Parser`
+for your tool. Then parse each file's comments, and ask for a report on all of its findings at once.
 
 ```stet
 import time
@@ -47,17 +48,19 @@ line 4: ignored, because "no-gotto" is unknown (did you mean "no-goto"?)
 
 Pass each comment's text **without its markers**, such as `//` or `*/`, and give a comment of
 several lines its `last_line`. Lines and columns count from 1. Content lines are those that aren't
-blank or just a comment. `scopes.regions(rule)` lists where a rule is off, and because of which
-directive. A directive's `comment` is its index among your comments. demo/main.stet is a whole,
-tiny checker.
+blank or just a comment. Messages and reasons hold a comment's words as they were written, control
+characters included, so escape them as you would a line of the source.
 
-## Directives
+`scopes.regions(rule)` lists where a rule is off, and because of which directive. demo/main.stet is
+a whole, tiny checker.
+
+## Directives and their problems
 
     PREFIX VERB [NAME, …] [until=YYYY-MM-DD] [-- REASON]
 
 The prefix is yours, such as `lint:` or `eslint-`, and may be empty. Names are rules or groups,
-separated by commas or spaces. No names means every rule. A directive works through its `until` day.
-A reason runs to the end of its comment.
+separated by commas or spaces, and a directive with no names is about every rule. It works through
+its `until` day. A reason runs to the end of its comment.
 
 | Verb | What it does |
 |-|-|
@@ -77,19 +80,9 @@ Among those of one kind, it's the latest.
 | `unused_names` | It disables and isn't unused, but these names in it silenced nothing. |
 | `never_closed` | A `disable` or a `save` is still open at the end of the file. Such a block does silence to the end. |
 
-"Unused" is about today and the findings that you pass, so pass all of a file's findings in one call.
-Messages and reasons hold a comment's words as they were written, control characters included, so
-escape them as you would a line of the source.
-
-If you ran only some of your rules, list them, as in `scopes.report(findings, ["no-tabs"])`. A name
-that stands for a rule that didn't run then isn't called unused, and nor is the directive that
-disables it. Other words in the list, groups included, are ignored. A finding that you pass counts
-whether or not its rule is listed.
-
 ## Cleaning up
-`scopes.cleanup(findings)` returns edits, in the order of the directives. Each gives a comment's
-index, and says to delete it or gives its whole new text. A comment gets one edit at most, and none
-if it wouldn't change. It takes the same list of the rules that ran as a report does.
+`scopes.cleanup(findings)` returns at most one edit for each comment, in the order of the directives.
+An edit says to delete the comment, or gives its whole new text.
 
 ```stet
 import time
@@ -120,11 +113,12 @@ line 2: delete the comment
 line 3: # lint: enable no-goto
 ```
 
-Your tool applies the edits, as demo/main.stet does.
+### Warnings for a tool that applies edits
 - **Apply a file's edits all together.** Deleting a block's `enable` without its `disable` would
   silence the rest of the file.
-- **If you delete a comment of several lines, leave a line break in its place.** Otherwise the code
-  that followed it moves up, maybe onto a line that another directive silences.
+- **Write a new text back as it is, and leave a line break in place of a deleted comment of several
+  lines.** Otherwise the code that followed it moves up, maybe onto a line that's silenced. A new
+  text has all the line breaks of the old one, which can leave a blank line or trailing spaces.
 - **Pass each tool's part of a comment as a separate comment.** A reason runs to the end of its
   comment, and the package doesn't know your language's markers. Given all that follows the first
   `#` in `x # lint: disable-line a -- legacy # type: ignore`, a cleanup deletes `type: ignore` too.
@@ -132,156 +126,110 @@ Your tool applies the edits, as demo/main.stet does.
   meant to be, so it may delete something that the mended file would need. A report lists misspelled
   directives, but a comment with a misspelled prefix is prose, and gets no warning.
 
-A new text has all the line breaks of the old one, so write it back as it is. A dropped name takes
-the commas and white space beside it, but if those hold a line break, only the commas go. That can
-leave a blank line or trailing spaces. A line break is any of U+000A to U+000D, U+0085, U+2028 and
-U+2029.
-
-Each of these steps works on what the earlier ones left. Nothing is added, no group is split, and a
-directive that loses all its names is deleted.
+## Fine points
+### What a cleanup removes
+A cleanup has three stages, and each works on what the earlier ones left. It adds nothing, splits no
+group, and deletes a directive that loses all its names.
 1. A directive that disables loses each name that no finding needs, and is deleted if none needs it.
-   A finding needs the directive that's responsible for it today, and each that will be on a later
-   day, as others expire. Names for rules that didn't run stay.
-2. An `enable` loses each name that stands for no rule whose block it ends, and is deleted if it
-   ends no block. A `restore` with nothing saved is deleted.
-3. A `save` and its `restore` are deleted if no `disable` or `enable` is left between them. A `save`
-   that's never restored stays.
+2. An `enable` loses each name that ends no block, and is deleted if it ends none. A `restore` with
+   nothing saved is deleted.
+3. A `save` and its `restore` are deleted if no `disable` or `enable` is left between them.
 
-So a `disable-file a` stays behind a `disable-line a until=2027-01-08`, though a report, which is
-only about today, calls it unused. A cleanup looks ahead with just the findings that you pass, and
-takes it that no date will be changed.
+A finding needs the directive that's responsible for it today, and each that will be on a later day,
+as others expire. So a `disable-file a` stays behind a `disable-line a until=2027-01-08`, though a
+report, which is only about today, calls it unused.
 
-An ignored directive is never edited, and will need its closers once it's mended or renewed. So an
-`enable` or a `restore` stays as it is if a malformed or misspelled directive, or an expired
-`disable`, comes anywhere before it. So does that `restore`'s `save`.
+### What a cleanup leaves alone
+A cleanup never edits these comments, even if a report calls them unused. The stages see them in
+place, so a stale `disable` that's left alone keeps its `enable`.
+- It leaves an ignored directive.
+- It leaves the closers that an ignored directive may need once it's mended. Those are each `enable`
+  and `restore` that comes anywhere after a malformed or misspelled directive, or an expired
+  `disable`. Such a `restore` keeps its `save`.
+- It leaves a comment that *may hold prose*, such as a copyright notice. That's one with a line break
+  between its `--` and the last word of its reason. With an empty prefix, it's also a `disable`,
+  `enable`, `save` or `restore` that has no names, since `# save` may be an ordinary comment.
 
-### Comments that are kept
-A cleanup never edits these, since they may hold more than a directive:
-- **A comment that has a line break between its `--` and the last word of its reason.** Nobody can
-  tell a long reason from other text, such as a copyright notice. A break before the `--` or after
-  the last word doesn't count, so a reason that's all on the same line as its `--` still goes with
-  its directive, whatever it says.
-- **With an empty prefix, a `disable`, `enable`, `save` or `restore` that has no names,** even if it
-  has a date or a reason. `# save` may be an ordinary comment. It still acts as a directive, and
-  prose that reads as one with names, such as `# enable logging` where that's a rule, isn't kept.
+### If only some rules ran
+List the rules that ran, as in `scopes.report(findings, ["no-tabs"])` or
+`scopes.cleanup(findings, ["no-tabs"])`. If a directive disables a rule that didn't run, neither it
+nor its name for that rule is called unused or removed.
 
-A kept comment is left in place for the later steps to see, so a stale `disable` keeps its `enable`.
-A report may still call it unused, and then it's for a person to remove.
+### Cleaning up only some lines
+To clean up just what a commit touched, write `scopes.cleanup(findings, lines: [3, 4])`. **Still pass
+all of the file's comments and findings.** The list *covers* a comment if it has any of that
+comment's lines, or the line that a `disable-next-line` silences. Any other comment is left alone. So
+a stale `disable` can go without its `enable`, but a `save` and its `restore` go only together.
 
-### Only some lines
-To clean up just what a commit touched, or a selection, give a list of lines, as in
-`scopes.cleanup(findings, lines: [3, 4])`. With the rules that ran too, that's
-`scopes.cleanup(findings, ["no-tabs"], [3, 4])`. **Still pass all of the file's comments and
-findings.** Only the comments that the list covers are edited.
-- It covers a comment if it has any of that comment's lines, from its first to its last.
-- It also covers a `disable-next-line` if it has the line that the directive silences. A block or a
-  whole-file directive is covered only by its own comment's lines.
-- Lines count from 1, may come in any order, and may repeat. One that covers nothing is ignored, even
-  past the end of the file. An empty list gives no edits.
-
-The three steps are the same, but an uncovered comment is left in place for the later ones to see.
-So a covered `enable` stays while it ends the block of an uncovered `disable`, even a stale one, and
-a `save` and its `restore` go only if both are covered. A stale `disable` can go without its
-`enable`, which a report calls unused once it ends no block.
+NOTES.md has the remaining rules, such as just what counts as a directive.
 
 ## What's proved
 The proofs go from the rules, groups, comments and content lines that you pass in to the regions,
 the report and the cleanup. **They stop at the text of a single comment:** they hold whatever verb,
 names and date it's read as, but that it's read rightly is only tested. Nor do they show that a call
-ends, or how long it takes.
+ends, or how long it takes. A directive is *in force* if it isn't ignored.
 
-Below, a directive is *ignored* if it's malformed, misspelled or past its last day. Otherwise it's
-*in force*.
+**Parsing.** Setup succeeds just when each name is allowed, no group's name is taken, and groups list
+only rules. A rule's name then stands for that rule, a group's for its members, and no other name is
+known. Each comment that's read as a directive becomes exactly one, at its own position. One in force
+has only known names, has no date or names that its verb doesn't take, and does what the table says.
 
-Setting up and parsing:
-- Setup succeeds just when each name is allowed, no group's name is already taken, and groups list
-  only rules. Then a rule's name stands for that rule, a group's for its members, and no other name
-  is known.
-- Each comment that's read as a directive becomes exactly one, at its own position. One in force does
-  what the table above says for its verb, to the rules that it names.
-- A directive in force has only known names. An `enable`, `save` or `restore` in force has no expiry
-  date, and the last two have no names.
+**Findings.** Every finding is either shown or silenced, exactly once. It's silenced just when the
+rules above say so, and it names the directive that they make responsible. That's also just when it
+lies in one of its rule's regions, which are in order, aren't empty, don't overlap and couldn't be
+joined. An ignored directive does nothing. A `restore` brings back exactly the blocks that were in
+force at its `save`.
 
-Findings and regions:
-- Every finding is either shown or silenced, exactly once. It's silenced just when the rules above
-  for lines, blocks, saved states and files say so, and it names the directive that they make
-  responsible. That directive is about the finding's rule, and is a whole-file one, one for its line,
-  or a block that starts at or before it.
-- A finding is silenced exactly when it lies in one of its rule's regions, and by that region's
-  directive. The regions are in order, none is empty, none overlap, and no two could be joined.
-- An ignored directive silences nothing, ends no block, and saves or restores nothing.
-- A `restore` brings back exactly the blocks that were in force at its matching `save`.
+**Problems.** An ignored directive is reported with its true cause and no other problem, and no other
+directive is said to be ignored. One in force that disables, and is responsible for no finding, is
+reported as unused just if it isn't about a rule that didn't run. An `enable` that ends no block is
+reported as unused, and so is a `restore` with nothing saved. If a rule's block is open at the end of
+the file, its latest `disable` is reported as never closed.
 
-Problems:
-- Each problem is about one of the file's directives. An ignored directive is reported with the
-  reason that it's ignored, and no other problem. No other directive is said to be ignored.
-- A directive in force that disables, and is responsible for no finding, is reported as unused. But
-  one that's about a rule that didn't run never is.
-- An `enable` that ends no block is reported as unused, and so is a `restore` with nothing saved.
-- If a rule's block is still open at the end of the file, its latest `disable` is reported as never
-  closed.
+**Edits.** A cleanup never edits an ignored directive, a closer that one may need, a comment that may
+hold prose, or one that its list of lines doesn't cover. It deletes any other directive that disables
+just when that one is responsible for no finding, today or later, and isn't about a rule that didn't
+run. A list that covers every comment gives the same edits as no list.
 
-What a cleanup edits:
-- It never edits an ignored directive. Nor does it edit an `enable`, `save` or `restore` that comes
-  after a malformed or misspelled directive, or an expired `disable`.
-- It never edits a comment that's kept, for either of the two causes above. Finding a line break in a
-  reason is only tested.
-- It deletes a directive in force that disables just when that directive is responsible for no
-  finding, today or on any later day, isn't about a rule that didn't run, isn't a comment that's
-  kept, and is covered by the list of lines, if there is one.
-- It never edits a comment that a list of lines doesn't cover. A list that covers every comment gives
-  the same edits as no list.
+**Editing a file and parsing it again.** Both of these assume that the content lines, the findings
+and the remaining comments don't move.
+- If you delete any of the comments that a report calls unused, with any list of rules or none, each
+  finding that you passed is shown as before, or silenced by the same comment, **on that day.** You
+  may delete prose and ignored directives too.
+- If you apply all of a cleanup's edits, then **on that day and on every later one,** each finding
+  that you passed is shown, or silenced by the same comment, as it would have been without them. A
+  rule that didn't run is off in the same places, by the same comments. This also assumes that a
+  rewritten comment reads as the same verb and date, with just its kept names.
 
-Editing a file and parsing it again:
-- If you delete any of the comments that are reported as unused, each finding that you passed is
-  shown as before, or silenced by the same comment, **on that day.** You may delete prose and ignored
-  directives too.
-- If you apply all of a cleanup's edits, with any list of lines or none, then **on that day and on
-  every later one,** each finding that you passed is shown, or silenced by the same comment, just as
-  it would have been without them. A rule that didn't run is off in the same places, by the same
-  comments. This assumes that a rewritten comment reads as the same verb and date, with just the
-  names that were kept, which is only tested.
-
-**These last two assume that nothing else changes:** not the content lines, or where the findings and
-the remaining comments are. That edits are still safe when they move the text after them is only
-tested.
-
-It's also proved that no index or sum in the package's own code can go out of range.
-
-## What's checked at run time
-Four assumptions about the package's own bookkeeping would panic if they were false: that an
-understood directive's names exist, that only an understood directive has sets of rules, that it has
-one for each name, and that a comment that's rewritten begins with the prefix.
+No index or sum in the package's own code can go out of range. Four assumptions are checked at run
+time, and would panic if they were false: that an understood directive's names exist, that only such
+a directive has sets of rules, that it has one for each name, and that a rewritten comment begins
+with the prefix.
 
 ## What's only tested
-- Reading a comment's text: the prefix, the verb, the names, the date, the reason, and what counts as
-  malformed. There are examples, and what follows the verb is compared with a model, for every verb
-  with up to three pieces from a list of ten, and for longer generated comments. Each kind of
-  white space is tried in each gap.
-- Suggestions, the wording of messages, and which names setup allows, namely those that a directive
-  can spell.
-- The rest of the problems: `unused_names`, and `never_closed` beyond the rule above, which includes
-  an open `save` and that nothing closed is reported. Also that an `enable`, `save` or `restore` isn't
-  called unused when it matters only to rules with no findings, such as those that didn't run.
-  These, and the order of a report's lists, are checked against a plain model on random files. Those
-  files have comments in any order, several to a line and of several lines, and findings in any
-  column. The same tests compare the verdicts and the regions, and really delete the unused
-  directives.
-- A rewritten comment's text: just which characters go, that it keeps its line breaks, and that it
-  reads as the same verb, date and reason with its kept names. These are checked on random comments.
-  Random sources are also edited as this page says to, so that their lines move, and no finding
-  changes.
-- The rest of a cleanup: that one pass is enough, which names go, that steps 2 and 3 remove all that
-  they should, that a `save` stays with a `restore` that has to, and the edits' order and number. On
-  the same random files, the edits are compared with a model's, and are really applied, with and
-  without a list of lines or a prefix. Each file is then checked on every day until its dates have
-  passed.
+- Reading a comment's text is tested by examples and against a model. That includes finding a line
+  break in a reason. Suggestions, messages and the names that setup allows are only tested too.
+- A rewritten comment's text is checked on random comments: which characters go, that its line breaks
+  stay, and how it reads afterward. Random sources are also edited so that their lines really move,
+  and no finding changes.
+- The rest of a report is compared with a slow model on random files. That's `unused_names`, the rest
+  of `never_closed`, the order of its lists, and that an `enable`, `save` or `restore` isn't called
+  unused when it matters only to rules with no findings.
+- So is the rest of a cleanup: which names go, that stages 2 and 3 remove all that they should, that
+  a `save` stays with a `restore` that has to, and the edits' order and number. The edits are also
+  applied, and a second cleanup then has none.
 
-A report's time grows with the number of rules times the number of directives. test/large.stet has
-500 rules, 100,000 directives and a million findings, and its report takes under 2 seconds and about
-120 MB. A cleanup takes up to about twice as long as a report, even with 100,000 nested saves or as
-many names in one comment, as test/odd_cleanups.stet shows, or as many different dates, as
-test/many_dates.stet shows. A list of 100,000 lines adds little, even if each comment spans as many,
-as test/listed_lines.stet shows.
-Each unknown name is compared with every known one, for a suggestion. With 500 rules, 40,000 of them
-take about 3 seconds, as test/odd_files.stet shows.
+The scripts in test/ try large and odd files. A report's time grows with the number of rules times
+the number of directives. With 500 rules, 100,000 directives and a million findings, it takes under 2
+seconds and about 120 MB. A cleanup takes up to about twice as long, however many dates or listed
+lines there are. Each unknown name is compared with every known one, so with 500 rules, 40,000 of
+them take about 3 seconds.
+
+## Finding your way in the source
+| Where | What it holds |
+|-|-|
+| src/ | This is the code that runs. Start at parser.stet, report.stet or cleanup.stet. |
+| src/laws/ | These prove the promises that span several calls, such as that a cleanup changes no finding. |
+| src/specs/ | These define the terms that claims use, and have to stay apart from the code that they check. |
+| src/lemmas/ | These are the steps of longer proofs. |
+| tests/ | These are examples by topic, and random/ has the slow model. |
