@@ -19,7 +19,6 @@ internal fn needs_of_blocks(steps: [Step], rules: Set<Text>) -> List<Need> {
   var needs = needs_of_saves(steps)
   if steps.any(step => step.action is :enable) {
     for rule in rules {
-      invariant are_needs_of(needs, steps)
       invariant every index, step in steps {
         every target, its_rules in step.targets {
           needs[index].has(target)
@@ -68,14 +67,6 @@ fn mark_enables(edit needs: [Need], steps: [Step], rule: Str) {
 
   owners = block_owners(steps, rule)
   for index, step in steps {
-    invariant every other, its_step in steps {
-      every target, rules in its_step.targets {
-        needs[other].has(target)
-          == ((old needs)[other].has(target)
-            or (other < index and rules.value.has(rule) and ends_block(steps, other, rule)))
-      }
-    }
-
     if step.action is not :enable or owners[index] == owners[index + 1] { continue }
     needs[index].add_rule(step, rule)
   }

@@ -13,7 +13,7 @@ import ../timeline { Line, Step }
 import ../lemmas/dropped_steps {
   alike_steps_have_same_owner, dropping_idle_keeps_owner, lacks_only_idle, picks_in_order,
 }
-import ../lemmas/remaining_directives { are_placed_as, directives_remain, places_of }
+import ../lemmas/remaining_directives { directives_remain, places_of }
 import ../specs/directive_meaning { is_step_for }
 import ../specs/plan_meaning { carries_out, is_fate_for, keeps_target, left_by, left_of }
 import ../specs/step_meaning { are_alike, responsible, step_on, steps_on }
@@ -240,7 +240,6 @@ proof fn plan_is_carried_out(
     every i in 0..j { before[i].comment != later.comment }
   }
 
-  prove are_placed_as(remaining, comments, origins, prefix, catalog)
   directives_remain(before, after, comments, remaining, origins, prefix, catalog)
 }
 

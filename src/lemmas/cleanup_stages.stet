@@ -32,6 +32,7 @@ pub proof fn trimming_disables_spares_owners(start: Plan, plan: Plan, steps: [St
       }
     }
   } by {
+    // Only the steps that disable have lost targets, and those always count as idle.
     prove only_mutes_idle(steps, left_by(plan, steps, rule), rule)
     muting_idle_keeps_owner(steps, left_by(plan, steps, rule), rule, at, day)
   }
