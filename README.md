@@ -51,8 +51,8 @@ several lines its `last_line`. Lines and columns count from 1. Content lines are
 blank or just a comment. Messages and reasons hold a comment's words as they were written, control
 characters included, so escape them as you would a line of the source.
 
-`scopes.regions(rule)` lists where a rule is off, and because of which directive. demo/main.stet is
-a whole, tiny checker.
+`scopes.regions(rule)` lists where a rule is off, and because of which directive. A directive's or an
+edit's `comment` is an index among your comments. demo/main.stet is a whole, tiny checker.
 
 ## Directives and their problems
 
@@ -148,7 +148,9 @@ place, so a stale `disable` that's left alone keeps its `enable`.
   `disable`. Such a `restore` keeps its `save`.
 - It leaves a comment that *may hold prose*, such as a copyright notice. That's one with a line break
   between its `--` and the last word of its reason. With an empty prefix, it's also a `disable`,
-  `enable`, `save` or `restore` that has no names, since `# save` may be an ordinary comment.
+  `enable`, `save` or `restore` that has no names, since `# save` may be an ordinary comment. It
+  still acts as a directive. Prose that reads as one with names, such as `# enable logging` where
+  that's a rule, isn't left alone.
 
 ### If only some rules ran
 List the rules that ran, as in `scopes.report(findings, ["no-tabs"])` or
